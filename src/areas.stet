@@ -1,0 +1,32 @@
+// The building's areas. The office declares them, so that a mistyped area is refused, and can't
+// take a sheet out of a crew's set.
+import json { Json }
+import server/http { Request, Response, SignedIn }
+import server/verbs { Verbs }
+import ./access { Office }
+import ./code { Code }
+import ./state { Area, AreaName, database }
+
+pub fn add_routes(edit router: http.Router<Text>) {
+  router.read("GET /areas", list)
+  router.write("PUT /areas/:area", save)
+}
+
+data AreaView is Json { area: Code, name: Text }
+data AreaList is Json { areas: List<AreaView> }
+
+fn list(_: SignedIn<Text>, request: Request) -> AreaList {
+  database.read(request, state => {
+    areas = state.areas.all().map(row => AreaView { area: row.key(), name: row.value().name })
+    AreaList { areas }
+  })
+}
+
+data AreaForm is Json { name: AreaName }
+
+fn save(office: Office, request: Request, area: Code, form: AreaForm) -> Response {
+  database.write(request, office.caller, (state, _) => {
+    state.areas.put(area, Area { name: form.name })
+    http.json_of(200, AreaView { area, name: form.name })
+  })
+}
