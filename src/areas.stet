@@ -25,7 +25,7 @@ fn list(_: SignedIn<Text>, request: Request) -> AreaList {
 data AreaForm is Json { name: AreaName }
 
 fn save(office: Office, request: Request, area: Code, form: AreaForm) -> Response {
-  database.write(request, office.caller, (state, _) => {
+  database.write(request, office, (state, _) => {
     state.areas.put(area, Area { name: form.name })
     http.json_of(200, AreaView { area, name: form.name })
   })
