@@ -1,0 +1,45 @@
+// One thing that the designers issued, and where it falls in issue order.
+import time { Date }
+import ./code { Code }
+
+// `replaces` lists the other sheets that this one takes over from, as a part of a split does.
+pub data Sheet { area: Code, replaces: List<Code> = [] }
+
+pub type Content = sheet(Sheet) | withdrawal
+
+// An issue that isn't approved for construction is for pricing only.
+pub data Issue {
+  id: Text,
+  number: Code,
+  revision: Code?,
+  issued: Date,
+  is_approved: Bool,
+  content: Content,
+}
+
+pub fn Issue.is_in(self, area: Code) -> Bool { @content is :sheet(sheet) and sheet.area == area }
+
+pub fn Issue.replaces(self, number: Code) -> Bool {
+  @content is :sheet(sheet) and sheet.replaces.has(number)
+}
+
+// Whether this issue, if it's approved, puts an end to `drawing`.
+pub fn Issue.ends(self, drawing: Issue) -> Bool {
+  // A sheet that's reissued on the day of its split is one of the parts, and stays.
+  if @replaces(drawing.number) and @issued > drawing.issued { return true }
+  if @number != drawing.number { return false }
+  if @issued != drawing.issued { return @issued > drawing.issued }
+  @content is :withdrawal or label_order(@revision) > label_order(drawing.revision)
+}
+
+// Orders revision labels as drawing offices do: none, A, Z, AA, 0, 1, 1A, 2, 10. The key ends with
+// the label itself, so two labels never tie.
+pub fn label_order(revision: Code?) -> (Int, Text, Int, Text) {
+  label = Text(revision else return (0, "", 0, ""))
+  digits = label[..label.skip(0, digit_bytes)]
+  if digits.is_empty() { return (1, "", label.size, label) }
+  number = digits[digits.skip(0, "0")..]
+  (2 + number.size, number, label.size, label)
+}
+
+const digit_bytes = ascii_set("0123456789")
