@@ -1,15 +1,18 @@
 // The building's areas. The office declares them, so that a mistyped area is refused, and can't
 // take a sheet out of a crew's set.
+import error
 import json { Json }
 import server/http { Request, Response, SignedIn }
 import server/verbs { Verbs }
-import ./access { Office }
+import ./access { Office, Supervisor }
 import ./code { Code }
 import ./state { Area, AreaName, database }
+import ./views { SetView }
 
 pub fn add_routes(edit router: http.Router<Text>) {
   router.read("GET /areas", list)
   router.write("PUT /areas/:area", save)
+  router.read("GET /areas/:area/set", show_set)
 }
 
 data AreaView is Json { area: Code, name: Text }
@@ -28,5 +31,12 @@ fn save(office: Office, request: Request, area: Code, form: AreaForm) -> Respons
   database.write(request, office, (state, _) => {
     state.areas.put(area, Area { name: form.name })
     http.json_of(200, AreaView { area, name: form.name })
+  })
+}
+
+fn show_set(_: Supervisor, request: Request, area: Code) -> SetView {
+  database.read(request, state => {
+    _ = error.found(state.areas.get(area))
+    views.of_set(state, area, state.register().current_set())
   })
 }

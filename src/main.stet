@@ -4,6 +4,7 @@
 import cores
 import settings
 import system
+import server/attachments
 import server/auth
 import server/config
 import server/http
@@ -13,10 +14,14 @@ import ./access { Role }
 import ./accounts
 import ./areas
 import ./state { database }
+import ./uploads
+
+const file_quota = attachments.Options { max_bytes_per_owner: 1 << 40 }
 
 fn add_routes(edit router: http.Router<Text>) {
   accounts.add_routes(edit router)
   areas.add_routes(edit router)
+  uploads.add_routes(edit router)
   router.health("/healthz", () => true)
 }
 
@@ -36,7 +41,7 @@ fn main() {
 
   // Check the settings first, since opening the data may upgrade it, and that can't be undone.
   http_config.validate(host)
-  with saved_state.Store = database.open() {
+  with saved_state.Store = database.open(saved_state.Options { files: file_quota }) {
     members.add_admin_from_env("ADMIN_NAME", "ADMIN_PASSWORD", database, role: Role.admin.rank)
     cores.each(config.core_count(port), _ => {
       http.serve(

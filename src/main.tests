@@ -62,3 +62,95 @@ test "changing a password ends the old session" with scenarios {
     expect fay.get("/areas").status() == 401
   })
 }
+
+// Returns the office, once it has declared the areas L1 and L2.
+fn open_job() -> TestClient {
+  office = hire("olga", "office")
+  for area in ["L1", "L2"] {
+    expect office.put("/areas/{area}", `{"name":"A level"}`).status() == 200
+  }
+
+  office
+}
+
+fn pdf(contents: Str) -> Text { "%PDF-1.7 {contents}" }
+
+fn upload(by: TestClient, target: Str, contents: Str = "a drawing") -> Reply {
+  by.call_with_bytes("POST", target, pdf(contents))
+}
+
+// Uploads an approved sheet of L1 that's dated in January, and returns its id.
+fn add_sheet(office: TestClient, number: Str, revision: Str, day: Int, more: Str = "") -> Text {
+  query = "revision={revision}&issued=2027-01-{day.zero_pad(2)}&area=L1&approved=true{more}"
+  reply = upload(office, "/sheets/{number}?{query}", "{number}/{revision}")
+  expect reply.status() == 201
+  reply.text_at("id")
+}
+
+fn name_at(reply: Reply, path: Str) -> Text {
+  "{reply.text_at("{path}.number")}/{reply.text_at("{path}.revision")}"
+}
+
+fn describe_set(set: Reply) -> Text {
+  List.filled_by(set.int_at("sheets.size"), at => name_at(set, "sheets.{at}.sheet")).join(", ")
+}
+
+test "an area's set follows issue order, and not upload order" with scenarios {
+  with_server(() => {
+    office = open_job()
+    expect office.post("/sheets/E-3/withdrawals", `{"issued":"2027-01-09","approved":true}`)
+        .status()
+      == 201
+    _ = add_sheet(office, "e-1", "B", 9)
+    _ = add_sheet(office, "E-2A", "A", 9, "&replaces=e-2")
+    for number in ["E-1", "E-2", "E-3", "E-4"] { _ = add_sheet(office, number, "A", 2) }
+    expect upload(office, "/sheets/E-1?revision=C&issued=2027-01-20&area=L1&approved=false")
+        .status()
+      == 201
+    expect describe_set(office.get("/areas/L1/set")) == "E-1/B, E-2A/A, E-4/A"
+
+    // A revision may move a sheet to another area.
+    expect upload(office, "/sheets/E-4?revision=B&issued=2027-01-20&area=L2&approved=true").status()
+      == 201
+    expect describe_set(office.get("/areas/L1/set")) == "E-1/B, E-2A/A"
+    expect describe_set(office.get("/areas/L2/set")) == "E-4/B"
+    expect office.get("/areas/L3/set").status() == 404
+  })
+}
+
+test "a sheet that's delivered twice is recorded once, and a different one can't take its place"
+    with scenarios {
+  with_server(() => {
+    office = open_job()
+    id = add_sheet(office, "E-1", "A", 2, "&replaces=X&replaces=Y")
+    target = "/sheets/E-1?revision=A&issued=2027-01-02&area=L1&approved=true"
+    again = upload(office, "{target}&replaces=Y&replaces=X", "E-1/A")
+    expect again.status() == 200 and again.text_at("id") == id
+    expect upload(office, "{target}&replaces=Y&replaces=X", "other lines").status() == 409
+    expect upload(office, target, "E-1/A").status() == 409
+  })
+}
+
+test "an upload that looks mistyped is refused" with scenarios {
+  with_server(() => {
+    office = open_job()
+    for query in [
+      "issued=2027-01-02&area=L1",
+      "issued=2027-01-02&area=L1&approved=",
+      "issued=2027-02-30&area=L1&approved=true",
+      "issued=2027-03-03&area=L1&approved=true",
+      "issued=2027-01-02&area=L9&approved=true",
+      "issued=2027-01-02&area=L1&approved=true&replace=E-2",
+      "issued=2027-01-02&area=L1&approved=true&replaces=E-2,E-3",
+      "issued=2027-01-02&area=L1&approved=true&replaces=E-1",
+    ] {
+      expect upload(office, "/sheets/E-1?{query}").status() == 400
+    }
+
+    tomorrow = "/sheets/E-1?issued=2027-03-02&area=L1&approved=true"
+    expect office.call_with_bytes("POST", tomorrow, "not a drawing").status() == 415
+    expect upload(hire("sam", "supervisor"), tomorrow).status() == 403
+    expect office.get("/areas/L1/set").int_at("sheets.size") == 0
+    expect upload(office, tomorrow).status() == 201
+  })
+}

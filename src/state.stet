@@ -1,27 +1,76 @@
 // The stored data, and the rules that every change to it has to follow.
+import time { Date }
+import server/attachments
 import server/saved_state { Tx }
 import server/store
 import ./access { Role }
 import ./code { Code }
+import ./issue { Issue }
+import ./register { Register }
 
 pub type AreaName = Text where 1 <= it.char_count() <= 200
 
 pub data Area { name: AreaName }
 
-pub type State { pub areas: store.Table<Code, Area> = store.Table() }
+pub type Title = Text where it.char_count() <= 200
+
+pub data Document { file: attachments.File, media_type: Text }
+
+// An issue as the office recorded it. A withdrawal has no document.
+pub data Upload { issue: Issue, title: Title, document: Document?, uploaded_at: Moment }
+
+// An issue's place in issue order. Two uploads in one place would have to be ordered by arrival, so
+// each place takes only one.
+pub type Place = (Code, Date, Text, Text)
+
+pub fn place_of(issue: Issue) -> Place {
+  label = if issue.content is :withdrawal { "(withdrawn)" } else { label_text(issue) }
+  (issue.number, issue.issued, label, if issue.is_approved { "construction" } else { "pricing" })
+}
+
+fn label_text(issue: Issue) -> Text { Text(issue.revision else return "") }
+
+pub data UploadIndexes { place: store.Index<Place> }
+
+pub UploadIndexes is store.Indexes<Text, Upload> {
+  fn add_keys(edit self, _id: Text, upload: Upload) { @place.add_unique(place_of(upload.issue)) }
+}
+
+pub type State {
+  pub areas: store.Table<Code, Area> = store.Table(),
+  pub uploads: store.Table<Text, Upload, store.InMemory, UploadIndexes> = store.Table(),  // by id
+}
+
 pub State is store.Tables
 
 pub const database = saved_state.Database<State>.new()
 
+// The set is worked out from the uploads each time that it's wanted, so it can't be stale.
+pub fn State.register(self) -> Register {
+  Register.new(@uploads.all().map(row => row.value().issue))
+}
+
+// For an id that came from this State. Uploads are never removed.
+pub fn State.upload(self, id: Str) -> Upload {
+  @uploads.get(id) else panic("an upload is never removed")
+}
+
 pub State is saved_state.Stored {
   keeps_members = true
+  keeps_files = true
 
   fn rules(before: State, after: State, edit tx: Tx) {
     // A new table won't compile until it's listed here.
-    State { areas } = after
+    State { areas, uploads } = after
     is_office = tx.role >= Role.office.rank
 
     areas_stay = areas.all_changes(before.areas, (_, _, area) => is_office and area is not none)
     tx.guard_rule("only the office names areas, and none is removed", areas_stay)
+
+    by_office = uploads.all_changes(before.uploads, (_, _, _) => is_office)
+    tx.guard_rule("only the office changes the drawings", by_office)
+
+    uploads_stay = uploads.all_old_rows(before.uploads, _ => false)
+    tx.guard_rule("an upload is never altered or removed", uploads_stay)
   }
 }

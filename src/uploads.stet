@@ -1,0 +1,161 @@
+// The routes by which the office records what has been issued.
+import error
+import json { Json }
+import time { Date }
+import url
+import server/attachments
+import server/http { Request, Response }
+import server/rules
+import server/saved_state { Tx }
+import server/verbs { Verbs }
+import ./access { Office }
+import ./code { Code }
+import ./issue { Content, Issue, Sheet }
+import ./state { Document, State, Title, Upload, database, place_of }
+import ./views
+
+const max_file_bytes = 256 << 20
+
+pub fn add_routes(edit router: http.Router<Text>) {
+  router.with(
+    http.Options { max_body: max_file_bytes, stream_body: true, time_limit: 1h },
+    group => { group.write_stream("POST /sheets/:number", upload_sheet) },
+  )
+
+  router.write("POST /sheets/:number/withdrawals", withdraw_sheet)
+}
+
+type Numbers = List<Code> where it.size <= 200
+
+data SheetQuery is http.Query {
+  issued: Date,
+  approved: Bool,
+  revision: Code?,
+  title: Title = "",
+  area: Code,
+  replaces: Numbers = [],
+}
+
+fn upload_sheet(
+  office: Office,
+  edit out: http.Stream,
+  request: Request,
+  number: Code,
+  query: SheetQuery,
+) {
+  check_query_names(request, ["area", "replaces"])
+  error.check(
+    not query.replaces.has(number),
+    "a sheet replaces its own earlier revisions without saying so",
+  )
+  details = Details {
+    number,
+    revision: query.revision,
+    title: query.title,
+    issued: query.issued,
+    is_approved: query.approved,
+    content: :sheet(Sheet { area: query.area, replaces: as_set(query.replaces) }),
+  }
+
+  receive(office, request, details, edit out)
+}
+
+data WithdrawalForm is Json { issued: Date, approved: Bool }
+
+fn withdraw_sheet(
+  office: Office,
+  request: Request,
+  number: Code,
+  form: WithdrawalForm,
+) -> Response {
+  details = Details {
+    number,
+    issued: form.issued,
+    is_approved: form.approved,
+    content: :withdrawal,
+  }
+
+  database.write(request, office, (state, tx) => {
+    details.check(state, tx.now)
+    record(edit state, edit tx, details, none)
+  })
+}
+
+// The library ignores a name that it doesn't know, but a mistyped `replaces` would then leave an
+// obsolete sheet in the set.
+fn check_query_names(request: Request, own_names: [Str]) {
+  query = request.target().cut('?').1 else return
+  for url.Param { name, .. } in url.parse_query(query) {
+    is_known = ["issued", "approved", "revision", "title"].has(name) or own_names.has(name)
+    error.check(is_known, "the query has a name that this route doesn't take", code: "unknown_name")
+  }
+}
+
+// Sorted and without repeats, so that a second delivery of a sheet compares equal to the first.
+fn as_set(numbers: [Code]) -> List<Code> {
+  var sorted = numbers.sorted()
+  sorted.dedup()
+  sorted
+}
+
+// What the office says about an issue.
+data Details {
+  number: Code,
+  revision: Code? = none,
+  title: Title = "",
+  issued: Date,
+  is_approved: Bool,
+  content: Content,
+}
+
+fn Details.check(self, state: State, now: Moment) {
+  // A mistyped year would outrank every real revision. The extra day allows for time zones.
+  error.check(
+    @issued <= time.date(now + 24h),
+    "the issue date is in the future",
+    code: "future_date",
+  )
+  if @content is :sheet(sheet) {
+    error.check(state.areas.has(sheet.area), "there's no such area", code: "unknown_area")
+  }
+}
+
+// Stores the request's body as the drawing's file.
+fn receive(office: Office, request: Request, details: Details, edit out: http.Stream) {
+  attachments.receive_only(
+    [:pdf, :png, :jpeg],
+    request,
+    rules.staff(office),
+    database.upload_folder(),
+    max_file_bytes,
+    edit out,
+    database,
+    (state, tx) => {
+      details.check(state, tx.now)
+      "office"  // All of the files share one quota.
+    },
+    (state, tx, file, file_type) => {
+      record(edit state, edit tx, details, Document { file, media_type: file_type.media_type })
+    },
+  )
+}
+
+// Deliveries overlap, so an issue that's already on file gets 200, and isn't recorded again.
+fn record(edit state: State, edit tx: Tx, details: Details, document: Document?) -> Response {
+  Details { number, revision, title, issued, is_approved, content } = details
+  issue = Issue { id: tx.new_id(), number, revision, issued, is_approved, content }
+  if state.uploads.find(it => it.place, place_of(issue)) is some((_, earlier)) {
+    is_same = earlier.issue.content == content
+      and earlier.title == title
+      and earlier.document?.file.sha256 == document?.file.sha256
+    if is_same { return http.json_of(200, views.of_upload(earlier)) }
+    fail error.conflict(
+      "a different upload has this number, date and revision, so give this one its own revision",
+      code: "revision_taken",
+    )
+  }
+
+  upload = Upload { issue, title, document, uploaded_at: tx.now }
+  state.uploads.insert(issue.id, upload)
+  http.json_of(201, views.of_upload(upload))
+}
