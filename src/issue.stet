@@ -3,9 +3,16 @@ import time { Date }
 import ./code { Code }
 
 // `replaces` lists the other sheets that this one takes over from, as a part of a split does.
-pub data Sheet { area: Code, replaces: List<Code> = [] }
+// `absorbs` lists the sketches that have been drawn into it.
+pub data Sheet { area: Code, replaces: List<Code>, absorbs: List<Code> }
 
-pub type Content = sheet(Sheet) | withdrawal
+pub data Sketch { amends: List<Code> }
+
+// Sheets and sketches are numbered apart, so a sketch can't supersede a sheet by sharing its
+// number.
+pub type Kind = sheet | sketch
+
+pub type Content = sheet(Sheet) | sketch(Sketch) | withdrawal(Kind)
 
 // An issue that isn't approved for construction is for pricing only.
 pub data Issue {
@@ -17,19 +24,34 @@ pub data Issue {
   content: Content,
 }
 
+pub fn Issue.kind(self) -> Kind {
+  match @content {
+    :sheet(_) => :sheet
+    :sketch(_) => :sketch
+    :withdrawal(kind) => kind
+  }
+}
+
 pub fn Issue.is_in(self, area: Code) -> Bool { @content is :sheet(sheet) and sheet.area == area }
 
 pub fn Issue.replaces(self, number: Code) -> Bool {
   @content is :sheet(sheet) and sheet.replaces.has(number)
 }
 
+// A revision can't have absorbed a sketch that was issued after it, whatever it lists.
+pub fn Issue.absorbs(self, sketch: Issue) -> Bool {
+  @content is :sheet(sheet) and sheet.absorbs.has(sketch.number) and @issued >= sketch.issued
+}
+
 // Whether this issue, if it's approved, puts an end to `drawing`.
 pub fn Issue.ends(self, drawing: Issue) -> Bool {
+  if @kind() != drawing.kind() { return false }
+
   // A sheet that's reissued on the day of its split is one of the parts, and stays.
   if @replaces(drawing.number) and @issued > drawing.issued { return true }
   if @number != drawing.number { return false }
   if @issued != drawing.issued { return @issued > drawing.issued }
-  @content is :withdrawal or label_order(@revision) > label_order(drawing.revision)
+  @content is :withdrawal(_) or label_order(@revision) > label_order(drawing.revision)
 }
 
 // Orders revision labels as drawing offices do: none, A, Z, AA, 0, 1, 1A, 2, 10. The key ends with

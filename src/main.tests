@@ -91,8 +91,16 @@ fn name_at(reply: Reply, path: Str) -> Text {
   "{reply.text_at("{path}.number")}/{reply.text_at("{path}.revision")}"
 }
 
+fn names_at(reply: Reply, path: Str) -> List<Text> {
+  List.filled_by(reply.int_at("{path}.size"), at => name_at(reply, "{path}.{at}"))
+}
+
 fn describe_set(set: Reply) -> Text {
-  List.filled_by(set.int_at("sheets.size"), at => name_at(set, "sheets.{at}.sheet")).join(", ")
+  lines = List.filled_by(set.int_at("sheets.size"), at => {
+    ([name_at(set, "sheets.{at}.sheet")] + names_at(set, "sheets.{at}.sketches")).join(" + ")
+  })
+
+  lines.join(", ")
 }
 
 test "an area's set follows issue order, and not upload order" with scenarios {
@@ -152,5 +160,31 @@ test "an upload that looks mistyped is refused" with scenarios {
     expect upload(hire("sam", "supervisor"), tomorrow).status() == 403
     expect office.get("/areas/L1/set").int_at("sheets.size") == 0
     expect upload(office, tomorrow).status() == 201
+  })
+}
+
+fn add_sketch(office: TestClient, number: Str, day: Int, amends: Str) -> Text {
+  query = "revision=0&issued=2027-01-{day.zero_pad(2)}&approved=true&amends={amends}"
+  reply = upload(office, "/sketches/{number}?{query}", number)
+  expect reply.status() == 201
+  reply.text_at("id")
+}
+
+test "a sheet is listed with the sketches that it hasn't absorbed" with scenarios {
+  with_server(() => {
+    office = open_job()
+    _ = add_sketch(office, "SK-1", 3, "E-1&amends=E-2")
+    _ = add_sketch(office, "SK-2", 4, "E-1")
+    for number in ["E-1", "E-2"] { _ = add_sheet(office, number, "A", 2) }
+    expect describe_set(office.get("/areas/L1/set")) == "E-1/A + SK-1/0 + SK-2/0, E-2/A + SK-1/0"
+
+    _ = add_sheet(office, "E-1", "B", 5, "&absorbs=sk-1")
+    expect describe_set(office.get("/areas/L1/set")) == "E-1/B + SK-2/0, E-2/A + SK-1/0"
+
+    expect office.post("/sketches/SK-2/withdrawals", `{"issued":"2027-01-09","approved":true}`)
+        .status()
+      == 201
+    expect describe_set(office.get("/areas/L1/set")) == "E-1/B, E-2/A + SK-1/0"
+    expect upload(office, "/sketches/SK-3?issued=2027-01-02&approved=true").status() == 400
   })
 }

@@ -1,7 +1,7 @@
 // Short ways to write issues in tests. Each is dated by its day in January 2027.
 import time { Date }
 import ./code { Code }
-import ./issue { Content, Issue, Sheet }
+import ./issue { Content, Issue, Kind, Sheet, Sketch }
 
 pub fn code(text: Str) -> Code { Code.read(text) else panic("that isn't a code") }
 
@@ -18,13 +18,25 @@ fn approved(name: Str, day: Int, take content: Content) -> Issue {
   }
 }
 
-pub fn sheet(name: Str, day: Int, area: Str = "L1", replaces: [Str] = []) -> Issue {
-  approved(name, day, :sheet(Sheet {
-    area: code(area),
-    replaces: replaces.map(number => code(number)),
-  }))
+fn codes(texts: [Str]) -> List<Code> { texts.map(text => code(text)) }
+
+pub fn sheet(
+  name: Str,
+  day: Int,
+  area: Str = "L1",
+  replaces: [Str] = [],
+  absorbs: [Str] = [],
+) -> Issue {
+  details = Sheet { area: code(area), replaces: codes(replaces), absorbs: codes(absorbs) }
+  approved(name, day, :sheet(details))
 }
 
-pub fn withdrawal(number: Str, day: Int) -> Issue { approved(number, day, :withdrawal) }
+pub fn sketch(name: Str, day: Int, amends: [Str]) -> Issue {
+  approved(name, day, :sketch(Sketch { amends: codes(amends) }))
+}
+
+pub fn withdrawal(number: Str, day: Int, kind: Kind = :sheet) -> Issue {
+  approved(number, day, :withdrawal(kind))
+}
 
 pub fn for_pricing(issue: Issue) -> Issue { Issue { ..issue, is_approved: false } }

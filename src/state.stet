@@ -21,11 +21,12 @@ pub data Upload { issue: Issue, title: Title, document: Document?, uploaded_at: 
 
 // An issue's place in issue order. Two uploads in one place would have to be ordered by arrival, so
 // each place takes only one.
-pub type Place = (Code, Date, Text, Text)
+pub type Place = (Text, Code, Date, Text, Text)
 
 pub fn place_of(issue: Issue) -> Place {
-  label = if issue.content is :withdrawal { "(withdrawn)" } else { label_text(issue) }
-  (issue.number, issue.issued, label, if issue.is_approved { "construction" } else { "pricing" })
+  label = if issue.content is :withdrawal(_) { "(withdrawn)" } else { label_text(issue) }
+  purpose = if issue.is_approved { "construction" } else { "pricing" }
+  (issue.kind().name, issue.number, issue.issued, label, purpose)
 }
 
 fn label_text(issue: Issue) -> Text { Text(issue.revision else return "") }

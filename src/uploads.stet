@@ -10,19 +10,21 @@ import server/saved_state { Tx }
 import server/verbs { Verbs }
 import ./access { Office }
 import ./code { Code }
-import ./issue { Content, Issue, Sheet }
+import ./issue { Content, Issue, Kind, Sheet, Sketch }
 import ./state { Document, State, Title, Upload, database, place_of }
 import ./views
 
 const max_file_bytes = 256 << 20
 
 pub fn add_routes(edit router: http.Router<Text>) {
-  router.with(
-    http.Options { max_body: max_file_bytes, stream_body: true, time_limit: 1h },
-    group => { group.write_stream("POST /sheets/:number", upload_sheet) },
-  )
+  with_file = http.Options { max_body: max_file_bytes, stream_body: true, time_limit: 1h }
+  router.with(with_file, group => {
+    group.write_stream("POST /sheets/:number", upload_sheet)
+    group.write_stream("POST /sketches/:number", upload_sketch)
+  })
 
   router.write("POST /sheets/:number/withdrawals", withdraw_sheet)
+  router.write("POST /sketches/:number/withdrawals", withdraw_sketch)
 }
 
 type Numbers = List<Code> where it.size <= 200
@@ -34,6 +36,7 @@ data SheetQuery is http.Query {
   title: Title = "",
   area: Code,
   replaces: Numbers = [],
+  absorbs: Numbers = [],
 }
 
 fn upload_sheet(
@@ -43,7 +46,7 @@ fn upload_sheet(
   number: Code,
   query: SheetQuery,
 ) {
-  check_query_names(request, ["area", "replaces"])
+  check_query_names(request, ["area", "replaces", "absorbs"])
   error.check(
     not query.replaces.has(number),
     "a sheet replaces its own earlier revisions without saying so",
@@ -54,25 +57,67 @@ fn upload_sheet(
     title: query.title,
     issued: query.issued,
     is_approved: query.approved,
-    content: :sheet(Sheet { area: query.area, replaces: as_set(query.replaces) }),
+    content: :sheet(Sheet {
+      area: query.area,
+      replaces: as_set(query.replaces),
+      absorbs: as_set(query.absorbs),
+    }),
   }
 
   receive(office, request, details, edit out)
 }
 
-data WithdrawalForm is Json { issued: Date, approved: Bool }
+data SketchQuery is http.Query {
+  issued: Date,
+  approved: Bool,
+  revision: Code?,
+  title: Title = "",
+  amends: Numbers = [],
+}
 
-fn withdraw_sheet(
+fn upload_sketch(
   office: Office,
+  edit out: http.Stream,
   request: Request,
   number: Code,
-  form: WithdrawalForm,
+  query: SketchQuery,
+) {
+  check_query_names(request, ["amends"])
+  error.check(not query.amends.is_empty(), "`amends` has to name a sheet")
+  details = Details {
+    number,
+    revision: query.revision,
+    title: query.title,
+    issued: query.issued,
+    is_approved: query.approved,
+    content: :sketch(Sketch { amends: as_set(query.amends) }),
+  }
+
+  receive(office, request, details, edit out)
+}
+
+data Withdrawal is Json { issued: Date, approved: Bool }
+
+fn withdraw_sheet(office: Office, request: Request, number: Code, form: Withdrawal) -> Response {
+  withdraw(office, request, :sheet, number, form)
+}
+
+fn withdraw_sketch(office: Office, request: Request, number: Code, form: Withdrawal) -> Response {
+  withdraw(office, request, :sketch, number, form)
+}
+
+fn withdraw(
+  office: Office,
+  request: Request,
+  kind: Kind,
+  number: Code,
+  form: Withdrawal,
 ) -> Response {
   details = Details {
     number,
     issued: form.issued,
     is_approved: form.approved,
-    content: :withdrawal,
+    content: :withdrawal(kind),
   }
 
   database.write(request, office, (state, tx) => {

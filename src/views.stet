@@ -2,12 +2,13 @@
 import json { Json }
 import time { Date }
 import ./code { Code }
-import ./issue { Issue }
+import ./issue { Issue, Kind }
 import ./register { CurrentSheet }
 import ./state { State, Upload }
 
 pub data IssueView is Json {
   id: Text,
+  kind: Kind,
   number: Code,
   revision: Code?,
   title: Text,
@@ -16,6 +17,8 @@ pub data IssueView is Json {
   withdrawal: Bool? = none,
   area: Code? = none,
   replaces: List<Code>? = none,
+  absorbs: List<Code>? = none,
+  amends: List<Code>? = none,
   sha256: Text?,
   uploaded_at: Moment,
 }
@@ -24,6 +27,7 @@ pub fn of_upload(upload: Upload) -> IssueView {
   issue = upload.issue
   common = IssueView {
     id: issue.id,
+    kind: issue.kind(),
     number: issue.number,
     revision: issue.revision,
     title: upload.title,
@@ -34,20 +38,33 @@ pub fn of_upload(upload: Upload) -> IssueView {
   }
 
   match issue.content {
-    :sheet(sheet) => IssueView { ..common, area: sheet.area, replaces: sheet.replaces }
-    :withdrawal => IssueView { ..common, withdrawal: true }
+    :sheet(sheet) => IssueView {
+      ..common,
+      area: sheet.area,
+      replaces: sheet.replaces,
+      absorbs: sheet.absorbs,
+    }
+    :sketch(sketch) => IssueView { ..common, amends: sketch.amends }
+    :withdrawal(_) => IssueView { ..common, withdrawal: true }
   }
 }
 
 pub fn of_issue(state: State, issue: Issue) -> IssueView { of_upload(state.upload(issue.id)) }
 
-pub data SheetView is Json { sheet: IssueView }
+pub fn of_issues(state: State, issues: [Issue]) -> List<IssueView> {
+  issues.map(issue => of_issue(state, issue))
+}
+
+pub data SheetView is Json { sheet: IssueView, sketches: List<IssueView> }
 pub data SetView is Json { area: Code, sheets: List<SheetView> }
 
 pub fn of_set(state: State, area: Code, set: [CurrentSheet]) -> SetView {
-  sheets = set
-    .filter(current => current.sheet.is_in(area))
-    .map(current => { SheetView { sheet: of_issue(state, current.sheet) } })
+  sheets = set.filter(current => current.sheet.is_in(area)).map(current => {
+    SheetView {
+      sheet: of_issue(state, current.sheet),
+      sketches: of_issues(state, current.sketches),
+    }
+  })
 
   SetView { area, sheets }
 }
