@@ -38,6 +38,10 @@ pub fn Issue.replaces(self, number: Code) -> Bool {
   @content is :sheet(sheet) and sheet.replaces.has(number)
 }
 
+pub fn Issue.amends(self) -> [Code] {
+  if @content is :sketch(sketch) { sketch.amends } else { [] }
+}
+
 // A revision can't have absorbed a sketch that was issued after it, whatever it lists.
 pub fn Issue.absorbs(self, sketch: Issue) -> Bool {
   @content is :sheet(sheet) and sheet.absorbs.has(sketch.number) and @issued >= sketch.issued

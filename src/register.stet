@@ -1,7 +1,7 @@
 // Works out the current set from everything that has been issued. Nothing here depends on the order
 // of the issues that it's given.
 import ./code { Code }
-import ./issue { Issue, Sketch }
+import ./issue { Issue }
 
 // The approved issues, filed under each number that they have or replace. Leaving the others out
 // here is what keeps a pricing issue from having any effect.
@@ -32,10 +32,54 @@ fn Register.has_absorbed(self, number: Code, sketch: Issue) -> Bool {
   @history(number).any(revision => revision.number == number and revision.absorbs(sketch))
 }
 
+// Whether `part` takes over from the sheet `number` before that has absorbed the sketch.
+fn Register.passes_on(self, number: Code, sketch: Issue, part: Issue) -> Bool {
+  part.replaces(number) and not @history(number).any(revision => {
+    revision.number == number and revision.absorbs(sketch) and revision.issued < part.issued
+  })
+}
+
+// Whether the sheet `number` was reissued at or after its split, and before the sketch. The sketch
+// then means the new sheet of that number, and not the whole that was split.
+fn Register.is_reissued_between(self, number: Code, part: Issue, sketch: Issue) -> Bool {
+  @history(number).any(revision => {
+    revision.number == number
+      and revision.content is :sheet(_)
+      and part.issued <= revision.issued < sketch.issued
+  })
+}
+
+// The revisions that took over this sketch from a sheet that they replaced, through any number of
+// splits. Nothing says which part of a split a sketch touches, so each gets it.
+fn Register.heirs(self, sketch: Issue) -> List<Issue> {
+  var heirs = List<Issue>()
+  for number in sketch.amends() {
+    for part in @history(number) {
+      if @passes_on(number, sketch, part) and not @is_reissued_between(number, part, sketch) {
+        heirs.push_unique(part)
+      }
+    }
+  }
+
+  var next = 0
+  while next < heirs.size {
+    heir = heirs[next]
+    for part in @history(heir.number) {
+      if part.issued > heir.issued and @passes_on(heir.number, sketch, part) {
+        heirs.push_unique(part)
+      }
+    }
+
+    next += 1
+  }
+
+  heirs
+}
+
 // The numbers of the sheets that still need this sketch.
 fn Register.amended_by(self, sketch: Issue) -> List<Code> {
-  :sketch(Sketch { amends }) = sketch.content else return []
-  amends.filter(number => not @has_absorbed(number, sketch))
+  numbers = sketch.amends() + @heirs(sketch).map(heir => heir.number)
+  numbers.filter(number => not @has_absorbed(number, sketch))
 }
 
 fn Register.sketches_by_sheet(self) -> Map<Code, List<Issue>> {

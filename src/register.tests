@@ -1,3 +1,4 @@
+import random
 import ./samples { for_pricing, sheet, sketch, withdrawal }
 
 fn describe(issues: [Issue]) -> Text {
@@ -97,4 +98,147 @@ test "a pricing issue neither adds a sketch nor takes one away" {
 test "a sketch and a sheet may share a number" {
   expect set_of([sheet("1/A", 1), sketch("1/B", 2, ["1"])]) == "1/A + 1/B"
   expect set_of([sheet("1/A", 1), withdrawal("1", 2, :sketch)]) == "1/A"
+}
+
+test "each part of a split takes the old sheet's sketches, unless it absorbs them" {
+  split = [
+    sheet("E-1", 1),
+    sketch("SK-1", 2, ["E-1"]),
+    sheet("E-1A", 3, replaces: ["E-1"]),
+    sheet("E-1B", 3, replaces: ["E-1"], absorbs: ["SK-1"]),
+  ]
+  expect set_of(split) == "E-1A + SK-1, E-1B"
+  expect set_of(split + [sheet("E-2", 4, replaces: ["E-1A"]), sheet("E-3", 4, replaces: ["E-1B"])])
+    == "E-2 + SK-1, E-3"
+}
+
+test "a sketch that was absorbed before a split doesn't come back" {
+  absorbed = [sketch("SK-1", 1, ["E-1"]), sheet("E-1", 2, absorbs: ["SK-1"])]
+  expect set_of(absorbed + [sheet("E-2", 3, replaces: ["E-1"])]) == "E-2"
+  expect set_of(absorbed + [sheet("E-2", 2, replaces: ["E-1"])]) == "E-1, E-2 + SK-1"
+}
+
+test "a late sketch that names a split sheet goes to its parts, unless one kept the number" {
+  late = [sheet("E-1/A", 1), sheet("E-2", 2, replaces: ["E-1"]), sketch("SK-1", 3, ["E-1"])]
+  expect set_of(late) == "E-2 + SK-1"
+  expect set_of(late + [sheet("E-1/B", 2)]) == "E-1/B + SK-1, E-2"
+}
+
+test "a sheet that's renumbered and then renumbered back keeps its sketch" {
+  expect set_of([
+    sketch("SK-1", 1, ["E-1"]),
+    sheet("E-2", 2, replaces: ["E-1"]),
+    sheet("E-1", 3, replaces: ["E-2"]),
+  ]) == "E-1 + SK-1"
+}
+
+// ## A model: a clerk who takes the issues a day at a time
+
+// There are few values, so that the issues often tie and refer to each other.
+type Number = Int where 1 <= it <= 3
+type Day = Int where 1 <= it <= 5
+type Label = Int where 9 <= it <= 10
+type Purpose = Int where 0 <= it <= 4  // Only 4 is for pricing.
+
+type Act =
+  | draw_sheet(replaces: List<Number>, absorbs: List<Number>)
+  | draw_sketch(amends: List<Number>)
+  | withdraw_sheet
+  | withdraw_sketch
+
+data Slip { number: Number, day: Day, label: Label, purpose: Purpose, act: Act }
+
+fn Slip.name(self) -> Text { "{@number}/{@label}" }
+
+fn Slip.issue(self) -> Issue {
+  issue = match @act {
+    :draw_sheet(replaces, absorbs) => {
+      (old_sheets, sketches) = (replaces.map(n => "{n}"), absorbs.map(n => "{n}"))
+      sheet(@name(), @day, replaces: old_sheets.map(n => n[..]), absorbs: sketches.map(n => n[..]))
+    }
+    :draw_sketch(amends) => {
+      sheets = amends.map(n => "{n}")
+      sketch(@name(), @day, sheets.map(n => n[..]))
+    }
+    :withdraw_sheet => withdrawal("{@number}", @day)
+    :withdraw_sketch => withdrawal("{@number}", @day, :sketch)
+  }
+
+  Issue { ..issue, id: "{@name()} of day {@day}", is_approved: @purpose != 4 }
+}
+
+// Leaves out what the server would refuse: a second upload in one place, and a sheet that lists
+// itself in `replaces`.
+fn accepted(slips: [Slip]) -> List<Slip> {
+  var kept = List<Slip>(), places = Set<(Number, Day, Label, Bool, Bool)>()
+  for slip in slips {
+    if slip.act is :draw_sheet(replaces, _) and replaces.has(slip.number) { continue }
+    place = (slip.number, slip.day, slip.label, slip.purpose == 4, slip.act is :draw_sheet(_, _))
+    if places.has(place) { continue }
+    places.add(place)
+    kept.push(slip)
+  }
+
+  kept
+}
+
+// Follows one sketch through the days, and returns the sheets that it's pinned to at the end.
+fn pinned_to(slips: [Slip], note: Slip) -> Set<Number> {
+  :draw_sketch(named) = note.act else panic("that isn't a sketch")
+  var inherited = Set<Number>(), absorbed = Set<Number>()
+  for day in 1..=5 {
+    (had_inherited, had_absorbed) = (copy inherited, copy absorbed)
+    for slip in slips.filter(slip => slip.day == day) {
+      :draw_sheet(replaces, absorbs) = slip.act else continue
+      if absorbs.has(note.number) and day >= note.day { absorbed.add(slip.number) }
+      for whole in replaces {
+        means_new_sheet = slips.any(other => {
+          other.number == whole and other.act is :draw_sheet(_, _) and day <= other.day < note.day
+        })
+
+        is_pinned = had_inherited.has(whole) or (named.has(whole) and not means_new_sheet)
+        if is_pinned and not had_absorbed.has(whole) { inherited.add(slip.number) }
+      }
+    }
+  }
+
+  Set.of(named).union(inherited).difference(absorbed)
+}
+
+fn clerks_set(delivered: [Slip]) -> Text {
+  slips = delivered.filter(slip => slip.purpose != 4).sorted_by(slip => slip.label)
+  var sheets = Map<Number, Slip>(), sketches = Map<Number, Slip>()
+  for day in 1..=5 {
+    today = slips.filter(slip => slip.day == day)
+    for slip in today {
+      if slip.act is :draw_sheet(replaces, _) {
+        sheets.retain((number, _) => not replaces.has(number))
+      }
+    }
+
+    for slip in today {
+      if slip.act is :draw_sheet(_, _) { sheets[slip.number] = slip }
+      if slip.act is :draw_sketch(_) { sketches[slip.number] = slip }
+    }
+
+    for slip in today {
+      if slip.act is :withdraw_sheet { _ = sheets.swap_remove(slip.number) }
+      if slip.act is :withdraw_sketch { _ = sketches.swap_remove(slip.number) }
+    }
+  }
+
+  notes = sketches.values().sorted_by(note => (note.day, note.number))
+  lines = sheets.values().sorted_by(slip => slip.number).map(slip => {
+    pinned = notes.filter(note => pinned_to(slips, note).has(slip.number))
+    ([slip] + pinned).map(listed => listed.issue().id).join(" + ")
+  })
+
+  lines.join(", ")
+}
+
+test "the set agrees with the clerk's, in any order of upload" (delivered: List<Slip>, seed: u64) {
+  slips = accepted(delivered)
+  var issues = slips.map(slip => slip.issue()), rng = random.new(seed)
+  rng.shuffle(edit issues)
+  expect set_of(issues) == clerks_set(slips)
 }
