@@ -13,6 +13,7 @@ import server/saved_state
 import ./access { Role }
 import ./accounts
 import ./areas
+import ./history
 import ./state { database }
 import ./uploads
 
@@ -22,6 +23,7 @@ fn add_routes(edit router: http.Router<Text>) {
   accounts.add_routes(edit router)
   areas.add_routes(edit router)
   uploads.add_routes(edit router)
+  history.add_routes(edit router)
   router.health("/healthz", () => true)
 }
 

@@ -188,3 +188,29 @@ test "a sheet is listed with the sketches that it hasn't absorbed" with scenario
     expect upload(office, "/sketches/SK-3?issued=2027-01-02&approved=true").status() == 400
   })
 }
+
+test "the office sees each sheet's history, and can take back a mistake" with scenarios {
+  with_server(() => {
+    office = open_job()
+    mistake = add_sheet(office, "E-1", "B", 9, "&replaces=E-2")
+    for number in ["E-1", "E-2"] { _ = add_sheet(office, number, "A", 2) }
+    history = office.get("/sheets/e-1")
+    expect names_at(history, "issues") == ["E-1/A", "E-1/B"]
+    expect history.text_at("issues.0.status") == "superseded"
+    expect office.get("/sketches/E-1").status() == 404
+
+    expect office.delete("/issues/{mistake}").status() == 204
+    expect describe_set(office.get("/areas/L1/set")) == "E-1/A, E-2/A"
+    _ = add_sheet(office, "E-1", "B", 9)
+    expect describe_set(office.get("/areas/L1/set")) == "E-1/B, E-2/A"
+
+    page = office.get("/issues?limit=3")
+    expect page.text_at("issues.0.status") == "void"
+    expect names_at(office.get("/issues?from={page.text_at("next")}"), "issues") == ["E-1/B"]
+
+    file = office.get("/issues/{mistake}/file")
+    expect file.body == pdf("E-1/B") and file.contains("E-1_B_2027-01-09.pdf")
+    expect hire("fay", "foreman").get("/issues/{mistake}/file").status() == 403
+    expect hire("sam", "supervisor").delete("/issues/{mistake}").status() == 403
+  })
+}

@@ -76,10 +76,14 @@ fn Register.heirs(self, sketch: Issue) -> List<Issue> {
   heirs
 }
 
-// The numbers of the sheets that still need this sketch.
+// The numbers of the sheets that this sketch names or has passed to.
+fn Register.reach(self, sketch: Issue) -> List<Code> {
+  sketch.amends() + @heirs(sketch).map(heir => heir.number)
+}
+
+// Those of them that still need it.
 fn Register.amended_by(self, sketch: Issue) -> List<Code> {
-  numbers = sketch.amends() + @heirs(sketch).map(heir => heir.number)
-  numbers.filter(number => not @has_absorbed(number, sketch))
+  @reach(sketch).filter(number => not @has_absorbed(number, sketch))
 }
 
 fn Register.sketches_by_sheet(self) -> Map<Code, List<Issue>> {
@@ -104,4 +108,50 @@ pub fn Register.current_set(self) -> List<CurrentSheet> {
     sketches = sketches_by_sheet.get(sheet.number) else []
     CurrentSheet { sheet, sketches: sketches.sorted_by(sketch => (sketch.issued, sketch.number)) }
   })
+}
+
+// What has become of an issue. A sketch has `no_sheet` if a sheet that it names hasn't arrived, or
+// if they've all been withdrawn. A withdrawal is a `notice`.
+pub type Status =
+  | current
+  | superseded
+  | replaced
+  | withdrawn
+  | absorbed
+  | no_sheet
+  | notice
+  | pricing_only
+  | void
+
+pub fn Register.status(self, issue: Issue) -> Status {
+  if not issue.is_approved { return :pricing_only }
+  if issue.content is :withdrawal(_) { return :notice }
+
+  endings = @history(issue.number).filter(other => other.ends(issue))
+  if endings.max_by(other => (other.issued, Int(ending(other, issue)))) is some(last) {
+    return ending(last, issue)
+  }
+
+  if issue.content is :sheet(_) { :current } else { @sketch_status(issue) }
+}
+
+fn ending(other: Issue, drawing: Issue) -> Status {
+  if other.content is :withdrawal(_) { return :withdrawn }
+  if other.number == drawing.number { :superseded } else { :replaced }
+}
+
+// For a sketch that's neither superseded nor withdrawn.
+fn Register.sketch_status(self, sketch: Issue) -> Status {
+  needing = @amended_by(sketch)
+  if needing.any(number => @revisions(number).any(sheet => not @has_ended(sheet))) {
+    return :current
+  }
+
+  is_waiting = needing.any(number => @history(number).all(other => other.kind() is :sketch))
+  is_absorbed = @reach(sketch).any(number => @has_absorbed(number, sketch))
+  if is_absorbed and not is_waiting { :absorbed } else { :no_sheet }
+}
+
+fn Register.revisions(self, number: Code) -> List<Issue> {
+  @history(number).filter(issue => issue.number == number and issue.content is :sheet(_))
 }

@@ -132,6 +132,29 @@ test "a sheet that's renumbered and then renumbered back keeps its sketch" {
   ]) == "E-1 + SK-1"
 }
 
+fn statuses(issues: [Issue]) -> List<Status> {
+  register = Register.new(issues)
+  issues.map(issue => register.status(issue))
+}
+
+test "a sheet's status is the last thing that happened to it" {
+  revised = [sheet("E-1/A", 1), sheet("E-1/B", 2)]
+  expect statuses(revised + [for_pricing(sheet("E-1/C", 3))])
+    == [:superseded, :current, :pricing_only]
+  expect statuses(revised + [sheet("E-2", 3, replaces: ["E-1"])])
+    == [:replaced, :replaced, :current]
+  expect statuses(revised + [withdrawal("E-1", 2)]) == [:withdrawn, :withdrawn, :notice]
+}
+
+test "a sketch that isn't listed says why" {
+  note = sketch("SK-1", 1, ["E-1"])
+  expect statuses([note]) == [:no_sheet]
+  expect statuses([note, sheet("E-1", 1), withdrawal("E-1", 2)])[0] == :no_sheet
+  expect statuses([note, sheet("E-2", 2, replaces: ["E-1"], absorbs: ["SK-1"])])[0] == :absorbed
+  expect statuses([sketch("SK-1", 1, ["E-1", "E-2"]), sheet("E-1", 2, absorbs: ["SK-1"])])[0]
+    == :no_sheet
+}
+
 // ## A model: a clerk who takes the issues a day at a time
 
 // There are few values, so that the issues often tie and refer to each other.
@@ -241,4 +264,13 @@ test "the set agrees with the clerk's, in any order of upload" (delivered: List<
   var issues = slips.map(slip => slip.issue()), rng = random.new(seed)
   rng.shuffle(edit issues)
   expect set_of(issues) == clerks_set(slips)
+}
+
+test "an issue's status is current just when it's in the set" (delivered: List<Slip>) {
+  issues = accepted(delivered).map(slip => slip.issue())
+  register = Register.new(issues)
+  listed = register.current_set().flat_map(current => [current.sheet] + current.sketches)
+  for issue in issues {
+    expect (register.status(issue) == :current) == listed.has(issue)
+  }
 }

@@ -16,8 +16,15 @@ pub type Title = Text where it.char_count() <= 200
 
 pub data Document { file: attachments.File, media_type: Text }
 
-// An issue as the office recorded it. A withdrawal has no document.
-pub data Upload { issue: Issue, title: Title, document: Document?, uploaded_at: Moment }
+// An issue as the office recorded it. A withdrawal has no document. A void upload was a
+// mistake, and counts as never having been issued.
+pub data Upload {
+  issue: Issue,
+  title: Title,
+  document: Document?,
+  uploaded_at: Moment,
+  is_void: Bool = false,
+}
 
 // An issue's place in issue order. Two uploads in one place would have to be ordered by arrival, so
 // each place takes only one.
@@ -31,10 +38,13 @@ pub fn place_of(issue: Issue) -> Place {
 
 fn label_text(issue: Issue) -> Text { Text(issue.revision else return "") }
 
-pub data UploadIndexes { place: store.Index<Place> }
+pub data UploadIndexes { place: store.Index<Place>, number: store.Index<(Text, Code)> }
 
 pub UploadIndexes is store.Indexes<Text, Upload> {
-  fn add_keys(edit self, _id: Text, upload: Upload) { @place.add_unique(place_of(upload.issue)) }
+  fn add_keys(edit self, _id: Text, upload: Upload) {
+    @number.add((upload.issue.kind().name, upload.issue.number))
+    if not upload.is_void { @place.add_unique(place_of(upload.issue)) }
+  }
 }
 
 pub type State {
@@ -48,7 +58,13 @@ pub const database = saved_state.Database<State>.new()
 
 // The set is worked out from the uploads each time that it's wanted, so it can't be stale.
 pub fn State.register(self) -> Register {
-  Register.new(@uploads.all().map(row => row.value().issue))
+  var issues = List<Issue>()
+  for row in @uploads.all() {
+    upload = row.value()
+    if not upload.is_void { issues.push(upload.issue) }
+  }
+
+  Register.new(issues)
 }
 
 // For an id that came from this State. Uploads are never removed.
@@ -71,7 +87,11 @@ pub State is saved_state.Stored {
     by_office = uploads.all_changes(before.uploads, (_, _, _) => is_office)
     tx.guard_rule("only the office changes the drawings", by_office)
 
-    uploads_stay = uploads.all_old_rows(before.uploads, _ => false)
-    tx.guard_rule("an upload is never altered or removed", uploads_stay)
+    uploads_stay = uploads.all_changes(before.uploads, (_, earlier, upload) => {
+      first = earlier else return true
+      upload is some(kept) and kept.is_void and kept == Upload { ..first, is_void: true }
+    })
+
+    tx.guard_rule("an upload may be voided, but never altered or removed", uploads_stay)
   }
 }

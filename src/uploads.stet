@@ -195,7 +195,7 @@ fn record(edit state: State, edit tx: Tx, details: Details, document: Document?)
       and earlier.document?.file.sha256 == document?.file.sha256
     if is_same { return http.json_of(200, views.of_upload(earlier)) }
     fail error.conflict(
-      "a different upload has this number, date and revision, so give this one its own revision",
+      "a different upload has this number, date and revision, so void that one or change the revision",
       code: "revision_taken",
     )
   }

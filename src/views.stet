@@ -3,7 +3,7 @@ import json { Json }
 import time { Date }
 import ./code { Code }
 import ./issue { Issue, Kind }
-import ./register { CurrentSheet }
+import ./register { CurrentSheet, Register, Status }
 import ./state { State, Upload }
 
 pub data IssueView is Json {
@@ -21,6 +21,7 @@ pub data IssueView is Json {
   amends: List<Code>? = none,
   sha256: Text?,
   uploaded_at: Moment,
+  status: Status? = none,
 }
 
 pub fn of_upload(upload: Upload) -> IssueView {
@@ -47,6 +48,11 @@ pub fn of_upload(upload: Upload) -> IssueView {
     :sketch(sketch) => IssueView { ..common, amends: sketch.amends }
     :withdrawal(_) => IssueView { ..common, withdrawal: true }
   }
+}
+
+pub fn with_status(register: Register, upload: Upload) -> IssueView {
+  status: Status = if upload.is_void { :void } else { register.status(upload.issue) }
+  IssueView { ..of_upload(upload), status }
 }
 
 pub fn of_issue(state: State, issue: Issue) -> IssueView { of_upload(state.upload(issue.id)) }

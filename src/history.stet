@@ -1,0 +1,88 @@
+// Everything that has been uploaded, and what has become of it.
+import error
+import json { Json }
+import server/attachments
+import server/http { Request, Response }
+import server/verbs { Verbs }
+import ./access { Office, Supervisor }
+import ./code { Code }
+import ./issue { Kind, label_order }
+import ./state { Upload, database }
+import ./views { IssueView }
+
+pub fn add_routes(edit router: http.Router<Text>) {
+  router.read("GET /issues", list)
+  router.read("GET /sheets/:number", sheet_history)
+  router.read("GET /sketches/:number", sketch_history)
+  router.stream("GET /issues/:id/file", download)
+  router.write("DELETE /issues/:id", void)
+}
+
+type PageSize = Int where 1 <= it <= 1_000
+data Wanted is http.Query { from: Text = "", limit: PageSize = 200 }
+
+data IssueList is Json { issues: List<IssueView>, next: Text? = none }
+
+// In upload order.
+fn list(_: Supervisor, request: Request, wanted: Wanted) -> IssueList {
+  database.read(request, state => {
+    register = state.register()
+    page = state.uploads.all()
+      .page(wanted.from, wanted.limit, (_, upload) => { views.with_status(register, upload) })
+
+    IssueList { issues: page.items, next: page.next }
+  })
+}
+
+fn sheet_history(_: Supervisor, request: Request, number: Code) -> IssueList {
+  history(request, :sheet, number)
+}
+
+fn sketch_history(_: Supervisor, request: Request, number: Code) -> IssueList {
+  history(request, :sketch, number)
+}
+
+// In issue order.
+fn history(request: Request, kind: Kind, number: Code) -> IssueList {
+  database.read(request, state => {
+    var uploads = state.uploads.all_with_key(it => it.number, (kind.name, number)).values()
+    if uploads.is_empty() { fail error.not_found() }
+    uploads.sort_by(upload => {
+      issue = upload.issue
+      (issue.issued, issue.content is :withdrawal(_), label_order(issue.revision))
+    })
+
+    register = state.register()
+    IssueList { issues: uploads.map(upload => views.with_status(register, upload)) }
+  })
+}
+
+// Any file, current or not. It isn't recorded against a crew, so foremen can't use this.
+fn download(_: Supervisor, edit out: http.Stream, request: Request, id: Str) {
+  upload = database.read(request, state => error.found(state.uploads.get(id)))
+  send_file(request, upload, edit out)
+}
+
+pub fn send_file(request: Request, upload: Upload, edit out: http.Stream) {
+  document = error.found(upload.document)
+  issue = upload.issue
+  revision = if issue.revision is some(label) { "_{label}" } else { "" }
+  extension = document.media_type.cut('/').1 else panic("a media type has a slash")
+  name = "{issue.number}{revision}_{issue.issued}.{extension}"
+  attachments.send(
+    request,
+    database.upload_folder(),
+    document.file,
+    document.media_type,
+    name,
+    edit out,
+  )
+}
+
+// Takes back an upload that was a mistake. Its row stays, since a crew may have downloaded it.
+fn void(office: Office, request: Request, id: Str) -> Response {
+  database.write(request, office, (state, _) => {
+    if not state.uploads.update(id, upload => { upload.is_void = true }) { fail error.not_found() }
+    http.empty(204)
+  })
+}
