@@ -1,6 +1,9 @@
 // Who may do what. Each role may also do all that the roles before it may.
+import error
 import server/http
 import server/verbs
+import ./code { Code }
+import ./state { Crew, State }
 
 // `rank` is saved with each account, so the numbers mustn't change.
 pub table Role | rank: Int {
@@ -16,4 +19,15 @@ pub type Office = http.Staff<Text>
 
 pub fn Role.of_rank(rank: Int) -> Role {
   Role.all.first_where(role => role.rank == rank) else panic("every account is given a Role's rank")
+}
+
+pub fn may_act_for(person_id: Str, rank: Int, crew: Crew) -> Bool {
+  rank >= Role.supervisor.rank or person_id == crew.foreman_id
+}
+
+// Another foreman's crew gets 404, as if it didn't exist.
+pub fn crew(state: State, caller: http.SignedIn<Text>, name: Code) -> Crew {
+  found = error.found(state.crews.get(name))
+  if not may_act_for(caller.id, caller.role, found) { fail error.not_found() }
+  found
 }

@@ -48,6 +48,12 @@ fn add(office: Office, request: Request, new: NewPerson) -> Response {
   password = members.hash_password(new.password, database)
   database.write(request, office, (_, tx) => {
     member = members.add_account(edit tx, new.name, password, database)
+
+    // The office vouches for the name. One that's an email address couldn't be looked up otherwise.
+    if member.unconfirmed {
+      members.confirm_address(edit tx, member.id, member.name, members.as_staff(office), database)
+    }
+
     members.set_role(edit tx, member.id, new.role.rank, members.as_staff(office), database)
     Created(Person { id: member.id, name: member.name, role: new.role }).respond()
   })

@@ -13,6 +13,7 @@ import server/saved_state
 import ./access { Role }
 import ./accounts
 import ./areas
+import ./crews
 import ./history
 import ./state { database }
 import ./uploads
@@ -24,6 +25,7 @@ fn add_routes(edit router: http.Router<Text>) {
   areas.add_routes(edit router)
   uploads.add_routes(edit router)
   history.add_routes(edit router)
+  crews.add_routes(edit router)
   router.health("/healthz", () => true)
 }
 
@@ -38,7 +40,7 @@ fn main() {
   http_config = http.Config {
     max_body: 65_536,
     staff_role: Role.office.rank,
-    logged_params: ["area", "id"],
+    logged_params: ["area", "crew", "id", "number"],
   }
 
   // Check the settings first, since opening the data may upgrade it, and that can't be undone.

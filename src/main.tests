@@ -214,3 +214,34 @@ test "the office sees each sheet's history, and can take back a mistake" with sc
     expect hire("sam", "supervisor").delete("/issues/{mistake}").status() == 403
   })
 }
+
+fn put_crew(by: TestClient, crew: Str, area: Str, foreman: Str) -> Reply {
+  by.put("/crews/{crew}", json.object().put("area", area).put("foreman", foreman).finish())
+}
+
+// Returns the foreman of a new crew.
+fn add_crew(office: TestClient, crew: Str, area: Str, foreman: Str) -> TestClient {
+  client = hire(foreman, "foreman")
+  expect put_crew(office, crew, area, foreman).status() == 200
+  client
+}
+
+test "a foreman sees their own crew and its area's set" with scenarios {
+  with_server(() => {
+    office = open_job()
+    (fay, gus) =
+      (add_crew(office, "RED", "L1", "fay"), add_crew(office, "BLUE", "L2", "gus@example.com"))
+    _ = add_sheet(office, "E-1", "A", 2)
+    expect fay.get("/crews").json_at("crews") == `[{"crew":"RED","area":"L1","foreman":"fay"}]`
+    expect office.get("/crews").int_at("crews.size") == 2
+    expect describe_set(fay.get("/crews/red/set")) == "E-1/A"
+    expect describe_set(gus.get("/crews/BLUE/set")) == ""
+    expect gus.get("/crews/RED/set").status() == 404
+
+    expect put_crew(gus, "RED", "L1", "gus@example.com").status() == 403
+    expect put_crew(office, "RED", "L9", "fay").status() == 400
+    expect put_crew(office, "RED", "L1", "nobody").status() == 400
+    expect put_crew(office, "RED", "L1", "gus@example.com").status() == 200
+    expect fay.get("/crews/RED/set").status() == 404
+  })
+}

@@ -47,9 +47,12 @@ pub UploadIndexes is store.Indexes<Text, Upload> {
   }
 }
 
+pub data Crew { area: Code, foreman_id: Text }
+
 pub type State {
   pub areas: store.Table<Code, Area> = store.Table(),
   pub uploads: store.Table<Text, Upload, store.InMemory, UploadIndexes> = store.Table(),  // by id
+  pub crews: store.Table<Code, Crew> = store.Table(),
 }
 
 pub State is store.Tables
@@ -78,7 +81,7 @@ pub State is saved_state.Stored {
 
   fn rules(before: State, after: State, edit tx: Tx) {
     // A new table won't compile until it's listed here.
-    State { areas, uploads } = after
+    State { areas, uploads, crews } = after
     is_office = tx.role >= Role.office.rank
 
     areas_stay = areas.all_changes(before.areas, (_, _, area) => is_office and area is not none)
@@ -93,5 +96,8 @@ pub State is saved_state.Stored {
     })
 
     tx.guard_rule("an upload may be voided, but never altered or removed", uploads_stay)
+
+    by_supervisor = crews.all_changes(before.crews, (_, _, _) => tx.role >= Role.supervisor.rank)
+    tx.guard_rule("a foreman can't change a crew", by_supervisor)
   }
 }
