@@ -12,6 +12,7 @@ import ./views { SetView }
 pub fn add_routes(edit router: http.Router<Text>) {
   router.read("GET /crews", list)
   router.write("PUT /crews/:crew", save)
+  router.write("DELETE /crews/:crew", remove)
   router.read("GET /crews/:crew/set", show_set)
 }
 
@@ -46,6 +47,18 @@ fn save(supervisor: Supervisor, request: Request, crew: Code, form: CrewForm) ->
     saved = Crew { area: form.area, foreman_id: foreman.id }
     state.crews.put(crew, saved)
     http.json_of(200, view(tx.members, crew, saved))
+  })
+}
+
+fn remove(supervisor: Supervisor, request: Request, crew: Code) -> Response {
+  database.write(request, supervisor.caller, (state, _) => {
+    if not state.crews.has(crew) { fail error.not_found() }
+    if state.downloads.count_under(crew) > 0 {
+      fail error.conflict("this crew's paper has to be discarded first", code: "holds_paper")
+    }
+
+    state.crews.remove(crew)
+    http.empty(204)
   })
 }
 

@@ -14,6 +14,7 @@ import ./access { Role }
 import ./accounts
 import ./areas
 import ./crews
+import ./downloads
 import ./history
 import ./state { database }
 import ./uploads
@@ -26,6 +27,7 @@ fn add_routes(edit router: http.Router<Text>) {
   uploads.add_routes(edit router)
   history.add_routes(edit router)
   crews.add_routes(edit router)
+  downloads.add_routes(edit router)
   router.health("/healthz", () => true)
 }
 

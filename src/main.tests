@@ -245,3 +245,105 @@ test "a foreman sees their own crew and its area's set" with scenarios {
     expect fay.get("/crews/RED/set").status() == 404
   })
 }
+
+fn download(by: TestClient, crew: Str, id: Str) -> Reply { by.post("/crews/{crew}/paper/{id}", "") }
+
+fn outdated_crews(supervisor: TestClient) -> List<Text> {
+  reply = supervisor.get("/outdated")
+  List.filled_by(reply.int_at("crews.size"), at => reply.text_at("crews.{at}.crew"))
+}
+
+test "a crew is outdated from a new revision until it discards the old one" with scenarios {
+  with_server(() => {
+    (office, sam) = (open_job(), hire("sam", "supervisor"))
+    (fay, gus) = (add_crew(office, "RED", "L1", "fay"), add_crew(office, "BLUE", "L1", "gus"))
+    first = add_sheet(office, "E-1", "A", 2)
+    expect download(fay, "RED", first).body == pdf("E-1/A")
+    expect outdated_crews(sam).is_empty()
+
+    second = add_sheet(office, "E-1", "B", 5)
+    expect download(gus, "BLUE", second).body == pdf("E-1/B")
+    expect outdated_crews(sam) == ["RED"]
+    report = fay.get("/crews/RED/paper")
+    expect report.json_at("outdated") == "true" and report.text_at("foreman") == "fay"
+    expect name_at(report, "obsolete.0.drawing") == "E-1/A"
+    expect report.text_at("obsolete.0.reason") == "superseded"
+    expect names_at(report, "to_download") == ["E-1/B"] and names_at(report, "holds") == ["E-1/A"]
+
+    expect download(fay, "RED", second).status() == 200
+    expect outdated_crews(sam) == ["RED"]
+    expect fay.delete("/crews/RED/paper/{first}").status() == 204
+    expect outdated_crews(sam).is_empty()
+
+    // An older revision that arrives late changes nothing.
+    _ = add_sheet(office, "E-1", "A1", 3)
+    expect outdated_crews(sam).is_empty()
+  })
+}
+
+test "a crew is outdated while it lacks a sketch, and again once that's absorbed" with scenarios {
+  with_server(() => {
+    office = open_job()
+    fay = add_crew(office, "RED", "L1", "fay")
+    expect download(fay, "RED", add_sheet(office, "E-1", "A", 2)).status() == 200
+    note = add_sketch(office, "SK-1", 3, "E-1")
+    expect names_at(office.get("/outdated"), "crews.0.missing_sketches.0.sketches") == ["SK-1/0"]
+    expect download(fay, "RED", note).body == pdf("SK-1")
+    expect outdated_crews(office).is_empty()
+
+    _ = add_sheet(office, "E-1", "B", 5, "&absorbs=SK-1")
+    expect office.get("/outdated").text_at("crews.0.obsolete.1.reason") == "absorbed"
+  })
+}
+
+test "a voided upload is obsolete paper, even once it's been uploaded again correctly"
+    with scenarios {
+  with_server(() => {
+    office = open_job()
+    fay = add_crew(office, "RED", "L1", "fay")
+    mistake = add_sheet(office, "E-1", "A", 2)
+    expect download(fay, "RED", mistake).status() == 200
+    expect office.delete("/issues/{mistake}").status() == 204
+    _ = add_sheet(office, "E-1", "A", 2)
+    expect fay.get("/crews/RED/paper").text_at("obsolete.0.reason") == "void"
+    expect download(fay, "RED", mistake).status() == 409
+  })
+}
+
+test "a foreman gets only current drawings, and only for their own crew" with scenarios {
+  with_server(() => {
+    office = open_job()
+    (fay, gus) = (add_crew(office, "RED", "L1", "fay"), add_crew(office, "BLUE", "L2", "gus"))
+    (first, second) = (add_sheet(office, "E-1", "A", 2), add_sheet(office, "E-1", "B", 5))
+    pricing = upload(office, "/sheets/E-2?issued=2027-01-20&area=L1&approved=false").text_at("id")
+    expect download(fay, "RED", first).status() == 409
+    expect download(fay, "RED", pricing).status() == 409
+    expect download(fay, "RED", "nothing").status() == 404
+    expect download(gus, "BLUE", second).status() == 409
+    expect download(gus, "RED", second).status() == 404
+    expect fay.get("/crews/RED/paper").int_at("holds.size") == 0
+
+    expect download(fay, "RED", second).status() == 200
+    expect gus.delete("/crews/RED/paper/{second}").status() == 404
+    expect gus.get("/crews/RED/paper").status() == 404 and gus.get("/outdated").status() == 403
+  })
+}
+
+test "paper stays with a crew that moves or loses its foreman" with scenarios {
+  with_server(() => {
+    office = open_job()
+    fay = add_crew(office, "RED", "L1", "fay")
+    first = add_sheet(office, "E-1", "A", 2)
+    expect download(fay, "RED", first).status() == 200
+    expect put_crew(office, "RED", "L2", "fay").status() == 200
+    expect office.delete("/people/{office.get("/people").text_at("people.2.id")}").status() == 204
+    expect office.get("/crews").json_at("crews.0.foreman") == "null"
+    expect outdated_crews(office).is_empty()
+
+    _ = add_sheet(office, "E-1", "B", 5)
+    expect outdated_crews(office) == ["RED"]
+    expect office.delete("/crews/RED").status() == 409
+    expect office.delete("/crews/RED/paper/{first}").status() == 204
+    expect office.delete("/crews/RED").status() == 204
+  })
+}

@@ -6,7 +6,7 @@ import server/store
 import ./access { Role }
 import ./code { Code }
 import ./issue { Issue }
-import ./register { Register }
+import ./register { Register, Status }
 
 pub type AreaName = Text where 1 <= it.char_count() <= 200
 
@@ -24,6 +24,10 @@ pub data Upload {
   document: Document?,
   uploaded_at: Moment,
   is_void: Bool = false,
+}
+
+pub fn Upload.status(self, register: Register) -> Status {
+  if @is_void { :void } else { register.status(@issue) }
 }
 
 // An issue's place in issue order. Two uploads in one place would have to be ordered by arrival, so
@@ -49,10 +53,14 @@ pub UploadIndexes is store.Indexes<Text, Upload> {
 
 pub data Crew { area: Code, foreman_id: Text }
 
+// A drawing that a crew has downloaded, and hasn't discarded.
+pub data Download { at: Moment }
+
 pub type State {
   pub areas: store.Table<Code, Area> = store.Table(),
   pub uploads: store.Table<Text, Upload, store.InMemory, UploadIndexes> = store.Table(),  // by id
   pub crews: store.Table<Code, Crew> = store.Table(),
+  pub downloads: store.Table<(Code, Text), Download> = store.Table(),  // by crew and upload
 }
 
 pub State is store.Tables
@@ -75,13 +83,17 @@ pub fn State.upload(self, id: Str) -> Upload {
   @uploads.get(id) else panic("an upload is never removed")
 }
 
+pub fn State.held_by(self, crew: Code) -> Set<Issue> {
+  Set.of(@downloads.all().under(crew).keys().map(((_, id)) => @upload(id).issue))
+}
+
 pub State is saved_state.Stored {
   keeps_members = true
   keeps_files = true
 
   fn rules(before: State, after: State, edit tx: Tx) {
     // A new table won't compile until it's listed here.
-    State { areas, uploads, crews } = after
+    State { areas, uploads, crews, downloads } = after
     is_office = tx.role >= Role.office.rank
 
     areas_stay = areas.all_changes(before.areas, (_, _, area) => is_office and area is not none)
@@ -99,5 +111,19 @@ pub State is saved_state.Stored {
 
     by_supervisor = crews.all_changes(before.crews, (_, _, _) => tx.role >= Role.supervisor.rank)
     tx.guard_rule("a foreman can't change a crew", by_supervisor)
+
+    by_own_foreman = downloads.all_changes(before.downloads, ((name, id), _, _) => {
+      crews.get(name) is some(crew)
+        and access.may_act_for(tx.user_id, tx.role, crew)
+        and uploads.has(id)
+    })
+
+    tx.guard_rule("only its foreman or a supervisor records a crew's paper", by_own_foreman)
+
+    paper_stays = crews.all_changes(before.crews, (name, _, crew) => {
+      crew is not none or downloads.count_under(name) == 0
+    })
+
+    tx.guard_rule("a crew that holds paper isn't removed", paper_stays)
   }
 }

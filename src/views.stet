@@ -51,8 +51,7 @@ pub fn of_upload(upload: Upload) -> IssueView {
 }
 
 pub fn with_status(register: Register, upload: Upload) -> IssueView {
-  status: Status = if upload.is_void { :void } else { register.status(upload.issue) }
-  IssueView { ..of_upload(upload), status }
+  IssueView { ..of_upload(upload), status: upload.status(register) }
 }
 
 pub fn of_issue(state: State, issue: Issue) -> IssueView { of_upload(state.upload(issue.id)) }

@@ -1,0 +1,133 @@
+// The paper that each crew holds: downloading it, discarding it, and reporting what's outdated.
+import error
+import json { Json }
+import server/http { Request, Response, SignedIn }
+import server/members { Members }
+import server/verbs { Verbs }
+import ./access { Supervisor }
+import ./code { Code }
+import ./history
+import ./paper { Review }
+import ./register { Register, Status }
+import ./state { Crew, Download, State, database }
+import ./views { IssueView }
+
+pub fn add_routes(edit router: http.Router<Text>) {
+  router.write_stream("POST /crews/:crew/paper/:id", download)
+  router.write("DELETE /crews/:crew/paper/:id", discard)
+  router.read("GET /crews/:crew/paper", show_crew)
+  router.read("GET /outdated", list_outdated)
+}
+
+// The download is saved before the file is sent, so that no paper is ever off the record.
+fn download(caller: SignedIn<Text>, edit out: http.Stream, request: Request, crew: Code, id: Str) {
+  upload = database.change(caller, (state, tx) => {
+    area = access.crew(state, caller, crew).area
+    wanted = error.found(state.uploads.get(id))
+    if not paper.usable(state.register().current_set(), area, state.held_by(crew))
+        .has(wanted.issue) {
+      fail error.conflict("that drawing isn't in this crew's current set", code: "not_current")
+    }
+
+    state.downloads.put((crew, id), Download { at: tx.now })
+    wanted
+  })
+
+  history.send_file(request, upload, edit out)
+}
+
+// The crew has thrown away every copy of this drawing.
+fn discard(caller: SignedIn<Text>, request: Request, crew: Code, id: Str) -> Response {
+  database.write(request, caller, (state, _) => {
+    _ = access.crew(state, caller, crew)
+    if not state.downloads.has((crew, id)) { fail error.not_found() }
+    state.downloads.remove((crew, id))
+    http.empty(204)
+  })
+}
+
+data ObsoleteView is Json { drawing: IssueView, reason: Text, downloaded_at: Moment }
+data GapView is Json { sheet: IssueView, sketches: List<IssueView> }
+
+data Report is Json {
+  crew: Code,
+  area: Code,
+  foreman: Text?,
+  outdated: Bool,
+  obsolete: List<ObsoleteView>,
+  missing_sketches: List<GapView>,
+  to_download: List<IssueView>? = none,
+  holds: List<IssueView>? = none,
+}
+
+fn show_crew(caller: SignedIn<Text>, request: Request, crew: Code) -> Report {
+  people = database.members()
+  database.read(request, state => {
+    found = access.crew(state, caller, crew)
+    (register, held) = (state.register(), state.held_by(crew))
+    review = paper.review(register.current_set(), found.area, held)
+    Report {
+      ..report(state, register, people, crew, found, review),
+      to_download: views.of_issues(state, review.to_download),
+      holds: views.of_issues(state, held.keys()),
+    }
+  })
+}
+
+data Reports is Json { crews: List<Report> }
+
+fn list_outdated(_: Supervisor, request: Request) -> Reports {
+  people = database.members()
+  database.read(request, state => {
+    register = state.register()
+    set = register.current_set()
+    var crews = List<Report>()
+    for (name, crew) in state.crews.all().to_list() {
+      review = paper.review(set, crew.area, state.held_by(name))
+      if review.is_outdated() {
+        crews.push(report(state, register, people, name, crew, review))
+      }
+    }
+
+    Reports { crews }
+  })
+}
+
+fn report(
+  state: State,
+  register: Register,
+  people: Members,
+  name: Code,
+  crew: Crew,
+  review: Review,
+) -> Report {
+  obsolete = review.obsolete.map(drawing => {
+    upload = state.upload(drawing.id)
+    taken =
+      state.downloads.get((name, drawing.id)) else panic("obsolete paper is paper that's held")
+    ObsoleteView {
+      drawing: views.of_upload(upload),
+      reason: reason(upload.status(register)),
+      downloaded_at: taken.at,
+    }
+  })
+
+  Report {
+    crew: name,
+    area: crew.area,
+    foreman: people.get(crew.foreman_id)?.name,
+    outdated: review.is_outdated(),
+    obsolete,
+    missing_sketches: review.missing_sketches.map(gap => {
+      GapView {
+        sheet: views.of_issue(state, gap.sheet),
+        sketches: views.of_issues(state, gap.sketches),
+      }
+    }),
+  }
+}
+
+// A sketch can be obsolete for this crew, and still be current on another area's sheet.
+fn reason(status: Status) -> Text {
+  if status is :current { "for_other_sheets" } else { status.name }
+}
