@@ -1,5 +1,8 @@
 // These tests run the real server on a simulated network, disk and clock. The date is 2027-03-01.
 import json
+import tasks
+import server/access_test { Customer }
+import server/request_search
 import server/scenarios { Reply, TestClient, anonymous, as_user, kill, start }
 
 fn with_server(scene: fn()) {
@@ -346,4 +349,96 @@ test "paper stays with a crew that moves or loses its foreman" with scenarios {
     expect office.delete("/crews/RED/paper/{first}").status() == 204
     expect office.delete("/crews/RED").status() == 204
   })
+}
+
+// ## Races, failures and generated requests
+
+const first_revision = "/sheets/E-1?revision=A&issued=2027-01-02&area=L1&approved=true"
+
+test "when clerks upload one revision at once, it's recorded once" with scenarios {
+  with_server(() => {
+    office = open_job()
+    statuses = simulate(only: [], () => {
+      tasks.map_index(3, _ => upload(office, first_revision).status())
+    })
+
+    expect statuses.sorted() == [200, 200, 201]
+    expect office.get("/issues").int_at("issues.size") == 1
+  })
+}
+
+test "a download that races with a withdrawal is refused or reported" with scenarios {
+  with_server(() => {
+    office = open_job()
+    (fay, gus) = (add_crew(office, "RED", "L1", "fay"), add_crew(office, "BLUE", "L1", "gus"))
+    first = add_sheet(office, "E-1", "A", 2)
+    replies = simulate(only: [], () => tasks.map_index(3, i => match i {
+      0 => download(gus, "BLUE", first)
+      1 => download(fay, "RED", first)
+      else => office.post("/sheets/E-1/withdrawals", `{"issued":"2027-01-09","approved":true}`)
+    }))
+
+    expect replies[2].status() == 201
+    for i, crew in ["BLUE", "RED"] {
+      expect replies[i].status() == if outdated_crews(office).has(crew) { 200 } else { 409 }
+    }
+  })
+}
+
+test "whatever fails, an acknowledged upload is kept whole, and a retry doesn't add another"
+    with scenarios {
+  set_time_limit(5m)
+  with_server(() => {
+    office = open_job()
+    reply = simulate(() => upload(office, first_revision))
+    retry = upload(office, first_revision)
+    if reply.end is :status(201) { expect retry.text_at("id") == reply.text_at("id") }
+    expect office.get("/issues").int_at("issues.size") == 1
+    expect office.get("/issues/{retry.text_at("id")}/file").body == pdf("a drawing")
+  })
+}
+
+test "whatever fails, a file that reached a crew is on its record" with scenarios {
+  set_time_limit(5m)
+  with_server(() => {
+    office = open_job()
+    fay = add_crew(office, "RED", "L1", "fay")
+    first = add_sheet(office, "E-1", "A", 2)
+    reply = simulate(() => download(fay, "RED", first))
+    if reply.body.starts_with("%") {
+      expect names_at(fay.get("/crews/RED/paper"), "holds") == ["E-1/A"]
+    }
+  })
+}
+
+// Everyone works on one building and shares its drawings, so these "customers" only test the roles.
+fn set_up_people(name: Str) -> Customer {
+  (office, supervisor) = (hire("{name}-office", "office"), hire("{name}-super", "supervisor"))
+  expect office.put("/areas/L1", `{"name":"Level 1"}`).status() == 200
+  (foreman, spare) = (add_crew(office, name, "L1", name), hire("{name}-spare", "foreman"))
+  expect put_crew(office, "{name}-idle", "L1", name).status() == 200
+  first = add_sheet(office, "E-{name}", "A", 2)
+  note = add_sketch(office, "SK-{name}", 3, "E-{name}")
+  for id in [first, note] { expect download(foreman, name, id).status() == 200 }
+  _ = add_sheet(office, "E-{name}", "B", 4)
+  expect foreman.delete("/crews/{name}/paper/{note}").status() == 204
+
+  Customer {
+    people: [office, supervisor, foreman],
+    refused: [
+      (supervisor, "POST PUT DELETE /* except /crews/* /login /logout /password"),
+      (foreman, "/* except /areas /crews/* /healthz /login /logout /password"),
+      (foreman, "PUT DELETE /crews/:crew"),
+    ],
+    leavers: [(spare, spare.new_request("POST", "/logout", ""))],
+  }
+}
+
+test "each role is kept to its own routes" with scenarios {
+  set_time_limit(5m)
+  access_test.run(with_server, set_up_people, [:shared("/*")])
+}
+
+test "no sequence of requests breaks a rule" (seed: request_search.Seed) with scenarios {
+  request_search.run(with_server, seed, set_up_people)
 }

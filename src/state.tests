@@ -1,0 +1,62 @@
+// These tests break each rule in `State.rules` on purpose. The routes never do, so nothing else
+// would notice if a rule were weakened or removed.
+import ./samples { code, sheet }
+
+fn add_upload(edit state: State, name: Str) {
+  upload = Upload { issue: sheet(name, 1), title: "", document: none, uploaded_at: Moment.epoch() }
+  state.uploads.put(name, upload)
+}
+
+// Whether the rules let this person make the edit. Fay's crew, RED, starts out holding E-1.
+fn is_allowed(person_id: Str, role: Role, make_edit: fn(edit State)) -> Bool {
+  var before = State {}
+  before.areas.put(code("L1"), Area { name: "Level 1" })
+  add_upload(edit before, "E-1")
+  before.crews.put(code("RED"), Crew { area: code("L1"), foreman_id: "fay" })
+  before.downloads.put((code("RED"), "E-1"), Download { at: Moment.epoch() })
+
+  var after = copy before, tx = saved_state.fake_tx(person_id, Moment.epoch(), role: role.rank)
+  make_edit(edit after)
+  saved_state.run_rules(before, after, edit tx)
+  tx.broken_rule is none
+}
+
+test "only the office changes areas and drawings" {
+  role = each(Role.all)
+  is_office = role is :office | :admin
+  expect is_allowed("x", role, state => state.areas.put(code("L2"), Area { name: "2" }))
+    == is_office
+  expect is_allowed("x", role, state => add_upload(edit state, "E-2")) == is_office
+  expect is_allowed("x", role, state => {
+    _ = state.uploads.update("E-1", upload => { upload.is_void = true })
+  }) == is_office
+}
+
+test "nobody removes an area, or alters or removes an upload" {
+  expect not is_allowed("x", :admin, state => state.areas.remove(code("L1")))
+  expect not is_allowed("x", :admin, state => state.uploads.remove("E-1"))
+  expect not is_allowed("x", :admin, state => {
+    _ = state.uploads.update("E-1", upload => {
+      upload.issue.is_approved = false
+      upload.is_void = true
+    })
+  })
+}
+
+test "a foreman changes only their own crew's paper, and not the crew" {
+  held = (code("RED"), "E-1")
+  expect is_allowed("fay", :foreman, state => state.downloads.remove(held))
+  expect is_allowed("sam", :supervisor, state => state.downloads.remove(held))
+  expect not is_allowed("gus", :foreman, state => state.downloads.remove(held))
+
+  moved = Crew { area: code("L2"), foreman_id: "fay" }
+  expect is_allowed("sam", :supervisor, state => state.crews.put(code("RED"), moved))
+  expect not is_allowed("fay", :foreman, state => state.crews.put(code("RED"), moved))
+}
+
+test "paper is never left without its crew or its upload" {
+  expect not is_allowed("x", :admin, state => state.crews.remove(code("RED")))
+  expect not is_allowed("x", :admin, state => {
+    state.downloads.put((code("RED"), "E-9"), Download { at: Moment.epoch() })
+  })
+}
