@@ -1,0 +1,119 @@
+#!/usr/bin/env python3
+"""Runs a large job through the built server: many issues in a shuffled order, the largest file,
+twenty crews downloading at once, and a kill. SHEETS sets the size, and the times are printed."""
+import hashlib
+import http.client
+import json
+import os
+import random
+import subprocess
+import time
+from concurrent.futures import ThreadPoolExecutor
+
+SHEETS = int(os.environ.get("SHEETS", "400"))
+AREAS = 20
+LARGEST_FILE = 256 << 20
+PDF = b"%PDF-1.7 "
+
+
+def start():
+    settings = {**os.environ, "ADMIN_NAME": "admin", "ADMIN_PASSWORD": "a long password"}
+    with open("server.log", "ab") as log:
+        server = subprocess.Popen(
+            [os.environ["PROGRAM"]], env=settings, stdout=subprocess.PIPE, stderr=log
+        )
+    assert server.stdout.readline().startswith(b"ready")
+    return server
+
+
+def call(token, method, path, body=None, status=200):
+    headers = {"authorization": f"Bearer {token}"} if token else {}
+    if isinstance(body, dict):
+        body, headers["content-type"] = json.dumps(body), "application/json"
+    connection = http.client.HTTPConnection("127.0.0.1", int(os.environ["PORT"]), timeout=120)
+    connection.request(method, path, body, headers)
+    reply = connection.getresponse()
+    data = reply.read()
+    connection.close()
+    assert reply.status == status, (method, path, reply.status, data[:300])
+    return json.loads(data) if "json" in reply.getheader("content-type", "") else data
+
+
+def timed(name, work):
+    began = time.monotonic()
+    result = work()
+    print(f"{name}: {time.monotonic() - began:.3f} s", flush=True)
+    return result
+
+
+def at_once(work, items):
+    with ThreadPoolExecutor(AREAS) as pool:
+        return list(pool.map(work, items))
+
+
+def sheet(n, number, revision, day, more="", approved="true"):
+    query = f"revision={revision}&issued=2020-01-{day:02}&area=L{n % AREAS}&approved={approved}"
+    return f"/sheets/{number}?{query}{more}"
+
+
+def issues_of(n):
+    """Ten issues, which leave two sheets and one sketch: E-nA with SK-n-2, and E-nB with none."""
+    return [
+        *(sheet(n, f"E-{n}", day, day) for day in (1, 2, 3, 4)),
+        f"/sketches/SK-{n}-1?issued=2020-01-02&approved=true&amends=E-{n}",
+        f"/sketches/SK-{n}-2?issued=2020-01-03&approved=true&amends=E-{n}",
+        sheet(n, f"E-{n}", 5, 5, f"&absorbs=SK-{n}-1"),
+        sheet(n, f"E-{n}A", 0, 6, f"&replaces=E-{n}"),
+        sheet(n, f"E-{n}B", 0, 6, f"&replaces=E-{n}&absorbs=SK-{n}-2"),
+        sheet(n, f"E-{n}A", 1, 7, approved="false"),
+    ]
+
+
+def download_set(token, area):
+    sheets = call(token, "GET", f"/crews/C{area}/set")["sheets"]
+    listed = {s["sheet"]["number"]: [k["number"] for k in s["sketches"]] for s in sheets}
+    numbers = range(area, SHEETS, AREAS)
+    assert listed == {f"E-{n}A": [f"SK-{n}-2"] for n in numbers} | {f"E-{n}B": [] for n in numbers}
+    for drawing in call(token, "GET", f"/crews/C{area}/paper")["to_download"]:
+        file = call(token, "POST", f"/crews/C{area}/paper/{drawing['id']}")
+        assert hashlib.sha256(file).hexdigest() == drawing["sha256"]
+
+
+server = start()
+try:
+    token = call("", "POST", "/login", {"name": "admin", "password": "a long password"})["token"]
+    for area in range(AREAS):
+        call(token, "PUT", f"/areas/L{area}", {"name": f"Level {area}"})
+        call(token, "PUT", f"/crews/C{area}", {"area": f"L{area}", "foreman": "admin"})
+
+    targets = [target for n in range(SHEETS) for target in issues_of(n)]
+    random.Random(1).shuffle(targets)
+    timed(
+        f"{len(targets)} uploads",
+        lambda: at_once(lambda path: call(token, "POST", path, PDF + path.encode(), 201), targets),
+    )
+    timed("one set", lambda: call(token, "GET", "/areas/L0/set"))
+    timed("the longest page", lambda: call(token, "GET", "/issues?limit=1000"))
+    timed(
+        f"{3 * SHEETS} downloads",
+        lambda: at_once(lambda area: download_set(token, area), range(AREAS)),
+    )
+    assert timed("the outdated crews", lambda: call(token, "GET", "/outdated")) == {"crews": []}
+
+    largest = PDF.ljust(LARGEST_FILE, b"x")
+    revised = timed(
+        "the largest file", lambda: call(token, "POST", sheet(3, "E-3B", 1, 8), largest, 201)
+    )
+
+    server.kill()
+    server.wait()
+    server = timed("a restart", start)
+    assert call(token, "POST", f"/crews/C3/paper/{revised['id']}") == largest
+    [crew] = call(token, "GET", "/outdated")["crews"]
+    [obsolete] = crew["obsolete"]
+    assert (crew["crew"], obsolete["drawing"]["number"]) == ("C3", "E-3B")
+
+    server.terminate()
+    assert server.wait(30) == 0
+finally:
+    server.kill()
