@@ -24,8 +24,8 @@ fn download(caller: SignedIn<Text>, edit out: http.Stream, request: Request, cre
   upload = database.change(caller, (state, tx) => {
     area = access.crew(state, caller, crew).area
     wanted = error.found(state.uploads.get(id))
-    if not paper.usable(state.register().current_set(), area, state.held_by(crew))
-        .has(wanted.issue) {
+    nearby = state.register_around(wanted.issue).current_set()
+    if not paper.usable(nearby, area, state.held_by(crew)).has(wanted.issue) {
       fail error.conflict("that drawing isn't in this crew's current set", code: "not_current")
     }
 

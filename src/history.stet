@@ -45,7 +45,8 @@ fn sketch_history(_: Supervisor, request: Request, number: Code) -> IssueList {
 // In issue order.
 fn history(request: Request, kind: Kind, number: Code) -> IssueList {
   database.read(request, state => {
-    var uploads = state.uploads.all_with_key(it => it.number, (kind.name, number)).values()
+    var uploads = state.uploads.all_with_key(it => it.number, number).values()
+    uploads.retain(upload => upload.issue.kind() == kind and upload.issue.number == number)
     if uploads.is_empty() { fail error.not_found() }
     uploads.sort_by(upload => {
       issue = upload.issue

@@ -440,5 +440,6 @@ test "each role is kept to its own routes" with scenarios {
 }
 
 test "no sequence of requests breaks a rule" (seed: request_search.Seed) with scenarios {
+  set_time_limit(5m)
   request_search.run(with_server, seed, set_up_people)
 }

@@ -17,7 +17,24 @@ pub fn Register.new(issues: [Issue]) -> Register {
   Register { approved, by_number }
 }
 
-fn numbers_of(issue: Issue) -> List<Code> {
+// A small register that has all that decides whether `drawing` is current, and which sheets list
+// it. It may be wrong about any other drawing. `filed_under` returns the issues that `numbers_of`
+// files under a number.
+pub fn Register.around(drawing: Issue, filed_under: fn(Code) -> List<Issue>) -> Register {
+  var waiting = [drawing.number] + drawing.amends(), seen = Set<Code>(), issues = Set<Issue>()
+  while waiting.pop() is some(number) {
+    if seen.has(number) { continue }
+    seen.add(number)
+    for issue in filed_under(number) {
+      waiting.push(issue.number)
+      issues.add(issue)
+    }
+  }
+
+  Register.new(issues.keys())
+}
+
+pub fn numbers_of(issue: Issue) -> List<Code> {
   if issue.content is :sheet(sheet) { [issue.number] + sheet.replaces } else { [issue.number] }
 }
 

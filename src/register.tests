@@ -274,3 +274,19 @@ test "an issue's status is current just when it's in the set" (delivered: List<S
     expect (register.status(issue) == :current) == listed.has(issue)
   }
 }
+
+// The sheets that are listed as `drawing`, or with it.
+fn listings(register: Register, drawing: Issue) -> List<Issue> {
+  register.current_set()
+    .filter(current => current.sheet == drawing or current.sketches.has(drawing))
+    .map(current => current.sheet)
+}
+
+test "the register around a drawing lists it as the whole one does" (delivered: List<Slip>) {
+  issues = accepted(delivered).map(slip => slip.issue())
+  for drawing in issues {
+    nearby =
+      Register.around(drawing, number => issues.filter(issue => numbers_of(issue).has(number)))
+    expect listings(nearby, drawing) == listings(Register.new(issues), drawing)
+  }
+}

@@ -6,7 +6,7 @@ import server/store
 import ./access { Role }
 import ./code { Code }
 import ./issue { Issue }
-import ./register { Register, Status }
+import ./register { Register, Status, numbers_of }
 
 pub type AreaName = Text where 1 <= it.char_count() <= 200
 
@@ -42,11 +42,11 @@ pub fn place_of(issue: Issue) -> Place {
 
 fn label_text(issue: Issue) -> Text { Text(issue.revision else return "") }
 
-pub data UploadIndexes { place: store.Index<Place>, number: store.Index<(Text, Code)> }
+pub data UploadIndexes { place: store.Index<Place>, number: store.Index<Code> }
 
 pub UploadIndexes is store.Indexes<Text, Upload> {
   fn add_keys(edit self, _id: Text, upload: Upload) {
-    @number.add((upload.issue.kind().name, upload.issue.number))
+    for number in numbers_of(upload.issue) { @number.add(number) }
     if not upload.is_void { @place.add_unique(place_of(upload.issue)) }
   }
 }
@@ -76,6 +76,14 @@ pub fn State.register(self) -> Register {
   }
 
   Register.new(issues)
+}
+
+// For a question about one drawing, which then costs the same however large the job is.
+pub fn State.register_around(self, drawing: Issue) -> Register {
+  Register.around(drawing, number => {
+    uploads = @uploads.all_with_key(it => it.number, number).values()
+    uploads.filter(upload => not upload.is_void).map(upload => upload.issue)
+  })
 }
 
 // For an id that came from this State. Uploads are never removed.
