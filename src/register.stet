@@ -1,20 +1,47 @@
 // Works out the current set from everything that has been issued. Nothing here depends on the order
 // of the issues that it's given.
+part register_proofs
+
 import ./code { Code }
 import ./issue { Issue }
+import ./meaning
 
 // The approved issues, filed under each number that they have or replace. Leaving the others out
 // here is what keeps a pricing issue from having any effect.
-pub type Register { approved: List<Issue>, by_number: Map<Code, List<Issue>> }
+pub type Register { pub readonly approved: List<Issue>, by_number: Map<Code, List<Issue>> }
+  claim every issue in @approved { issue.is_approved }
+  claim files(@by_number, @approved)
 
 pub fn Register.new(issues: [Issue]) -> Register {
+  claim every issue: Issue {
+    result.approved.has(issue) == (issues.has(issue) and issue.is_approved)
+  }
+
   approved = issues.filter(issue => issue.is_approved)
   var by_number = Map<Code, List<Issue>>()
-  for issue in approved {
-    for number in numbers_of(issue) { by_number.get_or_insert(number, []).push(issue) }
+  for at, issue in approved {
+    invariant files(by_number, approved[..at])
+
+    file_under(edit by_number, numbers_of(issue), issue)
   }
 
   Register { approved, by_number }
+}
+
+fn file_under(edit by_number: Map<Code, List<Issue>>, numbers: [Code], issue: Issue) {
+  claim every number: Code, other: Issue {
+    filed(by_number, number, other)
+      == (filed(old by_number, number, other) or (other == issue and numbers.has(number)))
+  }
+
+  for at, next in numbers {
+    invariant every number: Code, other: Issue {
+      filed(by_number, number, other)
+        == (filed(old by_number, number, other) or (other == issue and numbers[..at].has(number)))
+    }
+
+    by_number.get_or_insert(next, []).push(issue)
+  }
 }
 
 // A small register that has all that decides whether `drawing` is current, and which sheets list
@@ -35,22 +62,38 @@ pub fn Register.around(drawing: Issue, filed_under: fn(Code) -> List<Issue>) -> 
 }
 
 pub fn numbers_of(issue: Issue) -> List<Code> {
+  claim every number: Code { result.has(number) == mentions(issue, number) }
+
   if issue.content is :sheet(sheet) { [issue.number] + sheet.replaces } else { [issue.number] }
 }
 
-fn Register.history(self, number: Code) -> [Issue] { @by_number.get(number) else [] }
+fn Register.history(self, number: Code) -> [Issue] {
+  claim every issue: Issue {
+    result.has(issue) == (@approved.has(issue) and mentions(issue, number))
+  }
+
+  @by_number.get(number) else []
+}
 
 fn Register.has_ended(self, drawing: Issue) -> Bool {
+  claim if drawing.content is not :withdrawal(_) {
+    result == any other in @approved { meaning.puts_an_end_to(other, drawing.kind(), drawing) }
+  }
+
   @history(drawing.number).any(other => other.ends(drawing))
 }
 
 // Once any revision has absorbed a sketch, the later ones needn't say so again.
 fn Register.has_absorbed(self, number: Code, sketch: Issue) -> Bool {
+  claim result == meaning.has_absorbed(@approved, number, sketch)
+
   @history(number).any(revision => revision.number == number and revision.absorbs(sketch))
 }
 
 // Whether `part` takes over from the sheet `number` before that has absorbed the sketch.
 fn Register.passes_on(self, number: Code, sketch: Issue, part: Issue) -> Bool {
+  claim if part.is_approved { result == meaning.passes_on(@approved, number, sketch, part) }
+
   part.replaces(number) and not @history(number).any(revision => {
     revision.number == number and revision.absorbs(sketch) and revision.issued < part.issued
   })
@@ -59,6 +102,8 @@ fn Register.passes_on(self, number: Code, sketch: Issue, part: Issue) -> Bool {
 // Whether the sheet `number` was reissued at or after its split, and before the sketch. The sketch
 // then means the new sheet of that number, and not the whole that was split.
 fn Register.is_reissued_between(self, number: Code, part: Issue, sketch: Issue) -> Bool {
+  claim result == meaning.is_reissued(@approved, number, sketch, part)
+
   @history(number).any(revision => {
     revision.number == number
       and revision.content is :sheet(_)
@@ -69,45 +114,103 @@ fn Register.is_reissued_between(self, number: Code, part: Issue, sketch: Issue) 
 // The revisions that took over this sketch from a sheet that they replaced, through any number of
 // splits. Nothing says which part of a split a sketch touches, so each gets it.
 fn Register.heirs(self, sketch: Issue) -> List<Issue> {
-  var heirs = List<Issue>()
-  for number in sketch.amends() {
-    for part in @history(number) {
-      if @passes_on(number, sketch, part) and not @is_reissued_between(number, part, sketch) {
-        heirs.push_unique(part)
-      }
-    }
+  claim every part: Issue {
+    result.has(part) == (@approved.has(part) and meaning.inherits(@approved, sketch, part))
   }
 
-  var next = 0
+  var heirs = List<Issue>(), next = 0
+  add_new(edit heirs, @first_heirs(sketch))
   while next < heirs.size {
-    heir = heirs[next]
-    for part in @history(heir.number) {
-      if part.issued > heir.issued and @passes_on(heir.number, sketch, part) {
-        heirs.push_unique(part)
-      }
+    invariant 0 <= next <= heirs.size
+    invariant every part in heirs {
+      @approved.has(part) and meaning.inherits(@approved, sketch, part)
     }
 
+    invariant has_first_heirs(@approved, sketch, heirs)
+    invariant every at in 0..next { has_next_heirs(@approved, sketch, heirs[at], heirs) }
+
+    add_new(edit heirs, @next_heirs(sketch, heirs[next]))
     next += 1
+  }
+
+  prove every part in @approved {
+    if meaning.inherits(@approved, sketch, part) { heirs.has(part) }
+  } by {
+    no_heir_is_missed(@approved, sketch, heirs, part)
   }
 
   heirs
 }
 
+fn Register.first_heirs(self, sketch: Issue) -> List<Issue> {
+  claim every part: Issue {
+    result.has(part) == (@approved.has(part) and meaning.inherits_directly(@approved, sketch, part))
+  }
+
+  sketch.amends().flat_map(number => @history(number).filter(part => {
+    @passes_on(number, sketch, part) and not @is_reissued_between(number, part, sketch)
+  }))
+}
+
+fn Register.next_heirs(self, sketch: Issue, heir: Issue) -> List<Issue> {
+  claim every part: Issue {
+    result.has(part) == (@approved.has(part) and meaning.follows(@approved, sketch, heir, part))
+  }
+
+  @history(heir.number)
+    .filter(part => part.issued > heir.issued and @passes_on(heir.number, sketch, part))
+}
+
+fn add_new(edit issues: List<Issue>, more: [Issue]) {
+  claim (old issues).is_prefix_of(issues)
+  claim every issue: Issue {
+    issues.has(issue) == ((old issues).has(issue) or more.has(issue))
+  }
+
+  for at, next in more {
+    invariant (old issues).is_prefix_of(issues)
+    invariant every issue: Issue {
+      issues.has(issue) == ((old issues).has(issue) or more[..at].has(issue))
+    }
+
+    issues.push_unique(next)
+  }
+}
+
 // The numbers of the sheets that this sketch names or has passed to.
 fn Register.reach(self, sketch: Issue) -> List<Code> {
+  claim every number: Code {
+    result.has(number) == meaning.reaches(@approved, sketch, number)
+  }
+
   sketch.amends() + @heirs(sketch).map(heir => heir.number)
 }
 
 // Those of them that still need it.
 fn Register.amended_by(self, sketch: Issue) -> List<Code> {
+  claim every number: Code {
+    result.has(number)
+      == (meaning.reaches(@approved, sketch, number)
+        and not meaning.has_absorbed(@approved, number, sketch))
+  }
+
   @reach(sketch).filter(number => not @has_absorbed(number, sketch))
 }
 
 fn Register.sketches_by_sheet(self) -> Map<Code, List<Issue>> {
+  claim every number: Code, sketch: Issue {
+    filed(result, number, sketch) == meaning.still_amends(@approved, sketch, number)
+  }
+
   var sketches = Map<Code, List<Issue>>()
-  for sketch in @approved {
+  for at, sketch in @approved {
+    invariant every number: Code, other: Issue {
+      filed(sketches, number, other)
+        == (@approved[..at].has(other) and meaning.still_amends(@approved, other, number))
+    }
+
     if sketch.content is not :sketch(_) or @has_ended(sketch) { continue }
-    for number in @amended_by(sketch) { sketches.get_or_insert(number, []).push_unique(sketch) }
+    file_under(edit sketches, Set.of(@amended_by(sketch)).keys(), sketch)
   }
 
   sketches
@@ -118,6 +221,16 @@ pub data CurrentSheet { sheet: Issue, sketches: List<Issue> }
 
 // The whole building's set, by sheet number.
 pub fn Register.current_set(self) -> List<CurrentSheet> {
+  claim every sheet: Issue {
+    (any current in result { current.sheet == sheet }) == meaning.stands(@approved, :sheet, sheet)
+  }
+
+  claim every current in result {
+    every sketch: Issue {
+      current.sketches.has(sketch) == meaning.still_amends(@approved, sketch, current.sheet.number)
+    }
+  }
+
   sketches_by_sheet = @sketches_by_sheet()
   var sheets = @approved.filter(issue => issue.content is :sheet(_) and not @has_ended(issue))
   sheets.sort_by(sheet => sheet.number)

@@ -1,0 +1,107 @@
+// What the current set is, in terms of the whole pile of issues. register.stet is proved to match
+// it. It deliberately calls none of the code but `label_order`, so that a slip there can't change
+// both.
+import ./code { Code }
+import ./issue { Issue, Kind, label_order }
+
+pub spec fn is_about(issue: Issue, kind: Kind, number: Code) -> Bool {
+  issue.number == number and match issue.content {
+    :sheet(_) => kind is :sheet
+    :sketch(_) => kind is :sketch
+    :withdrawal(withdrawn) => kind == withdrawn
+  }
+}
+
+pub spec fn takes_over(part: Issue, number: Code) -> Bool {
+  part.content is :sheet(sheet) and sheet.replaces.has(number)
+}
+
+// Within a day, revisions go by their labels, and a withdrawal comes last.
+pub spec fn comes_after(other: Issue, drawing: Issue) -> Bool {
+  other.issued > drawing.issued
+    or (other.issued == drawing.issued
+      and (other.content is :withdrawal(_)
+        or label_order(other.revision) > label_order(drawing.revision)))
+}
+
+// The drawing was approved, and no approved issue has since revised, withdrawn or replaced it.
+pub spec fn stands(issues: [Issue], kind: Kind, drawing: Issue) -> Bool {
+  issues.has(drawing)
+    and drawing.is_approved
+    and is_about(drawing, kind, drawing.number)
+    and drawing.content is not :withdrawal(_)
+    and not any other in issues { other.is_approved and puts_an_end_to(other, kind, drawing) }
+}
+
+pub spec fn puts_an_end_to(other: Issue, kind: Kind, drawing: Issue) -> Bool {
+  (is_about(other, kind, drawing.number) and comes_after(other, drawing))
+    or (kind is :sheet and takes_over(other, drawing.number) and other.issued > drawing.issued)
+}
+
+pub spec fn draws_in(revision: Issue, number: Code, sketch: Issue) -> Bool {
+  revision.is_approved
+    and revision.number == number
+    and revision.issued >= sketch.issued
+    and revision.content is :sheet(sheet)
+    and sheet.absorbs.has(sketch.number)
+}
+
+pub spec fn has_absorbed(issues: [Issue], number: Code, sketch: Issue) -> Bool {
+  any revision in issues { draws_in(revision, number, sketch) }
+}
+
+pub spec fn names(sketch: Issue, number: Code) -> Bool {
+  sketch.content is :sketch(details) and details.amends.has(number)
+}
+
+// `part` replaces the sheet `number`, which hadn't absorbed the sketch on an earlier day.
+pub spec fn passes_on(issues: [Issue], number: Code, sketch: Issue, part: Issue) -> Bool {
+  part.is_approved and takes_over(part, number) and not any revision in issues {
+    draws_in(revision, number, sketch) and revision.issued < part.issued
+  }
+}
+
+// The sheet `number` was issued afresh between `part` and the sketch.
+pub spec fn is_reissued(issues: [Issue], number: Code, sketch: Issue, part: Issue) -> Bool {
+  any revision in issues {
+    revision.is_approved
+      and revision.number == number
+      and revision.content is :sheet(_)
+      and part.issued <= revision.issued < sketch.issued
+  }
+}
+
+pub spec fn inherits_directly(issues: [Issue], sketch: Issue, part: Issue) -> Bool {
+  sketch.content is :sketch(details) and any number in details.amends {
+    passes_on(issues, number, sketch, part) and not is_reissued(issues, number, sketch, part)
+  }
+}
+
+pub spec fn follows(issues: [Issue], sketch: Issue, whole: Issue, part: Issue) -> Bool {
+  whole.issued < part.issued and passes_on(issues, whole.number, sketch, part)
+}
+
+// This grows with the issue date, which shows that a chain of splits has a start.
+pub spec fn day_count(issue: Issue) -> Int {
+  issue.issued.year * 372 + issue.issued.month * 31 + issue.issued.day
+}
+
+// `part` replaces a sheet that the sketch names, or one that had itself inherited the sketch.
+pub spec fn inherits(issues: [Issue], sketch: Issue, part: Issue) -> Bool {
+  decreases day_count(part)
+
+  inherits_directly(issues, sketch, part) or any whole in issues {
+    follows(issues, sketch, whole, part) and inherits(issues, sketch, whole)
+  }
+}
+
+pub spec fn reaches(issues: [Issue], sketch: Issue, number: Code) -> Bool {
+  names(sketch, number)
+    or any part in issues { part.number == number and inherits(issues, sketch, part) }
+}
+
+pub spec fn still_amends(issues: [Issue], sketch: Issue, number: Code) -> Bool {
+  stands(issues, :sketch, sketch)
+    and reaches(issues, sketch, number)
+    and not has_absorbed(issues, number, sketch)
+}
