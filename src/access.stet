@@ -27,6 +27,10 @@ pub fn may_act_for(person_id: Str, rank: Int, crew: Crew) -> Bool {
 
 // Another foreman's crew gets 404, as if it didn't exist.
 pub fn crew(state: State, caller: http.SignedIn<Text>, name: Code) -> Crew {
+  claim succeeds
+    == (state.crews.row(name) is some(stored)
+      and (caller.role >= 1 or stored.foreman_id == caller.id))
+
   found = error.found(state.crews.get(name))
   if not may_act_for(caller.id, caller.role, found) { fail error.not_found() }
   found

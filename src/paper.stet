@@ -16,8 +16,14 @@ pub fn Review.is_outdated(self) -> Bool {
 // The drawings that a crew may have: its area's set, and any current sheet that it has kept from
 // another area, each with its sketches.
 pub fn usable(set: [CurrentSheet], area: Code, held: Set<Issue>) -> Set<Issue> {
+  claim every drawing: Issue { result.has(drawing) == is_usable(set, area, held, drawing) }
+
   var drawings = Set<Issue>()
-  for current in set {
+  for at, current in set {
+    invariant every drawing: Issue {
+      drawings.has(drawing) == is_usable(set[..at], area, held, drawing)
+    }
+
     if not current.sheet.is_in(area) and not held.has(current.sheet) { continue }
     drawings.add(current.sheet)
     drawings.extend(current.sketches)
@@ -26,20 +32,55 @@ pub fn usable(set: [CurrentSheet], area: Code, held: Set<Issue>) -> Set<Issue> {
   drawings
 }
 
-pub fn review(set: [CurrentSheet], area: Code, held: Set<Issue>) -> Review {
-  drawings = usable(set, area, held)
-  var missing_sketches = List<Gap>()
-  for current in set {
+spec fn is_usable(set: [CurrentSheet], area: Code, held: Set<Issue>, drawing: Issue) -> Bool {
+  any current in set {
+    (held.has(current.sheet) or (current.sheet.content is :sheet(sheet) and sheet.area == area))
+      and (current.sheet == drawing or current.sketches.has(drawing))
+  }
+}
+
+spec fn lacks_a_sketch(set: [CurrentSheet], held: Set<Issue>) -> Bool {
+  any current in set {
+    held.has(current.sheet) and any sketch in current.sketches { not held.has(sketch) }
+  }
+}
+
+fn gaps(set: [CurrentSheet], held: Set<Issue>) -> List<Gap> {
+  claim result.is_empty() == not lacks_a_sketch(set, held)
+
+  var found = List<Gap>()
+  for at, current in set {
+    invariant found.is_empty() == not lacks_a_sketch(set[..at], held)
+
     if not held.has(current.sheet) { continue }
     sketches = current.sketches.filter(sketch => not held.has(sketch))
-    if not sketches.is_empty() {
-      missing_sketches.push(Gap { sheet: current.sheet, sketches })
-    }
+    if not sketches.is_empty() { found.push(Gap { sheet: current.sheet, sketches }) }
   }
 
+  found
+}
+
+pub fn review(set: [CurrentSheet], area: Code, held: Set<Issue>) -> Review {
+  claim every drawing: Issue {
+    result.obsolete.has(drawing) == (held.has(drawing) and not is_usable(set, area, held, drawing))
+  }
+
+  claim every drawing: Issue {
+    result.to_download.has(drawing)
+      == (is_usable(set, area, held, drawing) and not held.has(drawing))
+  }
+
+  claim result.is_outdated()
+    == (lacks_a_sketch(set, held)
+      or any drawing in held { not is_usable(set, area, held, drawing) })
+
+  // Nobody is told to throw away a current sheet.
+  claim every current in set { not result.obsolete.has(current.sheet) }
+
+  drawings = usable(set, area, held)
   Review {
     obsolete: held.keys().filter(drawing => not drawings.has(drawing)),
-    missing_sketches,
+    missing_sketches: gaps(set, held),
     to_download: drawings.keys().filter(drawing => not held.has(drawing)),
   }
 }

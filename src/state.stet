@@ -115,7 +115,9 @@ pub State is saved_state.Stored {
       upload is some(kept) and kept.is_void and kept == Upload { ..first, is_void: true }
     })
 
-    tx.guard_rule("an upload may be voided, but never altered or removed", uploads_stay)
+    kept_uploads_stay =
+      tx.keeps_rule("an upload may be voided, but never altered or removed", uploads_stay)
+    proved require kept_uploads_stay
 
     by_supervisor = crews.all_changes(before.crews, (_, _, _) => tx.role >= Role.supervisor.rank)
     tx.guard_rule("a foreman can't change a crew", by_supervisor)
@@ -132,6 +134,7 @@ pub State is saved_state.Stored {
       crew is not none or downloads.count_under(name) == 0
     })
 
-    tx.guard_rule("a crew that holds paper isn't removed", paper_stays)
+    kept_paper_stays = tx.keeps_rule("a crew that holds paper isn't removed", paper_stays)
+    proved require kept_paper_stays
   }
 }
