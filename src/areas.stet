@@ -12,7 +12,7 @@ import ./views { SetView }
 pub fn add_routes(edit router: http.Router<Text>) {
   router.read("GET /areas", list)
   router.write("PUT /areas/:area", save)
-  router.read("GET /areas/:area/set", show_set)
+  router.with(views.whole_job, group => { group.read("GET /areas/:area/set", show_set) })
 }
 
 data AreaView is Json { area: Code, name: Text }

@@ -13,7 +13,7 @@ pub fn add_routes(edit router: http.Router<Text>) {
   router.read("GET /crews", list)
   router.write("PUT /crews/:crew", save)
   router.write("DELETE /crews/:crew", remove)
-  router.read("GET /crews/:crew/set", show_set)
+  router.with(views.whole_job, group => { group.read("GET /crews/:crew/set", show_set) })
 }
 
 // `foreman` is null if their account has been removed.

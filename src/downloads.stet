@@ -15,8 +15,10 @@ import ./views { IssueView }
 pub fn add_routes(edit router: http.Router<Text>) {
   router.write_stream("POST /crews/:crew/paper/:id", download)
   router.write("DELETE /crews/:crew/paper/:id", discard)
-  router.read("GET /crews/:crew/paper", show_crew)
-  router.read("GET /outdated", list_outdated)
+  router.with(views.whole_job, group => {
+    group.read("GET /crews/:crew/paper", show_crew)
+    group.read("GET /outdated", list_outdated)
+  })
 }
 
 // The download is saved before the file is sent, so that no paper is ever off the record.

@@ -11,11 +11,13 @@ import ./state { Upload, database }
 import ./views { IssueView }
 
 pub fn add_routes(edit router: http.Router<Text>) {
-  router.read("GET /issues", list)
-  router.read("GET /sheets/:number", sheet_history)
-  router.read("GET /sketches/:number", sketch_history)
   router.stream("GET /issues/:id/file", download)
   router.write("DELETE /issues/:id", void)
+  router.with(views.whole_job, group => {
+    group.read("GET /issues", list)
+    group.read("GET /sheets/:number", sheet_history)
+    group.read("GET /sketches/:number", sketch_history)
+  })
 }
 
 type PageSize = Int where 1 <= it <= 1_000

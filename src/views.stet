@@ -1,10 +1,15 @@
 // How issues and sets look in responses.
 import json { Json }
 import time { Date }
+import server/http
 import ./code { Code }
 import ./issue { Issue, Kind }
 import ./register { CurrentSheet, Register, Status }
 import ./state { State, Upload }
+
+// For the routes that work out the whole building's set. On a job of some 50,000 issues, that can
+// pass the usual CPU limit.
+pub const whole_job = http.Options { slow: :finish }
 
 pub data IssueView is Json {
   id: Text,
