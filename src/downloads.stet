@@ -123,7 +123,7 @@ fn report(
     missing_sketches: review.missing_sketches.map(gap => {
       GapView {
         sheet: views.of_issue(state, gap.sheet),
-        sketches: views.of_issues(state, gap.sketches),
+        sketches: views.of_sketches(state, gap.sketches),
       }
     }),
   }

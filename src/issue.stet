@@ -12,7 +12,8 @@ pub data Sketch { amends: List<Code> }
 // number.
 pub type Kind = sheet | sketch
 
-pub type Content = sheet(Sheet) | sketch(Sketch) | withdrawal(Kind)
+// An issue is copied once for each sheet that it names, so the copies share its lists.
+pub type Content = sheet(Frozen<Sheet>) | sketch(Frozen<Sketch>) | withdrawal(Kind)
 
 // An issue that isn't approved for construction is for pricing only.
 pub data Issue {

@@ -28,11 +28,11 @@ pub fn sheet(
   absorbs: [Str] = [],
 ) -> Issue {
   details = Sheet { area: code(area), replaces: codes(replaces), absorbs: codes(absorbs) }
-  approved(name, day, :sheet(details))
+  approved(name, day, :sheet(Frozen.of(details)))
 }
 
 pub fn sketch(name: Str, day: Int, amends: [Str]) -> Issue {
-  approved(name, day, :sketch(Sketch { amends: codes(amends) }))
+  approved(name, day, :sketch(Frozen.of(Sketch { amends: codes(amends) })))
 }
 
 pub fn withdrawal(number: Str, day: Int, kind: Kind = :sheet) -> Issue {

@@ -57,11 +57,11 @@ fn upload_sheet(
     title: query.title,
     issued: query.issued,
     is_approved: query.approved,
-    content: :sheet(Sheet {
+    content: :sheet(Frozen.of(Sheet {
       area: query.area,
       replaces: as_set(query.replaces),
       absorbs: as_set(query.absorbs),
-    }),
+    })),
   }
 
   receive(office, request, details, edit out)
@@ -90,7 +90,7 @@ fn upload_sketch(
     title: query.title,
     issued: query.issued,
     is_approved: query.approved,
-    content: :sketch(Sketch { amends: as_set(query.amends) }),
+    content: :sketch(Frozen.of(Sketch { amends: as_set(query.amends) })),
   }
 
   receive(office, request, details, edit out)

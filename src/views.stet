@@ -65,6 +65,11 @@ pub fn of_issues(state: State, issues: [Issue]) -> List<IssueView> {
   issues.map(issue => of_issue(state, issue))
 }
 
+// Under a sheet, a sketch leaves out the list of all the sheets that it amends.
+pub fn of_sketches(state: State, sketches: [Issue]) -> List<IssueView> {
+  sketches.map(sketch => IssueView { ..of_issue(state, sketch), amends: none })
+}
+
 pub data SheetView is Json { sheet: IssueView, sketches: List<IssueView> }
 pub data SetView is Json { area: Code, sheets: List<SheetView> }
 
@@ -72,7 +77,7 @@ pub fn of_set(state: State, area: Code, set: [CurrentSheet]) -> SetView {
   sheets = set.filter(current => current.sheet.is_in(area)).map(current => {
     SheetView {
       sheet: of_issue(state, current.sheet),
-      sketches: of_issues(state, current.sketches),
+      sketches: of_sketches(state, current.sketches),
     }
   })
 

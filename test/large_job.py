@@ -113,6 +113,25 @@ try:
     [obsolete] = crew["obsolete"]
     assert (crew["crew"], obsolete["drawing"]["number"]) == ("C3", "E-3B")
 
+    # The longest lists: each of 200 sketches amends all of 200 sheets, which are then merged.
+    call(token, "PUT", "/areas/WIDE", {"name": "The widest case"})
+    call(token, "PUT", "/crews/WIDE", {"area": "WIDE", "foreman": "admin"})
+    names = [f"N{n:039}" for n in range(200)]
+    dated = "issued=2020-01-01&approved=true"
+    amends = "".join(f"&amends={name}" for name in names)
+    for name in names:
+        call(token, "POST", f"/sheets/{name}?{dated}&area=WIDE", PDF, 201)
+        call(token, "POST", f"/sketches/{name}?{dated}{amends}", PDF, 201)
+    sheets = timed("the widest set", lambda: call(token, "GET", "/crews/WIDE/set"))["sheets"]
+    assert [len(listed["sketches"]) for listed in sheets] == [200] * 200
+    wanted = timed("its report", lambda: call(token, "GET", "/crews/WIDE/paper"))["to_download"]
+    assert len(wanted) == 400
+    timed("its sketch", lambda: call(token, "POST", f"/crews/WIDE/paper/{wanted[1]['id']}"))
+    lists = "".join(f"&replaces={name}&absorbs={name}" for name in names)
+    call(token, "POST", f"/sheets/ALL?issued=2020-01-02&approved=true&area=WIDE{lists}", PDF, 201)
+    [merged] = timed("its merger", lambda: call(token, "GET", "/crews/WIDE/set"))["sheets"]
+    assert merged["sketches"] == []
+
     server.terminate()
     assert server.wait(30) == 0
 finally:
