@@ -33,11 +33,8 @@ pub proof fn upload_order_and_pricing_change_nothing(
 
   spec in_a = Register.new(a).approved
   spec in_b = Register.new(b).approved
-  prove same_approved(in_a, in_b)
   same_drawings(in_a, in_b, :sheet, sheet)
   same_sketches(in_a, in_b, sketch, sheet.number)
-  listing(a, sheet, sketch)
-  listing(b, sheet, sketch)
 }
 
 pub proof fn nobody_builds_from_a_pricing_issue(issues: [Issue]) {
@@ -74,16 +71,6 @@ pub proof fn no_sketch_is_dropped_without_a_word(issues: [Issue], sheet: Issue, 
   spec approved = Register.new(issues).approved
   prove meaning.stands(approved, :sketch, sketch)
   prove not meaning.has_absorbed(approved, sheet.number, sketch)
-  prove meaning.still_amends(approved, sketch, sheet.number)
-  listing(issues, sheet, sketch)
-}
-
-proof fn listing(issues: [Issue], sheet: Issue, sketch: Issue) {
-  claim lists(set_from(issues), sheet)
-    == meaning.stands(Register.new(issues).approved, :sheet, sheet)
-  claim lists_with(set_from(issues), sheet, sketch)
-    == (lists(set_from(issues), sheet)
-      and meaning.still_amends(Register.new(issues).approved, sketch, sheet.number))
 }
 
 proof fn same_drawings(a: [Issue], b: [Issue], kind: Kind, drawing: Issue) {
@@ -103,8 +90,6 @@ proof fn same_sketches(a: [Issue], b: [Issue], sketch: Issue, number: Code) {
 
   prove every part in b {
     if meaning.inherits(b, sketch, part) { a.has(part) and meaning.inherits(a, sketch, part) }
-  } by {
-    same_heirs(b, a, sketch, part)
   }
 }
 

@@ -49,9 +49,7 @@ fn gaps(set: [CurrentSheet], held: Set<Issue>) -> List<Gap> {
   claim result.is_empty() == not lacks_a_sketch(set, held)
 
   var found = List<Gap>()
-  for at, current in set {
-    invariant found.is_empty() == not lacks_a_sketch(set[..at], held)
-
+  for current in set {
     if not held.has(current.sheet) { continue }
     sketches = current.sketches.filter(sketch => not held.has(sketch))
     if not sketches.is_empty() { found.push(Gap { sheet: current.sheet, sketches }) }

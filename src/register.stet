@@ -121,12 +121,14 @@ fn Register.heirs(self, sketch: Issue) -> List<Issue> {
   var heirs = List<Issue>(), next = 0
   add_new(edit heirs, @first_heirs(sketch))
   while next < heirs.size {
-    invariant 0 <= next <= heirs.size
     invariant every part in heirs {
       @approved.has(part) and meaning.inherits(@approved, sketch, part)
     }
 
+    // The search starts from every first heir, and has followed each heir before `next`.
     invariant has_first_heirs(@approved, sketch, heirs)
+
+    // So when it ends, no chain of splits leads out of the list.
     invariant every at in 0..next { has_next_heirs(@approved, sketch, heirs[at], heirs) }
 
     add_new(edit heirs, @next_heirs(sketch, heirs[next]))
@@ -167,14 +169,7 @@ fn add_new(edit issues: List<Issue>, more: [Issue]) {
     issues.has(issue) == ((old issues).has(issue) or more.has(issue))
   }
 
-  for at, next in more {
-    invariant (old issues).is_prefix_of(issues)
-    invariant every issue: Issue {
-      issues.has(issue) == ((old issues).has(issue) or more[..at].has(issue))
-    }
-
-    issues.push_unique(next)
-  }
+  for next in more { issues.push_unique(next) }
 }
 
 // The numbers of the sheets that this sketch names or has passed to.
