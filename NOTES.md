@@ -13,6 +13,9 @@ SPEC.md leaves these open. Each says what the program does today.
    none, then A, B … Z, AA, and then 0, 1, 1A, 2 … 10.
 5. **Is there more than one building project?** A server holds one, and a sheet's number means the
    same sheet in all of its areas. Run another server for another project.
+6. **Which part of a split sheet gets its sketches?** Every part, until that part absorbs them.
+7. **Should a set download as one file?** Today a foreman lists the set and downloads each drawing,
+   so the record shows just what was fetched.
 
 ## Rules that must always hold
 1. The current set is the same whatever order the uploads arrived in.
@@ -23,3 +26,33 @@ SPEC.md leaves these open. Each says what the program does today.
    sketches.
 6. A foreman gets only current drawings, only for their own crew, and never off the record.
 7. Only the office changes the drawings, and an upload is never altered or lost afterward.
+
+## Other rules
+- Numbers, revision labels, areas and crews are 1 to 40 letters, digits, hyphens, dots or
+  underscores, and case doesn't matter. E101 and E-101 are different sheets. Sheets and sketches are
+  numbered apart.
+- An upload is refused if its date is after tomorrow in UTC, its area hasn't been declared, or its
+  query has an unknown name.
+- An upload that repeats another's number, date, revision and approval gets 200 if all else is the
+  same too. If not it gets 409, and the first one stands until it's voided.
+- An issue may name a sheet or a sketch that hasn't arrived yet, so a mistyped number is accepted.
+  A sketch that's on no sheet for that reason has the status `no_sheet`.
+- A sheet is in one area, which is that of its current revision.
+- A withdrawal ends the revisions dated up to and including its day. A later one brings the sheet
+  back, with any sketches that it never absorbed.
+- `replaces` ends the other sheet's revisions from earlier days, as soon as any one part is uploaded.
+  So a part of a split may keep the old number.
+- A revision absorbs only a sketch that's dated on or before its own day, and only for its own sheet.
+  A sketch that's revised after that amends the sheet again.
+- A sketch that names a sheet which has already been split goes to the parts, unless that number has
+  been reissued in between.
+- A voided upload counts as never issued, and is obsolete for any crew that holds it. Voiding can't
+  be undone, but the drawing can be uploaded again.
+- A download is recorded before its file is sent, so one that breaks off still counts as held.
+- A sheet that a crew never downloaded doesn't make it outdated.
+- A crew keeps its paper when its area or foreman changes, and may still download the sketches for a
+  current sheet that it holds. It can't be removed until all of its paper is discarded.
+- A sketch is obsolete for a crew once it amends no current sheet that's in their area or in their
+  hands, even if another area still needs it. The reason is then `for_other_sheets`.
+- The office chooses each person's first password, and may give roles up to its own and remove those
+  below it. Someone who forgets their password is removed, added again and given back their crews.

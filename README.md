@@ -1,4 +1,96 @@
 # Current Drawings for Crews
 
 An HTTP service that builds the current set of construction drawings from partial issues, and tells
-each electrical crew which of its downloaded sheets are obsolete. SPEC.md is the brief.
+each electrical crew which of its downloaded sheets are obsolete. SPEC.md is the brief, and NOTES.md
+has the decisions that it left open.
+
+## Running it
+
+    stet build
+    ADMIN_NAME=admin ADMIN_PASSWORD='a long password' tmp/main
+
+It listens on 127.0.0.1:8080 and keeps its data in data/. `HOST`, `PORT` and `DATA` change those.
+Then, in another shell:
+
+```sh
+api() { curl -sS -H "Authorization: Bearer $token" "127.0.0.1:8080$@"; echo; }
+field() { python3 -c "import json, sys; print(json.load(sys.stdin)['$1'])"; }
+echo '%PDF-1.7 a stand-in' > drawing.pdf
+
+# Set up an area and a crew.
+token=$(api /login --json '{"name": "admin", "password": "a long password"}' | field token)
+api /areas/L1 -X PUT --json '{"name": "Level 1"}'
+api /people --json '{"name": "fay", "password": "her long password", "role": "foreman"}'
+api /crews/RED -X PUT --json '{"area": "L1", "foreman": "fay"}'
+
+# Upload a sheet, and download it for the crew.
+id=$(api '/sheets/E-101?revision=A&issued=2026-11-02&area=L1&approved=true' \
+  --data-binary @drawing.pdf | field id)
+api /crews/RED/paper/$id -X POST -o E-101.pdf
+
+# A sketch arrives, and then a revision that doesn't absorb it.
+api '/sketches/SK-1?issued=2026-11-09&amends=E-101&approved=true' --data-binary @drawing.pdf
+api '/sheets/E-101?revision=B&issued=2026-11-16&area=L1&approved=true' --data-binary @drawing.pdf
+api /crews/RED/set   # E-101 revision B, with SK-1
+api /outdated        # RED, which holds revision A
+
+# The crew throws revision A away.
+api /crews/RED/paper/$id -X DELETE
+api /outdated        # nobody
+```
+
+## Routes
+The roles are `foreman`, `supervisor`, `office` and `admin`, and each may do all that the earlier
+ones may. A foreman reaches only their own crews.
+
+| Route | Role | What it does |
+|-|-|-|
+| `POST /login`, `POST /logout` | anyone | Logging in takes `{name, password}`, and returns a bearer `token` |
+| `POST /password` | foreman | Changes your own: `{password, new_password}` |
+| `GET /areas`, `GET /crews` | foreman | Lists them |
+| `GET /crews/:crew/set` | foreman | The current set of the crew's area: each sheet, with its sketches |
+| `POST /crews/:crew/paper/:id` | foreman | Downloads a current drawing's file, and records that the crew holds it |
+| `DELETE /crews/:crew/paper/:id` | foreman | Records that the crew has discarded it |
+| `GET /crews/:crew/paper` | foreman | What the crew `holds`, what's `obsolete` and why, its `missing_sketches`, and what's left `to_download` |
+| `GET /outdated` | supervisor | Each crew that holds outdated paper, and which paper |
+| `GET /areas/:area/set` | supervisor | Any area's current set |
+| `GET /sheets/:number`, `GET /sketches/:number` | supervisor | Its history in issue order, each issue with a `status` |
+| `GET /issues?from=&limit=` | supervisor | Every upload, in pages. Pass a page's `next` as `from` |
+| `GET /issues/:id/file` | supervisor | Any upload's file, which isn't recorded against a crew |
+| `PUT /crews/:crew`, `DELETE /crews/:crew` | supervisor | Adds or changes a crew, with `{area, foreman}`, or removes it |
+| `GET /people` | supervisor | Lists the accounts |
+| `POST /people`, `DELETE /people/:id` | office | Adds someone, with `{name, password, role}`, or removes them |
+| `PUT /areas/:area` | office | Adds or renames an area: `{name}` |
+| `POST /sheets/:number?issued=&approved=&area=` | office | Uploads a sheet. It may also have `revision`, `title`, `replaces` and `absorbs` |
+| `POST /sketches/:number?issued=&approved=&amends=` | office | Uploads a sketch. It may also have `revision` and `title` |
+| `POST /sheets/:number/withdrawals`, `POST /sketches/:number/withdrawals` | office | Withdraws one: `{issued, approved}` |
+| `DELETE /issues/:id` | office | Voids an upload or a withdrawal that was a mistake |
+
+An upload's body is a PDF, PNG or JPEG of up to 256 MiB. `issued` is the date on the drawing, and
+`approved=false` means for pricing only. To split a sheet, upload each part with `replaces=E-101`.
+Repeat `replaces`, `absorbs` or `amends` for each number, up to 200.
+
+## What's proved, and what's tested
+Proved, for any list of issues:
+- The set has exactly the approved sheets that no later approved issue has revised, replaced or
+  withdrawn. It never has two revisions of one sheet, unless they share a date and a label, which
+  the server refuses on upload.
+- Each sheet has exactly the sketches that still amend it, including those that came down to it
+  through splits, and none that it has absorbed. src/meaning.stet defines those words.
+- Neither the order of the issues nor any pricing issue changes which sheets and sketches are listed.
+
+Also proved:
+- Given the set and the paper that a crew holds, the crew counts as outdated exactly when it holds an
+  obsolete drawing or lacks a held sheet's sketch, and its lists of what's obsolete and what to
+  download are exact.
+- No route alters or removes an upload, apart from voiding it, or removes a crew that holds paper.
+  This takes the store library's word for how it works.
+
+Checked on every change, as the server runs: only the office changes drawings and areas, and a
+foreman changes only their own crew's paper.
+
+Only tested: the order of revision labels within a day; reading the uploads and a crew's paper from
+the store, narrowing the set to an area, and writing the responses; which sketches are named as
+missing, and the reasons given; refusing a download that isn't current; who may read what; and
+surviving races and crashes. test/large_job.py runs the built server. With 50,000 issues, a set
+takes about 0.2 s and the list of outdated crews 0.4 s.
