@@ -45,11 +45,30 @@ spec fn lacks_a_sketch(set: [CurrentSheet], held: Set<Issue>) -> Bool {
   }
 }
 
+// The crew holds this current sheet, but not this one of its sketches.
+spec fn lacks(set: [CurrentSheet], held: Set<Issue>, sheet: Issue, sketch: Issue) -> Bool {
+  held.has(sheet)
+    and not held.has(sketch)
+    and any current in set { current.sheet == sheet and current.sketches.has(sketch) }
+}
+
+spec fn names(found: [Gap], sheet: Issue, sketch: Issue) -> Bool {
+  any gap in found { gap.sheet == sheet and gap.sketches.has(sketch) }
+}
+
 fn gaps(set: [CurrentSheet], held: Set<Issue>) -> List<Gap> {
   claim result.is_empty() == not lacks_a_sketch(set, held)
+  claim every gap in result { not gap.sketches.is_empty() }
+  claim every sheet: Issue, sketch: Issue {
+    names(result, sheet, sketch) == lacks(set, held, sheet, sketch)
+  }
 
   var found = List<Gap>()
-  for current in set {
+  for at, current in set {
+    invariant every sheet: Issue, sketch: Issue {
+      names(found, sheet, sketch) == lacks(set[..at], held, sheet, sketch)
+    }
+
     if not held.has(current.sheet) { continue }
     sketches = current.sketches.filter(sketch => not held.has(sketch))
     if not sketches.is_empty() { found.push(Gap { sheet: current.sheet, sketches }) }
@@ -68,6 +87,11 @@ pub fn review(set: [CurrentSheet], area: Code, held: Set<Issue>) -> Review {
       == (is_usable(set, area, held, drawing) and not held.has(drawing))
   }
 
+  claim every sheet: Issue, sketch: Issue {
+    names(result.missing_sketches, sheet, sketch) == lacks(set, held, sheet, sketch)
+  }
+
+  claim every gap in result.missing_sketches { not gap.sketches.is_empty() }
   claim result.is_outdated()
     == (lacks_a_sketch(set, held)
       or any drawing in held { not is_usable(set, area, held, drawing) })

@@ -39,3 +39,12 @@ test "a sketch is obsolete for a crew whose sheet absorbed it, though another ar
     == [note]
   expect not review_of([absorbing, note, sheet("E-2", 1)], [absorbing, note]).is_outdated()
 }
+
+test "only the sketches that a crew lacks are missing, and only under the sheets that it holds" {
+  (first, second, unheld) = (sheet("E-1", 1), sheet("E-2", 1), sheet("E-3", 1))
+  (common, own) = (sketch("SK-1", 2, ["E-1", "E-2", "E-3"]), sketch("SK-2", 3, ["E-2"]))
+  taken = sketch("SK-3", 4, ["E-1", "E-2"])
+  found = review_of([first, second, unheld, common, own, taken], [first, second, taken])
+  expect found.missing_sketches
+    == [Gap { sheet: first, sketches: [common] }, Gap { sheet: second, sketches: [common, own] }]
+}
