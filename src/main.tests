@@ -332,6 +332,78 @@ test "a foreman gets only current drawings, and only for their own crew" with sc
   })
 }
 
+fn withdraw(office: TestClient, target: Str, day: Int) {
+  body = json.object().put("issued", "2027-01-{day.zero_pad(2)}").put("approved", true)
+  expect office.post("{target}/withdrawals", body.finish()).status() == 201
+}
+
+// The obsolete drawings in the report at `path`, each with its reason.
+fn reasons_at(reply: Reply, path: Str) -> List<Text> {
+  List.filled_by(reply.int_at("{path}.size"), at => {
+    "{name_at(reply, "{path}.{at}.drawing")} {reply.text_at("{path}.{at}.reason")}"
+  })
+}
+
+test "a report says why each drawing is obsolete" with scenarios {
+  with_server(() => {
+    office = open_job()
+    fay = add_crew(office, "RED", "L1", "fay")
+    expect upload(office, "/sheets/E-9?issued=2027-01-02&area=L2&approved=true").status() == 201
+    for id in [
+      add_sheet(office, "E-1", "A", 2),
+      add_sheet(office, "E-2", "A", 2),
+      add_sheet(office, "E-3", "A", 2),
+      add_sheet(office, "E-4", "A", 2),
+      add_sketch(office, "SK-1", 3, "E-2"),
+      add_sketch(office, "SK-2", 3, "E-3&amends=E-9"),
+      add_sketch(office, "SK-3", 3, "E-4"),
+      add_sketch(office, "SK-4", 3, "E-1"),
+    ] {
+      expect download(fay, "RED", id).status() == 200
+    }
+
+    _ = add_sheet(office, "E-1A", "A", 5, "&replaces=E-1")
+    _ = add_sheet(office, "E-3", "B", 5, "&absorbs=SK-2")
+    withdraw(office, "/sheets/E-2", 5)
+    withdraw(office, "/sketches/SK-3", 5)
+
+    // E-4 stands, and SK-4 has passed to E-1A.
+    expected: List<Text> = [
+      "E-1/A replaced",
+      "E-2/A withdrawn",
+      "E-3/A superseded",
+      "SK-1/0 no_sheet",
+      "SK-2/0 for_other_sheets",
+      "SK-3/0 withdrawn",
+    ]
+    expect reasons_at(fay.get("/crews/RED/paper"), "obsolete") == expected
+    expect reasons_at(office.get("/outdated"), "crews.0.obsolete") == expected
+  })
+}
+
+test "a sketch that came down through splits can be downloaded, until a void breaks the chain"
+    with scenarios {
+  with_server(() => {
+    office = open_job()
+    (fay, gus) = (add_crew(office, "RED", "L1", "fay"), add_crew(office, "BLUE", "L2", "gus"))
+    _ = add_sheet(office, "E-1", "A", 2)
+    note = add_sketch(office, "SK-1", 3, "E-1")
+    link = add_sheet(office, "E-2", "A", 4, "&replaces=E-1")
+    expect upload(
+      office,
+      "/sheets/E-3?revision=A&issued=2027-01-05&area=L2&approved=true&replaces=E-2",
+    ).status() == 201
+    expect describe_set(gus.get("/crews/BLUE/set")) == "E-3/A + SK-1/0"
+    expect download(gus, "BLUE", note).body == pdf("SK-1")
+    expect download(fay, "RED", note).status() == 409
+
+    expect office.delete("/issues/{link}").status() == 204
+    expect describe_set(gus.get("/crews/BLUE/set")) == "E-3/A"
+    expect download(gus, "BLUE", note).status() == 409
+    expect download(fay, "RED", note).body == pdf("SK-1")
+  })
+}
+
 test "paper stays with a crew that moves or loses its foreman" with scenarios {
   with_server(() => {
     office = open_job()
