@@ -1,4 +1,5 @@
 import random
+import ./clerk { Day, Label, Number, Slip }
 import ./samples { for_pricing, sheet, sketch, withdrawal }
 
 fn describe(issues: [Issue]) -> Text {
@@ -155,39 +156,28 @@ test "a sketch that isn't listed says why" {
     == :no_sheet
 }
 
-// ## A model: a clerk who takes the issues a day at a time
+// ## Against the model in clerk.tests
 
-// There are few values, so that the issues often tie and refer to each other.
-type Number = Int where 1 <= it <= 3
-type Day = Int where 1 <= it <= 5
-type Label = Int where 9 <= it <= 10
-type Purpose = Int where 0 <= it <= 4  // Only 4 is for pricing.
-
-type Act =
-  | draw_sheet(replaces: List<Number>, absorbs: List<Number>)
-  | draw_sketch(amends: List<Number>)
-  | withdraw_sheet
-  | withdraw_sketch
-
-data Slip { number: Number, day: Day, label: Label, purpose: Purpose, act: Act }
-
-fn Slip.name(self) -> Text { "{@number}/{@label}" }
-
-fn Slip.issue(self) -> Issue {
-  issue = match @act {
-    :draw_sheet(replaces, absorbs) => {
+fn issue_of(slip: Slip) -> Issue {
+  issue = match slip.act {
+    :draw_sheet(_, replaces, absorbs) => {
       (old_sheets, sketches) = (replaces.map(n => "{n}"), absorbs.map(n => "{n}"))
-      sheet(@name(), @day, replaces: old_sheets.map(n => n[..]), absorbs: sketches.map(n => n[..]))
+      sheet(
+        slip.name(),
+        slip.day,
+        replaces: old_sheets.map(n => n[..]),
+        absorbs: sketches.map(n => n[..]),
+      )
     }
     :draw_sketch(amends) => {
       sheets = amends.map(n => "{n}")
-      sketch(@name(), @day, sheets.map(n => n[..]))
+      sketch(slip.name(), slip.day, sheets.map(n => n[..]))
     }
-    :withdraw_sheet => withdrawal("{@number}", @day)
-    :withdraw_sketch => withdrawal("{@number}", @day, :sketch)
+    :withdraw_sheet => withdrawal("{slip.number}", slip.day)
+    :withdraw_sketch => withdrawal("{slip.number}", slip.day, :sketch)
   }
 
-  Issue { ..issue, id: "{@name()} of day {@day}", is_approved: @purpose != 4 }
+  Issue { ..issue, id: "{slip.name()} of day {slip.day}", is_approved: slip.is_approved() }
 }
 
 // Leaves out what the server would refuse: a second upload in one place, and a sheet that lists
@@ -195,8 +185,9 @@ fn Slip.issue(self) -> Issue {
 fn accepted(slips: [Slip]) -> List<Slip> {
   var kept = List<Slip>(), places = Set<(Number, Day, Label, Bool, Bool)>()
   for slip in slips {
-    if slip.act is :draw_sheet(replaces, _) and replaces.has(slip.number) { continue }
-    place = (slip.number, slip.day, slip.label, slip.purpose == 4, slip.act is :draw_sheet(_, _))
+    if slip.act is :draw_sheet(_, replaces, _) and replaces.has(slip.number) { continue }
+    place =
+      (slip.number, slip.day, slip.label, slip.is_approved(), slip.act is :draw_sheet(_, _, _))
     if places.has(place) { continue }
     places.add(place)
     kept.push(slip)
@@ -205,55 +196,9 @@ fn accepted(slips: [Slip]) -> List<Slip> {
   kept
 }
 
-// Follows one sketch through the days, and returns the sheets that it's pinned to at the end.
-fn pinned_to(slips: [Slip], note: Slip) -> Set<Number> {
-  :draw_sketch(named) = note.act else panic("that isn't a sketch")
-  var inherited = Set<Number>(), absorbed = Set<Number>()
-  for day in 1..=5 {
-    (had_inherited, had_absorbed) = (copy inherited, copy absorbed)
-    for slip in slips.filter(slip => slip.day == day) {
-      :draw_sheet(replaces, absorbs) = slip.act else continue
-      if absorbs.has(note.number) and day >= note.day { absorbed.add(slip.number) }
-      for whole in replaces {
-        means_new_sheet = slips.any(other => {
-          other.number == whole and other.act is :draw_sheet(_, _) and day <= other.day < note.day
-        })
-
-        is_pinned = had_inherited.has(whole) or (named.has(whole) and not means_new_sheet)
-        if is_pinned and not had_absorbed.has(whole) { inherited.add(slip.number) }
-      }
-    }
-  }
-
-  Set.of(named).union(inherited).difference(absorbed)
-}
-
-fn clerks_set(delivered: [Slip]) -> Text {
-  slips = delivered.filter(slip => slip.purpose != 4).sorted_by(slip => slip.label)
-  var sheets = Map<Number, Slip>(), sketches = Map<Number, Slip>()
-  for day in 1..=5 {
-    today = slips.filter(slip => slip.day == day)
-    for slip in today {
-      if slip.act is :draw_sheet(replaces, _) {
-        sheets.retain((number, _) => not replaces.has(number))
-      }
-    }
-
-    for slip in today {
-      if slip.act is :draw_sheet(_, _) { sheets[slip.number] = slip }
-      if slip.act is :draw_sketch(_) { sketches[slip.number] = slip }
-    }
-
-    for slip in today {
-      if slip.act is :withdraw_sheet { _ = sheets.swap_remove(slip.number) }
-      if slip.act is :withdraw_sketch { _ = sketches.swap_remove(slip.number) }
-    }
-  }
-
-  notes = sketches.values().sorted_by(note => (note.day, note.number))
-  lines = sheets.values().sorted_by(slip => slip.number).map(slip => {
-    pinned = notes.filter(note => pinned_to(slips, note).has(slip.number))
-    ([slip] + pinned).map(listed => listed.issue().id).join(" + ")
+fn clerks_set(slips: [Slip]) -> Text {
+  lines = clerk.set_of(slips).map(listing => {
+    ([listing.sheet] + listing.sketches).map(slip => issue_of(slip).id).join(" + ")
   })
 
   lines.join(", ")
@@ -261,13 +206,13 @@ fn clerks_set(delivered: [Slip]) -> Text {
 
 test "the set agrees with the clerk's, in any order of upload" (delivered: List<Slip>, seed: u64) {
   slips = accepted(delivered)
-  var issues = slips.map(slip => slip.issue()), rng = random.new(seed)
+  var issues = slips.map(slip => issue_of(slip)), rng = random.new(seed)
   rng.shuffle(edit issues)
   expect set_of(issues) == clerks_set(slips)
 }
 
 test "an issue's status is current just when it's in the set" (delivered: List<Slip>) {
-  issues = accepted(delivered).map(slip => slip.issue())
+  issues = accepted(delivered).map(slip => issue_of(slip))
   register = Register.new(issues)
   listed = register.current_set().flat_map(current => [current.sheet] + current.sketches)
   for issue in issues {
@@ -283,7 +228,7 @@ fn listings(register: Register, drawing: Issue) -> List<Issue> {
 }
 
 test "the register around a drawing lists it as the whole one does" (delivered: List<Slip>) {
-  issues = accepted(delivered).map(slip => slip.issue())
+  issues = accepted(delivered).map(slip => issue_of(slip))
   for drawing in issues {
     nearby =
       Register.around(drawing, number => issues.filter(issue => numbers_of(issue).has(number)))

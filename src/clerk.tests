@@ -1,0 +1,76 @@
+// A model of the current set: a clerk who takes the issues a day at a time. It deliberately shares
+// nothing with the code or with meaning.stet.
+
+// There are few values, so that the issues often tie and refer to each other.
+pub type Number = Int where 1 <= it <= 3
+pub type Day = Int where 1 <= it <= 5
+pub type Label = Int where 9 <= it <= 10
+pub type Purpose = Int where 0 <= it <= 4  // Only 4 is for pricing.
+pub type Area = upstairs | downstairs
+
+pub type Act =
+  | draw_sheet(area: Area, replaces: List<Number>, absorbs: List<Number>)
+  | draw_sketch(amends: List<Number>)
+  | withdraw_sheet
+  | withdraw_sketch
+
+pub data Slip { number: Number, day: Day, label: Label, purpose: Purpose, act: Act }
+
+pub fn Slip.name(self) -> Text { "{@number}/{@label}" }
+
+pub fn Slip.is_approved(self) -> Bool { @purpose != 4 }
+
+// Follows one sketch through the days, and returns the sheets that it's pinned to at the end.
+fn pinned_to(slips: [Slip], note: Slip) -> Set<Number> {
+  :draw_sketch(named) = note.act else panic("that isn't a sketch")
+  var inherited = Set<Number>(), absorbed = Set<Number>()
+  for day in 1..=5 {
+    (had_inherited, had_absorbed) = (copy inherited, copy absorbed)
+    for slip in slips.filter(slip => slip.day == day) {
+      :draw_sheet(_, replaces, absorbs) = slip.act else continue
+      if absorbs.has(note.number) and day >= note.day { absorbed.add(slip.number) }
+      for whole in replaces {
+        means_new_sheet = slips.any(other => {
+          other.number == whole
+            and other.act is :draw_sheet(_, _, _)
+            and day <= other.day < note.day
+        })
+
+        is_pinned = had_inherited.has(whole) or (named.has(whole) and not means_new_sheet)
+        if is_pinned and not had_absorbed.has(whole) { inherited.add(slip.number) }
+      }
+    }
+  }
+
+  Set.of(named).union(inherited).difference(absorbed)
+}
+
+pub data Listing { sheet: Slip, sketches: List<Slip> }
+
+pub fn set_of(delivered: [Slip]) -> List<Listing> {
+  slips = delivered.filter(slip => slip.is_approved()).sorted_by(slip => slip.label)
+  var sheets = Map<Number, Slip>(), sketches = Map<Number, Slip>()
+  for day in 1..=5 {
+    today = slips.filter(slip => slip.day == day)
+    for slip in today {
+      if slip.act is :draw_sheet(_, replaces, _) {
+        sheets.retain((number, _) => not replaces.has(number))
+      }
+    }
+
+    for slip in today {
+      if slip.act is :draw_sheet(_, _, _) { sheets[slip.number] = slip }
+      if slip.act is :draw_sketch(_) { sketches[slip.number] = slip }
+    }
+
+    for slip in today {
+      if slip.act is :withdraw_sheet { _ = sheets.swap_remove(slip.number) }
+      if slip.act is :withdraw_sketch { _ = sketches.swap_remove(slip.number) }
+    }
+  }
+
+  notes = sketches.values().sorted_by(note => (note.day, note.number))
+  sheets.values().sorted_by(sheet => sheet.number).map(sheet => {
+    Listing { sheet, sketches: notes.filter(note => pinned_to(slips, note).has(sheet.number)) }
+  })
+}
