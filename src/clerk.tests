@@ -20,8 +20,19 @@ pub fn Slip.name(self) -> Text { "{@number}/{@label}" }
 
 pub fn Slip.is_approved(self) -> Bool { @purpose != 4 }
 
-// Follows one sketch through the days, and returns the sheets that it's pinned to at the end.
-fn pinned_to(slips: [Slip], note: Slip) -> Set<Number> {
+pub fn Slip.is_withdrawal(self) -> Bool { @act is :withdraw_sheet | :withdraw_sketch }
+
+pub fn Slip.is_of_a_sheet(self) -> Bool { @act is :draw_sheet(_, _, _) | :withdraw_sheet }
+
+fn Slip.replaces(self, number: Number) -> Bool {
+  @act is :draw_sheet(_, replaces, _) and replaces.has(number)
+}
+
+// The sheets that a sketch is pinned to at the end, and those that it reached and was drawn into.
+data Trail { pinned: Set<Number>, drawn_into: Set<Number> }
+
+// Follows one sketch through the days.
+fn trail_of(slips: [Slip], note: Slip) -> Trail {
   :draw_sketch(named) = note.act else panic("that isn't a sketch")
   var inherited = Set<Number>(), absorbed = Set<Number>()
   for day in 1..=5 {
@@ -42,7 +53,8 @@ fn pinned_to(slips: [Slip], note: Slip) -> Set<Number> {
     }
   }
 
-  Set.of(named).union(inherited).difference(absorbed)
+  reached = Set.of(named).union(inherited)
+  Trail { pinned: reached.difference(absorbed), drawn_into: reached.intersection(absorbed) }
 }
 
 pub data Listing { sheet: Slip, sketches: List<Slip> }
@@ -71,6 +83,41 @@ pub fn set_of(delivered: [Slip]) -> List<Listing> {
 
   notes = sketches.values().sorted_by(note => (note.day, note.number))
   sheets.values().sorted_by(sheet => sheet.number).map(sheet => {
-    Listing { sheet, sketches: notes.filter(note => pinned_to(slips, note).has(sheet.number)) }
+    pinned = notes.filter(note => trail_of(slips, note).pinned.has(sheet.number))
+    Listing { sheet, sketches: pinned }
   })
+}
+
+// The last thing that was done to a drawing, if anything was.
+fn fate_of(slips: [Slip], drawing: Slip) -> Text? {
+  var fate: Text? = none
+  for day in drawing.day..=5 {
+    today =
+      slips.filter(slip => slip.day == day and slip.is_of_a_sheet() == drawing.is_of_a_sheet())
+    own = today.filter(slip => slip.number == drawing.number)
+    is_later = day > drawing.day
+    if own.any(slip => is_later or slip.label > drawing.label) { fate = "superseded" }
+    if is_later and today.any(slip => slip.replaces(drawing.number)) { fate = "replaced" }
+    if own.any(slip => slip.is_withdrawal()) { fate = "withdrawn" }
+  }
+
+  fate
+}
+
+pub fn status_of(delivered: [Slip], slip: Slip) -> Text {
+  if not slip.is_approved() { return "pricing_only" }
+  if slip.is_withdrawal() { return "notice" }
+  if set_of(delivered).any(listing => listing.sheet == slip or listing.sketches.has(slip)) {
+    return "current"
+  }
+
+  slips = delivered.filter(other => other.is_approved())
+  if fate_of(slips, slip) is some(fate) { return fate }
+
+  trail = trail_of(slips, slip)
+  has_heard_of_all = trail.pinned.all(number => {
+    slips.any(other => other.replaces(number) or (other.is_of_a_sheet() and other.number == number))
+  })
+
+  if has_heard_of_all and not trail.drawn_into.is_empty() { "absorbed" } else { "no_sheet" }
 }

@@ -4,6 +4,7 @@ import tasks
 import server/access_test { Customer }
 import server/request_search
 import server/scenarios { Reply, TestClient, anonymous, as_user, kill, start }
+import ./job
 
 fn with_server(scene: fn()) {
   scenarios.run(main, settings: ["ADMIN_NAME=admin", "ADMIN_PASSWORD=admin password"], scene)
@@ -480,6 +481,13 @@ test "whatever fails, a file that reached a crew is on its record" with scenario
     if reply.body.starts_with("%") {
       expect names_at(fay.get("/crews/RED/paper"), "holds") == ["E-1/A"]
     }
+  })
+}
+
+test "every reply in a drawn job agrees with the clerk" (seed: u64) with scenarios {
+  set_time_limit(5m)
+  with_server(() => {
+    job.play(hire("olga", "office"), hire("fay", "foreman"), seed)
   })
 }
 
