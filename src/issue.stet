@@ -1,6 +1,9 @@
 // One thing that the designers issued, and where it falls in issue order.
+part issue_proofs
+
 import time { Date }
 import ./code { Code }
+import ./meaning
 
 // `replaces` lists the other sheets that this one takes over from, as a part of a split does.
 // `absorbs` lists the sketches that have been drawn into it.
@@ -56,7 +59,17 @@ pub fn Issue.ends(self, drawing: Issue) -> Bool {
   if @replaces(drawing.number) and @issued > drawing.issued { return true }
   if @number != drawing.number { return false }
   if @issued != drawing.issued { return @issued > drawing.issued }
-  @content is :withdrawal(_) or label_order(@revision) > label_order(drawing.revision)
+  @content is :withdrawal(_) or is_later_label(@revision, drawing.revision)
+}
+
+fn is_later_label(revision: Code?, other: Code?) -> Bool {
+  claim result == meaning.label_comes_after(revision, other)
+
+  proof if revision is some(label) and other is some(earlier) {
+    numbers_compare(Text(label), Text(earlier))
+  }
+
+  label_order(revision) > label_order(other)
 }
 
 // Orders revision labels as drawing offices do: none, A, Z, AA, 0, 1, 1A, 2, 10. The key ends with

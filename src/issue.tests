@@ -7,3 +7,8 @@ test "revision labels go in a drawing office's order" {
     expect label_order(code(labels[at - 1])) < label_order(code(labels[at]))
   }
 }
+
+test "a label's number may be too large for an Int, or be padded with zeros" {
+  expect is_later_label(code("1" + "0".repeat(39)), code("9".repeat(39)))
+  expect is_later_label(code("2"), code("0".repeat(39) + "1"))
+}

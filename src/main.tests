@@ -219,6 +219,20 @@ test "the office sees each sheet's history, and can take back a mistake" with sc
   })
 }
 
+test "a day's history goes by label, and ends with its withdrawal" with scenarios {
+  with_server(() => {
+    office = open_job()
+    withdraw(office, "/sheets/E-1", 2)
+    for label in ["10", "AA", "9", "B"] { _ = add_sheet(office, "E-1", label, 2) }
+    history = office.get("/sheets/E-1")
+    for at, label in ["B", "AA", "9", "10"] {
+      expect history.text_at("issues.{at}.revision") == label
+    }
+
+    expect history.text_at("issues.4.status") == "notice"
+  })
+}
+
 fn put_crew(by: TestClient, crew: Str, area: Str, foreman: Str) -> Reply {
   by.put("/crews/{crew}", json.object().put("area", area).put("foreman", foreman).finish())
 }

@@ -1,8 +1,7 @@
 // What the current set is, in terms of the whole pile of issues. register.stet is proved to match
-// it. It deliberately calls none of the code but `label_order`, so that a slip there can't change
-// both.
+// it. It deliberately calls none of the code, so that a slip there can't change both.
 import ./code { Code }
-import ./issue { Issue, Kind, label_order }
+import ./issue { Issue, Kind }
 
 pub spec fn is_about(issue: Issue, kind: Kind, number: Code) -> Bool {
   issue.number == number and match issue.content {
@@ -16,12 +15,30 @@ pub spec fn takes_over(part: Issue, number: Code) -> Bool {
   part.content is :sheet(sheet) and sheet.replaces.has(number)
 }
 
+// The number that a label starts with, or -1 if it starts with a letter.
+pub spec fn leading_number(label: [u8]) -> Int {
+  digits = label[..label.find_where(byte => byte is not '0'..='9') else label.size]
+  if digits.size == 0 { -1 } else { value_of_digits(digits, 10) }
+}
+
+// No label comes first, then letters, and then numbers by their value. After that, the longer label
+// is the later, and the alphabet decides between two of one length.
+pub spec fn label_comes_after(revision: Code?, other: Code?) -> Bool {
+  code = revision else return false
+  other_code = other else return true
+  (label, earlier) = (Text(code), Text(other_code))
+  if leading_number(label) != leading_number(earlier) {
+    return leading_number(label) > leading_number(earlier)
+  }
+
+  if label.size != earlier.size { label.size > earlier.size } else { label > earlier }
+}
+
 // Within a day, revisions go by their labels, and a withdrawal comes last.
 pub spec fn comes_after(other: Issue, drawing: Issue) -> Bool {
   other.issued > drawing.issued
     or (other.issued == drawing.issued
-      and (other.content is :withdrawal(_)
-        or label_order(other.revision) > label_order(drawing.revision)))
+      and (other.content is :withdrawal(_) or label_comes_after(other.revision, drawing.revision)))
 }
 
 // The drawing was approved, and no approved issue has since revised, withdrawn or replaced it.
