@@ -37,6 +37,6 @@ fn save(office: Office, request: Request, area: Code, form: AreaForm) -> Respons
 fn show_set(_: Supervisor, request: Request, area: Code) -> SetView {
   database.read(request, state => {
     _ = error.found(state.areas.get(area))
-    views.of_set(state, area, state.register().current_set())
+    views.of_set(state, area)
   })
 }

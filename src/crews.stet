@@ -63,8 +63,5 @@ fn remove(supervisor: Supervisor, request: Request, crew: Code) -> Response {
 }
 
 fn show_set(caller: SignedIn<Text>, request: Request, crew: Code) -> SetView {
-  database.read(request, state => {
-    area = access.crew(state, caller, crew).area
-    views.of_set(state, area, state.register().current_set())
-  })
+  database.read(request, state => { views.of_set(state, access.crew(state, caller, crew).area) })
 }

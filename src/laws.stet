@@ -1,7 +1,6 @@
 // What crews rely on, proved of the real code for every pile of issues.
-import ./code { Code }
-import ./issue { Issue, Kind }
-import ./meaning
+import ./issue { Issue }
+import ./meaning { same_approved, same_drawings, same_sketches }
 import ./register { CurrentSheet, Register }
 
 fn set_from(issues: [Issue]) -> List<CurrentSheet> { Register.new(issues).current_set() }
@@ -12,13 +11,6 @@ spec fn lists(set: [CurrentSheet], sheet: Issue) -> Bool {
 
 spec fn lists_with(set: [CurrentSheet], sheet: Issue, sketch: Issue) -> Bool {
   any current in set { current.sheet == sheet and current.sketches.has(sketch) }
-}
-
-// The two have the same approved issues, in any order, among any pricing issues.
-spec fn same_approved(a: [Issue], b: [Issue]) -> Bool {
-  every issue: Issue {
-    if issue.is_approved { a.has(issue) == b.has(issue) }
-  }
 }
 
 pub proof fn upload_order_and_pricing_change_nothing(
@@ -71,43 +63,4 @@ pub proof fn no_sketch_is_dropped_without_a_word(issues: [Issue], sheet: Issue, 
   spec approved = Register.new(issues).approved
   prove meaning.stands(approved, :sketch, sketch)
   prove not meaning.has_absorbed(approved, sheet.number, sketch)
-}
-
-proof fn same_drawings(a: [Issue], b: [Issue], kind: Kind, drawing: Issue) {
-  require same_approved(a, b)
-  claim meaning.stands(a, kind, drawing) == meaning.stands(b, kind, drawing)
-}
-
-proof fn same_sketches(a: [Issue], b: [Issue], sketch: Issue, number: Code) {
-  require same_approved(a, b)
-  claim meaning.still_amends(a, sketch, number) == meaning.still_amends(b, sketch, number)
-
-  prove every part in a {
-    if meaning.inherits(a, sketch, part) { b.has(part) and meaning.inherits(b, sketch, part) }
-  } by {
-    same_heirs(a, b, sketch, part)
-  }
-
-  prove every part in b {
-    if meaning.inherits(b, sketch, part) { a.has(part) and meaning.inherits(a, sketch, part) }
-  }
-}
-
-proof fn same_heirs(a: [Issue], b: [Issue], sketch: Issue, part: Issue) {
-  require same_approved(a, b)
-  claim if meaning.inherits(a, sketch, part) {
-    part.is_approved and meaning.inherits(b, sketch, part)
-  }
-
-  decreases meaning.day_count(part)
-
-  prove every whole in a {
-    if meaning.follows(a, sketch, whole, part) and meaning.inherits(a, sketch, whole) {
-      b.has(whole)
-        and meaning.follows(b, sketch, whole, part)
-        and meaning.inherits(b, sketch, whole)
-    }
-  } by {
-    same_heirs(a, b, sketch, whole)
-  }
 }

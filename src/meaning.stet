@@ -1,5 +1,7 @@
 // What the current set is, in terms of the whole pile of issues. register.stet is proved to match
 // it. It deliberately calls none of the code, so that a slip there can't change both.
+part meaning_proofs
+
 import ./code { Code }
 import ./issue { Issue, Kind }
 
@@ -9,6 +11,10 @@ pub spec fn is_about(issue: Issue, kind: Kind, number: Code) -> Bool {
     :sketch(_) => kind is :sketch
     :withdrawal(withdrawn) => kind == withdrawn
   }
+}
+
+pub spec fn is_in(sheet: Issue, area: Code) -> Bool {
+  sheet.content is :sheet(details) and details.area == area
 }
 
 pub spec fn takes_over(part: Issue, number: Code) -> Bool {

@@ -214,6 +214,18 @@ fn Register.sketches_by_sheet(self) -> Map<Code, List<Issue>> {
 // A sheet, with its sketches from the oldest to the newest.
 pub data CurrentSheet { sheet: Issue, sketches: List<Issue> }
 
+// `set` has just the sheets that stand, each with just the sketches that still amend it.
+pub spec fn is_set_of(issues: [Issue], set: [CurrentSheet]) -> Bool {
+  (every sheet: Issue {
+    (any current in set { current.sheet == sheet }) == meaning.stands(issues, :sheet, sheet)
+  })
+    and every current in set {
+      every sketch: Issue {
+        current.sketches.has(sketch) == meaning.still_amends(issues, sketch, current.sheet.number)
+      }
+    }
+}
+
 // The whole building's set, by sheet number.
 pub fn Register.current_set(self) -> List<CurrentSheet> {
   claim every sheet: Issue {

@@ -6,7 +6,8 @@ import server/store
 import ./access { Role }
 import ./code { Code }
 import ./issue { Issue }
-import ./register { Register, Status, numbers_of }
+import ./meaning
+import ./register { CurrentSheet, Register, Status, is_set_of, numbers_of, same_set }
 
 pub type AreaName = Text where 1 <= it.char_count() <= 200
 
@@ -67,15 +68,55 @@ pub State is store.Tables
 
 pub const database = saved_state.Database<State>.new()
 
+// All that counts as issued, which is every upload that isn't void.
+pub spec fn State.issues(self) -> [Issue] {
+  claim every issue: Issue {
+    result.has(issue) == any id: Text { @counts(id, issue) }
+  }
+
+  @uploads.entries().filter(((_, upload)) => not upload.is_void).map(((_, upload)) => upload.issue)
+}
+
+pub spec fn State.counts(self, id: Text, issue: Issue) -> Bool {
+  @uploads.row(id) is some(upload) and not upload.is_void and upload.issue == issue
+}
+
 // The set is worked out from the uploads each time that it's wanted, so it can't be stale.
 pub fn State.register(self) -> Register {
+  claim meaning.same_approved(result.approved, @issues())
+
   var issues = List<Issue>()
   for row in @uploads.all() {
+    invariant every issue in issues { @issues().has(issue) }
+    invariant every id: Text {
+      if @uploads.row(id) is some(upload) and not upload.is_void {
+        _rest.rows_left().has(id) or issues.has(upload.issue)
+      }
+    }
+
     upload = row.value()
     if not upload.is_void { issues.push(upload.issue) }
   }
 
   Register.new(issues)
+}
+
+pub fn State.set_of(self, area: Code) -> List<CurrentSheet> {
+  claim every sheet: Issue {
+    (any current in result { current.sheet == sheet })
+      == (meaning.stands(@issues(), :sheet, sheet) and meaning.is_in(sheet, area))
+  }
+
+  claim every current in result {
+    every sketch: Issue {
+      current.sketches.has(sketch) == meaning.still_amends(@issues(), sketch, current.sheet.number)
+    }
+  }
+
+  register = @register()
+  set = register.current_set()
+  proof same_set(register.approved, @issues(), set)
+  set.filter(current => current.sheet.is_in(area))
 }
 
 // For a question about one drawing, which then costs the same however large the job is.

@@ -4,7 +4,7 @@ import time { Date }
 import server/http
 import ./code { Code }
 import ./issue { Issue, Kind }
-import ./register { CurrentSheet, Register, Status }
+import ./register { Register, Status }
 import ./state { State, Upload }
 
 // For the routes that work out the whole building's set. On a job of some 50,000 issues, that can
@@ -73,8 +73,8 @@ pub fn of_sketches(state: State, sketches: [Issue]) -> List<IssueView> {
 pub data SheetView is Json { sheet: IssueView, sketches: List<IssueView> }
 pub data SetView is Json { area: Code, sheets: List<SheetView> }
 
-pub fn of_set(state: State, area: Code, set: [CurrentSheet]) -> SetView {
-  sheets = set.filter(current => current.sheet.is_in(area)).map(current => {
+pub fn of_set(state: State, area: Code) -> SetView {
+  sheets = state.set_of(area).map(current => {
     SheetView {
       sheet: of_issue(state, current.sheet),
       sketches: of_sketches(state, current.sketches),
