@@ -1,7 +1,9 @@
 // What crews rely on, proved of the real code for every pile of issues.
+import ./code { Code }
 import ./issue { Issue }
 import ./meaning { same_approved, same_drawings, same_sketches }
 import ./register { CurrentSheet, Register }
+import ./state { State }
 
 fn set_from(issues: [Issue]) -> List<CurrentSheet> { Register.new(issues).current_set() }
 
@@ -41,10 +43,37 @@ pub proof fn nobody_builds_from_an_older_revision(issues: [Issue], sheet: Issue,
   claim not lists(set_from(issues), sheet)
 }
 
-// The store takes only one approved upload with a given number, date and revision.
 pub proof fn two_revisions_are_never_both_current(issues: [Issue], one: Issue, other: Issue) {
   require one.number == other.number, one.issued != other.issued or one.revision != other.revision
   claim not (lists(set_from(issues), one) and lists(set_from(issues), other))
+}
+
+// The store holds no ties, so there the same goes for any two uploads, in one area or in two.
+pub proof fn one_revision_of_a_sheet_is_on_site(
+  state: State,
+  area: Code,
+  other_area: Code,
+  one: Issue,
+  other: Issue,
+) {
+  require state.is_valid(), one.number == other.number
+  claim if lists(state.set_of(area), one) and lists(state.set_of(other_area), other) {
+    one == other
+  }
+}
+
+pub proof fn one_revision_of_a_sketch_is_on_site(
+  state: State,
+  area: Code,
+  sheet: Issue,
+  one: Issue,
+  other: Issue,
+) {
+  require state.is_valid(), one.number == other.number
+  claim if lists_with(state.set_of(area), sheet, one)
+      and lists_with(state.set_of(area), sheet, other) {
+    one == other
+  }
 }
 
 // A sketch that names a current sheet is left off it only if some other approved issue has the

@@ -47,6 +47,18 @@ pub spec fn comes_after(other: Issue, drawing: Issue) -> Bool {
       and (other.content is :withdrawal(_) or label_comes_after(other.revision, drawing.revision)))
 }
 
+// Issue order can't say which of these two is the later.
+pub spec fn ties(one: Issue, other: Issue) -> Bool {
+  one.number == other.number
+    and one.issued == other.issued
+    and one.is_approved == other.is_approved
+    and match (one.content, other.content) {
+      (:sheet(_), :sheet(_)) | (:sketch(_), :sketch(_)) => one.revision == other.revision
+      (:withdrawal(kind), :withdrawal(other_kind)) => kind == other_kind
+      else => false
+    }
+}
+
 // The drawing was approved, and no approved issue has since revised, withdrawn or replaced it.
 pub spec fn stands(issues: [Issue], kind: Kind, drawing: Issue) -> Bool {
   issues.has(drawing)

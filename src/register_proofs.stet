@@ -5,7 +5,7 @@ spec fn filed(by_number: Map<Code, List<Issue>>, number: Code, issue: Issue) -> 
   by_number.get(number) is some(issues) and issues.has(issue)
 }
 
-spec fn mentions(issue: Issue, number: Code) -> Bool {
+pub spec fn mentions(issue: Issue, number: Code) -> Bool {
   issue.number == number or meaning.takes_over(issue, number)
 }
 

@@ -7,7 +7,7 @@ import ./access { Role }
 import ./code { Code }
 import ./issue { Issue }
 import ./meaning
-import ./register { CurrentSheet, Register, Status, is_set_of, numbers_of, same_set }
+import ./register { CurrentSheet, Register, Status, mentions, numbers_of, same_set }
 
 pub type AreaName = Text where 1 <= it.char_count() <= 200
 
@@ -41,13 +41,37 @@ pub fn place_of(issue: Issue) -> Place {
   (issue.kind().name, issue.number, issue.issued, label, purpose)
 }
 
+// Were this false one way, two revisions could both be current. Were it false the other way, a new
+// revision would be refused.
+pub proof fn only_ties_share_a_place(one: Issue, other: Issue) {
+  claim (place_of(one) == place_of(other)) == meaning.ties(one, other)
+}
+
 fn label_text(issue: Issue) -> Text { Text(issue.revision else return "") }
 
 pub data UploadIndexes { place: store.Index<Place>, number: store.Index<Code> }
 
 pub UploadIndexes is store.Indexes<Text, Upload> {
   fn add_keys(edit self, _id: Text, upload: Upload) {
-    for number in numbers_of(upload.issue) { @number.add(number) }
+    claim every key: Code {
+      @number.has(key) == ((old @number).has(key) or mentions(upload.issue, key))
+    }
+
+    claim every key: Place {
+      @place.has(key)
+        == ((old @place).has(key) or (not upload.is_void and key == place_of(upload.issue)))
+    }
+
+    spec var done = 0
+    for number in numbers_of(upload.issue) {
+      invariant every key: Code {
+        @number.has(key) == ((old @number).has(key) or numbers_of(upload.issue)[..done].has(key))
+      }
+
+      @number.add(number)
+      spec done += 1
+    }
+
     if not upload.is_void { @place.add_unique(place_of(upload.issue)) }
   }
 }
@@ -80,6 +104,25 @@ pub spec fn State.issues(self) -> [Issue] {
 pub spec fn State.counts(self, id: Text, issue: Issue) -> Bool {
   @uploads.row(id) is some(upload) and not upload.is_void and upload.issue == issue
 }
+
+// `State.rules` proves that every change keeps this true.
+pub spec fn State.is_valid(self) -> Bool { @files_by_id() and @has_no_ties() }
+
+pub spec fn State.files_by_id(self) -> Bool {
+  every id: Text {
+    if @uploads.row(id) is some(upload) { upload.issue.id == id }
+  }
+}
+
+pub spec fn State.has_no_ties(self) -> Bool {
+  every id: Text, other_id: Text {
+    if @uploads.row(id) is some(one) and @uploads.row(other_id) is some(other) {
+      id == other_id or one.is_void or other.is_void or not meaning.ties(one.issue, other.issue)
+    }
+  }
+}
+
+pub proof fn new_state_is_valid() { claim State {}.is_valid() }
 
 // The set is worked out from the uploads each time that it's wanted, so it can't be stale.
 pub fn State.register(self) -> Register {
@@ -177,5 +220,10 @@ pub State is saved_state.Stored {
 
     kept_paper_stays = tx.keeps_rule("a crew that holds paper isn't removed", paper_stays)
     proved require kept_paper_stays
+
+    if not tx.skips_proof {
+      proved require if before.files_by_id() { after.files_by_id() }
+      proved require if before.has_no_ties() { after.has_no_ties() }
+    }
   }
 }
