@@ -140,3 +140,9 @@ pub spec fn still_amends(issues: [Issue], sketch: Issue, number: Code) -> Bool {
     and reaches(issues, sketch, number)
     and not has_absorbed(issues, number, sketch)
 }
+
+// `drawing` is this current sheet, or one of the sketches that it's listed with.
+pub spec fn goes_with(issues: [Issue], sheet: Issue, drawing: Issue) -> Bool {
+  stands(issues, :sheet, sheet)
+    and (sheet == drawing or still_amends(issues, drawing, sheet.number))
+}

@@ -44,23 +44,6 @@ fn file_under(edit by_number: Map<Code, List<Issue>>, numbers: [Code], issue: Is
   }
 }
 
-// A small register that has all that decides whether `drawing` is current, and which sheets list
-// it. It may be wrong about any other drawing. `filed_under` returns the issues that `numbers_of`
-// files under a number.
-pub fn Register.around(drawing: Issue, filed_under: fn(Code) -> List<Issue>) -> Register {
-  var waiting = [drawing.number] + drawing.amends(), seen = Set<Code>(), issues = Set<Issue>()
-  while waiting.pop() is some(number) {
-    if seen.has(number) { continue }
-    seen.add(number)
-    for issue in filed_under(number) {
-      waiting.push(issue.number)
-      issues.add(issue)
-    }
-  }
-
-  Register.new(issues.keys())
-}
-
 pub fn numbers_of(issue: Issue) -> List<Code> {
   claim every number: Code { result.has(number) == mentions(issue, number) }
 

@@ -1,6 +1,6 @@
 import random
 import ./clerk { Day, Label, Number, Slip }
-import ./samples { for_pricing, sheet, sketch, withdrawal }
+import ./samples { for_pricing, issue_of, sheet, sketch, withdrawal }
 
 fn describe(issues: [Issue]) -> Text {
   lines = Register.new(issues).current_set().map(current => {
@@ -158,28 +158,6 @@ test "a sketch that isn't listed says why" {
 
 // ## Against the model in clerk.tests
 
-fn issue_of(slip: Slip) -> Issue {
-  issue = match slip.act {
-    :draw_sheet(_, replaces, absorbs) => {
-      (old_sheets, sketches) = (replaces.map(n => "{n}"), absorbs.map(n => "{n}"))
-      sheet(
-        slip.name(),
-        slip.day,
-        replaces: old_sheets.map(n => n[..]),
-        absorbs: sketches.map(n => n[..]),
-      )
-    }
-    :draw_sketch(amends) => {
-      sheets = amends.map(n => "{n}")
-      sketch(slip.name(), slip.day, sheets.map(n => n[..]))
-    }
-    :withdraw_sheet => withdrawal("{slip.number}", slip.day)
-    :withdraw_sketch => withdrawal("{slip.number}", slip.day, :sketch)
-  }
-
-  Issue { ..issue, id: "{slip.name()} of day {slip.day}", is_approved: slip.is_approved() }
-}
-
 // Leaves out what the server would refuse: a second upload in one place, and a sheet that lists
 // itself in `replaces`.
 fn accepted(slips: [Slip]) -> List<Slip> {
@@ -217,21 +195,5 @@ test "an issue's status is current just when it's in the set" (delivered: List<S
   listed = register.current_set().flat_map(current => [current.sheet] + current.sketches)
   for issue in issues {
     expect (register.status(issue) == :current) == listed.has(issue)
-  }
-}
-
-// The sheets that are listed as `drawing`, or with it.
-fn listings(register: Register, drawing: Issue) -> List<Issue> {
-  register.current_set()
-    .filter(current => current.sheet == drawing or current.sketches.has(drawing))
-    .map(current => current.sheet)
-}
-
-test "the register around a drawing lists it as the whole one does" (delivered: List<Slip>) {
-  issues = accepted(delivered).map(slip => issue_of(slip))
-  for drawing in issues {
-    nearby =
-      Register.around(drawing, number => issues.filter(issue => numbers_of(issue).has(number)))
-    expect listings(nearby, drawing) == listings(Register.new(issues), drawing)
   }
 }

@@ -1,5 +1,6 @@
 // Short ways to write issues in tests. Each is dated by its day in January 2027.
 import time { Date }
+import ./clerk { Slip }
 import ./code { Code }
 import ./issue { Content, Issue, Kind, Sheet, Sketch }
 
@@ -40,3 +41,25 @@ pub fn withdrawal(number: Str, day: Int, kind: Kind = :sheet) -> Issue {
 }
 
 pub fn for_pricing(issue: Issue) -> Issue { Issue { ..issue, is_approved: false } }
+
+pub fn issue_of(slip: Slip) -> Issue {
+  issue = match slip.act {
+    :draw_sheet(_, replaces, absorbs) => {
+      (old_sheets, sketches) = (replaces.map(n => "{n}"), absorbs.map(n => "{n}"))
+      sheet(
+        slip.name(),
+        slip.day,
+        replaces: old_sheets.map(n => n[..]),
+        absorbs: sketches.map(n => n[..]),
+      )
+    }
+    :draw_sketch(amends) => {
+      sheets = amends.map(n => "{n}")
+      sketch(slip.name(), slip.day, sheets.map(n => n[..]))
+    }
+    :withdraw_sheet => withdrawal("{slip.number}", slip.day)
+    :withdraw_sketch => withdrawal("{slip.number}", slip.day, :sketch)
+  }
+
+  Issue { ..issue, id: "{slip.name()} of day {slip.day}", is_approved: slip.is_approved() }
+}
