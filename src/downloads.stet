@@ -7,6 +7,7 @@ import server/verbs { Verbs }
 import ./access { Supervisor }
 import ./code { Code }
 import ./history
+import ./holdings
 import ./paper { Review }
 import ./register { Register, Status }
 import ./state { Crew, Download, State, database }
@@ -66,12 +67,12 @@ fn show_crew(caller: SignedIn<Text>, request: Request, crew: Code) -> Report {
   people = database.members()
   database.read(request, state => {
     found = access.crew(state, caller, crew)
-    (register, held) = (state.register(), state.held_by(crew))
-    review = paper.review(register.current_set(), found.area, held)
+    register = state.register()
+    review = holdings.review(state, register, crew, found.area)
     Report {
       ..report(state, register, people, crew, found, review),
       to_download: views.of_issues(state, review.to_download),
-      holds: views.of_issues(state, held.keys()),
+      holds: views.of_issues(state, state.held_by(crew).keys()),
     }
   })
 }
@@ -82,14 +83,9 @@ fn list_outdated(_: Supervisor, request: Request) -> Reports {
   people = database.members()
   database.read(request, state => {
     register = state.register()
-    set = register.current_set()
-    var crews = List<Report>()
-    for (name, crew) in state.crews.all().to_list() {
-      review = paper.review(set, crew.area, state.held_by(name))
-      if review.is_outdated() {
-        crews.push(report(state, register, people, name, crew, review))
-      }
-    }
+    crews = holdings.outdated(state, register).map(found => {
+      report(state, register, people, found.name, found.crew, found.review)
+    })
 
     Reports { crews }
   })

@@ -32,7 +32,7 @@ pub fn usable(set: [CurrentSheet], area: Code, held: Set<Issue>) -> Set<Issue> {
   drawings
 }
 
-spec fn is_usable(set: [CurrentSheet], area: Code, held: Set<Issue>, drawing: Issue) -> Bool {
+pub spec fn is_usable(set: [CurrentSheet], area: Code, held: Set<Issue>, drawing: Issue) -> Bool {
   any current in set {
     (held.has(current.sheet) or (current.sheet.content is :sheet(sheet) and sheet.area == area))
       and (current.sheet == drawing or current.sketches.has(drawing))
@@ -46,13 +46,13 @@ spec fn lacks_a_sketch(set: [CurrentSheet], held: Set<Issue>) -> Bool {
 }
 
 // The crew holds this current sheet, but not this one of its sketches.
-spec fn lacks(set: [CurrentSheet], held: Set<Issue>, sheet: Issue, sketch: Issue) -> Bool {
+pub spec fn lacks(set: [CurrentSheet], held: Set<Issue>, sheet: Issue, sketch: Issue) -> Bool {
   held.has(sheet)
     and not held.has(sketch)
     and any current in set { current.sheet == sheet and current.sketches.has(sketch) }
 }
 
-spec fn names(found: [Gap], sheet: Issue, sketch: Issue) -> Bool {
+pub spec fn names(found: [Gap], sheet: Issue, sketch: Issue) -> Bool {
   any gap in found { gap.sheet == sheet and gap.sketches.has(sketch) }
 }
 

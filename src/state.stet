@@ -229,8 +229,34 @@ pub fn State.upload(self, id: Str) -> Upload {
   @uploads.get(id) else panic("an upload is never removed")
 }
 
+pub spec fn State.holds(self, crew: Code, drawing: Issue) -> Bool {
+  any id: Text {
+    @downloads.row((crew, id)) is not none
+      and @uploads.row(id) is some(upload)
+      and upload.issue == drawing
+  }
+}
+
 pub fn State.held_by(self, crew: Code) -> Set<Issue> {
-  Set.of(@downloads.all().under(crew).keys().map(((_, id)) => @upload(id).issue))
+  claim every drawing: Issue { result.has(drawing) == @holds(crew, drawing) }
+
+  var held = Set<Issue>()
+  keys = @downloads.all().under(crew).keys()
+  prove every (name, id) in keys { name == crew and @downloads.row((crew, id)) is not none }
+  prove every id: Text {
+    if @downloads.row((crew, id)) is not none { keys.has((crew, id)) }
+  }
+
+  for at, (_, id) in keys {
+    invariant every drawing in held { @holds(crew, drawing) }
+    invariant every key in keys[..at] {
+      @uploads.row(key.1) is some(upload) and held.has(upload.issue)
+    }
+
+    held.add(@upload(id).issue)
+  }
+
+  held
 }
 
 pub State is saved_state.Stored {

@@ -1,0 +1,107 @@
+// What each crew should do about its paper. The claims here go all the way from the stored rows.
+import ./code { Code }
+import ./issue { Issue }
+import ./meaning
+import ./paper { Review }
+import ./register { CurrentSheet, Register, is_set_of, same_set }
+import ./state { Crew, State }
+
+// The drawing is a current sheet that's in the crew's area or in its hands, or a sketch of one.
+pub spec fn may_have(state: State, crew: Code, area: Code, drawing: Issue) -> Bool {
+  any sheet: Issue {
+    meaning.goes_with(state.issues(), sheet, drawing)
+      and (meaning.is_in(sheet, area) or state.holds(crew, sheet))
+  }
+}
+
+pub spec fn is_obsolete(state: State, crew: Code, area: Code, drawing: Issue) -> Bool {
+  state.holds(crew, drawing) and not may_have(state, crew, area, drawing)
+}
+
+pub spec fn lacks(state: State, crew: Code, sheet: Issue, sketch: Issue) -> Bool {
+  state.holds(crew, sheet)
+    and not state.holds(crew, sketch)
+    and meaning.goes_with(state.issues(), sheet, sketch)
+}
+
+pub spec fn is_outdated(state: State, crew: Code, area: Code) -> Bool {
+  (any drawing: Issue { is_obsolete(state, crew, area, drawing) })
+    or any sheet: Issue, sketch: Issue { lacks(state, crew, sheet, sketch) }
+}
+
+pub spec fn is_exact(review: Review, state: State, crew: Code, area: Code) -> Bool {
+  (every drawing: Issue {
+    review.obsolete.has(drawing) == is_obsolete(state, crew, area, drawing)
+  })
+    and (every drawing: Issue {
+      review.to_download.has(drawing)
+        == (may_have(state, crew, area, drawing) and not state.holds(crew, drawing))
+    })
+    and (every sheet: Issue, sketch: Issue {
+      paper.names(review.missing_sketches, sheet, sketch) == lacks(state, crew, sheet, sketch)
+    })
+    and review.is_outdated() == is_outdated(state, crew, area)
+}
+
+pub fn review(state: State, register: Register, crew: Code, area: Code) -> Review {
+  proved require meaning.same_approved(register.approved, state.issues())
+  claim is_exact(result, state, crew, area)
+
+  set = register.current_set()
+  proof same_set(register.approved, state.issues(), set)
+  review_against(state, set, crew, area)
+}
+
+fn review_against(state: State, set: [CurrentSheet], crew: Code, area: Code) -> Review {
+  proved require is_set_of(state.issues(), set)
+  claim is_exact(result, state, crew, area)
+
+  held = state.held_by(crew)
+  prove every drawing: Issue {
+    paper.is_usable(set, area, held, drawing) == may_have(state, crew, area, drawing)
+  }
+
+  prove every sheet: Issue, sketch: Issue {
+    paper.lacks(set, held, sheet, sketch) == lacks(state, crew, sheet, sketch)
+  }
+
+  paper.review(set, area, held)
+}
+
+pub data Outdated { name: Code, crew: Crew, review: Review }
+
+pub fn outdated(state: State, register: Register) -> List<Outdated> {
+  proved require meaning.same_approved(register.approved, state.issues())
+  claim every name: Code {
+    (any found in result { found.name == name })
+      == (state.crews.row(name) is some(crew) and is_outdated(state, name, crew.area))
+  }
+
+  claim every found in result {
+    state.crews.row(found.name) == found.crew
+      and is_exact(found.review, state, found.name, found.crew.area)
+  }
+
+  set = register.current_set()
+  proof same_set(register.approved, state.issues(), set)
+  all_crews = state.crews.all().to_list()
+  var crews = List<Outdated>()
+  for at, (name, crew) in all_crews {
+    invariant every (done, row) in all_crews[..at] {
+      if is_outdated(state, done, row.area) {
+        any found in crews { found.name == done }
+      }
+    }
+
+    invariant every found in crews {
+      state.crews.row(found.name) == found.crew
+        and is_exact(found.review, state, found.name, found.crew.area)
+        and is_outdated(state, found.name, found.crew.area)
+    }
+
+    found = review_against(state, set, name, crew.area)
+    if found.is_outdated() { crews.push(Outdated { name, crew, review: found }) }
+  }
+
+  crews
+}
