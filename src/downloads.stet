@@ -3,6 +3,7 @@ import error
 import json { Json }
 import server/http { Request, Response, SignedIn }
 import server/members { Members }
+import server/saved_state
 import server/verbs { Verbs }
 import ./access { Supervisor }
 import ./code { Code }
@@ -10,7 +11,7 @@ import ./history
 import ./holdings
 import ./paper { Review }
 import ./register { Register, Status }
-import ./state { Crew, Download, State, database }
+import ./state { Crew, State, Upload, database }
 import ./views { IssueView }
 
 pub fn add_routes(edit router: http.Router<Text>) {
@@ -24,16 +25,12 @@ pub fn add_routes(edit router: http.Router<Text>) {
 
 // The download is saved before the file is sent, so that no paper is ever off the record.
 fn download(caller: SignedIn<Text>, edit out: http.Stream, request: Request, crew: Code, id: Str) {
-  upload = database.change(caller, (state, tx) => {
-    area = access.crew(state, caller, crew).area
-    wanted = error.found(state.uploads.get(id))
-    nearby = state.register_around(wanted.issue).current_set()
-    if not paper.usable(nearby, area, state.held_by(crew)).has(wanted.issue) {
-      fail error.conflict("that drawing isn't in this crew's current set", code: "not_current")
-    }
+  claim before history.send_file(_, sent, _) {
+    any saved_state.Database<State>.change<Upload>(_, _) returned saved { saved == sent }
+  }
 
-    state.downloads.put((crew, id), Download { at: tx.now })
-    wanted
+  upload = database.change(caller, (state, tx) => {
+    holdings.record_download(edit state, caller, crew, id, tx.now)
   })
 
   history.send_file(request, upload, edit out)

@@ -1,10 +1,13 @@
 // What each crew should do about its paper. The claims here go all the way from the stored rows.
+import error
+import server/http { SignedIn }
+import ./access
 import ./code { Code }
 import ./issue { Issue }
 import ./meaning
 import ./paper { Review }
 import ./register { CurrentSheet, Register, is_set_of, same_set }
-import ./state { Crew, State }
+import ./state { Crew, Download, State, Upload }
 
 // The drawing is a current sheet that's in the crew's area or in its hands, or a sketch of one.
 pub spec fn may_have(state: State, crew: Code, area: Code, drawing: Issue) -> Bool {
@@ -27,6 +30,17 @@ pub spec fn lacks(state: State, crew: Code, sheet: Issue, sketch: Issue) -> Bool
 pub spec fn is_outdated(state: State, crew: Code, area: Code) -> Bool {
   (any drawing: Issue { is_obsolete(state, crew, area, drawing) })
     or any sheet: Issue, sketch: Issue { lacks(state, crew, sheet, sketch) }
+}
+
+// `State.rules` proves this of every change.
+pub spec fn adds_only_current_paper(before: State, after: State) -> Bool {
+  every name: Code, id: Text {
+    if after.downloads.row((name, id)) is not none and before.downloads.row((name, id)) is none {
+      before.crews.row(name) is some(crew)
+        and before.uploads.row(id) is some(upload)
+        and may_have(before, name, crew.area, upload.issue)
+    }
+  }
 }
 
 pub spec fn is_exact(review: Review, state: State, crew: Code, area: Code) -> Bool {
@@ -104,4 +118,48 @@ pub fn outdated(state: State, register: Register) -> List<Outdated> {
   }
 
   crews
+}
+
+fn is_current_for(state: State, crew: Code, area: Code, drawing: Issue) -> Bool {
+  claim result == may_have(state, crew, area, drawing)
+
+  nearby = state.register_around(drawing)
+  (set, held) = (nearby.current_set(), state.held_by(crew))
+  prove paper.is_usable(set, area, held, drawing) == any sheet: Issue {
+    meaning.goes_with(nearby.approved, sheet, drawing)
+      and (meaning.is_in(sheet, area) or held.has(sheet))
+  }
+
+  paper.usable(set, area, held).has(drawing)
+}
+
+// Returns the upload whose file may now be sent.
+pub fn record_download(
+  edit state: State,
+  caller: SignedIn<Text>,
+  name: Code,
+  id: Str,
+  now: Moment,
+) -> Upload {
+  claim succeeds
+    == ((old state).crews.row(name) is some(crew)
+      and (caller.role >= 1 or crew.foreman_id == caller.id)
+      and (old state).uploads.row(id) is some(upload)
+      and may_have(old state, name, crew.area, upload.issue))
+
+  claim if succeeds {
+    state.uploads.row(id) == result and state.holds(name, result.issue)
+  }
+
+  // Nobody is handed a mistake, or a sheet that's only for pricing.
+  claim if succeeds and (old state).is_valid() { not result.is_void and result.issue.is_approved }
+
+  area = access.crew(state, caller, name).area
+  wanted = error.found(state.uploads.get(id))
+  if not is_current_for(state, name, area, wanted.issue) {
+    fail error.conflict("that drawing isn't in this crew's current set", code: "not_current")
+  }
+
+  state.downloads.put((name, id), Download { at: now })
+  wanted
 }

@@ -19,6 +19,9 @@ import ./history
 import ./state { database }
 import ./uploads
 
+// A file leaves only by a download that's on a crew's record, or by the supervisors' own route.
+claim never uses attachments.send except [downloads.download, history.download]
+
 const file_quota = attachments.Options { max_bytes_per_owner: 1 << 40 }
 
 fn add_routes(edit router: http.Router<Text>) {

@@ -7,6 +7,7 @@ import server/saved_state { Tx }
 import server/store
 import ./access { Role }
 import ./code { Code }
+import ./holdings
 import ./issue { Issue, Kind }
 import ./meaning
 import ./register { CurrentSheet, Register, Status, mentions, numbers_of, same_set }
@@ -304,6 +305,7 @@ pub State is saved_state.Stored {
     if not tx.skips_proof {
       proved require if before.files_by_id() { after.files_by_id() }
       proved require if before.has_no_ties() { after.has_no_ties() }
+      proved require holdings.adds_only_current_paper(before, after)
     }
   }
 }
