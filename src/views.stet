@@ -4,6 +4,7 @@ import time { Date }
 import server/http
 import ./code { Code }
 import ./issue { Issue, Kind }
+import ./meaning
 import ./register { Register, Status }
 import ./state { State, Upload }
 
@@ -65,8 +66,18 @@ pub fn of_issues(state: State, issues: [Issue]) -> List<IssueView> {
   issues.map(issue => of_issue(state, issue))
 }
 
+spec fn has_id(views: [IssueView], id: Text) -> Bool {
+  any view in views { view.id == id }
+}
+
 // Under a sheet, a sketch leaves out the list of all the sheets that it amends.
 pub fn of_sketches(state: State, sketches: [Issue]) -> List<IssueView> {
+  claim if state.is_valid() {
+    every id: Text {
+      has_id(result, id) == any sketch in sketches { sketch.id == id }
+    }
+  }
+
   sketches.map(sketch => IssueView { ..of_issue(state, sketch), amends: none })
 }
 
@@ -74,12 +85,54 @@ pub data SheetView is Json { sheet: IssueView, sketches: List<IssueView> }
 pub data SetView is Json { area: Code, sheets: List<SheetView> }
 
 pub fn of_set(state: State, area: Code) -> SetView {
-  sheets = state.set_of(area).map(current => {
+  claim if state.is_valid() {
+    every id: Text {
+      (any listed in result.sheets { listed.sheet.id == id })
+        == (state.uploads.row(id) is some(upload)
+          and meaning.stands(state.issues(), :sheet, upload.issue)
+          and meaning.is_in(upload.issue, area))
+    }
+  }
+
+  claim if state.is_valid() {
+    every listed in result.sheets {
+      every id: Text {
+        has_id(listed.sketches, id)
+          == (state.uploads.row(id) is some(upload)
+            and meaning.still_amends(state.issues(), upload.issue, listed.sheet.number))
+      }
+    }
+  }
+
+  set = state.set_of(area)
+  prove if state.is_valid() {
+    every issue in state.issues() {
+      state.uploads.row(issue.id) is some(upload) and upload.issue == issue
+    }
+  }
+
+  prove every current in set {
+    every sketch in current.sketches { state.issues().has(sketch) }
+  }
+
+  sheets = set.map(current => {
     SheetView {
       sheet: of_issue(state, current.sheet),
       sketches: of_sketches(state, current.sketches),
     }
   })
+
+  prove if state.is_valid() {
+    every at in 0..set.size { sheets[at].sheet.number == set[at].sheet.number }
+  }
+
+  prove if state.is_valid() {
+    every at in 0..set.size {
+      every id: Text {
+        has_id(sheets[at].sketches, id) == any sketch in set[at].sketches { sketch.id == id }
+      }
+    }
+  }
 
   SetView { area, sheets }
 }
