@@ -35,3 +35,26 @@ pub fn crew(state: State, caller: http.SignedIn<Text>, name: Code) -> Crew {
   if not may_act_for(caller.id, caller.role, found) { fail error.not_found() }
   found
 }
+
+// A foreman gets the same answer or refusal from `crew` whether or not another's crew exists.
+pub fn hides_other_crews(
+  edit state: State,
+  caller: http.SignedIn<Text>,
+  asked: Code,
+  name: Code,
+) -> ProofOnly<Bool> fails nothing {
+  claim result
+
+  hidden = state.crews.get(name) else return proof_only(true)
+  if caller.role >= 1 or hidden.foreman_id == caller.id { return proof_only(true) }
+  before = answer(state, caller, asked)
+  state.crews.remove(name)
+  after = answer(state, caller, asked)
+  proof_only(identical(before, after))
+}
+
+type Answer = found(Crew) | refused(error.Error)
+
+fn answer(state: State, caller: http.SignedIn<Text>, name: Code) -> Answer {
+  :found(crew(state, caller, name) catch refusal { return :refused(refusal) })
+}

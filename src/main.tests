@@ -4,6 +4,7 @@ import tasks
 import server/access_test { Customer }
 import server/request_search
 import server/scenarios { Reply, TestClient, anonymous, as_user, kill, start }
+import server/two_worlds
 import ./job
 
 fn with_server(scene: fn()) {
@@ -502,6 +503,29 @@ test "every reply in a drawn job agrees with the clerk" (seed: u64) with scenari
   set_time_limit(5m)
   with_server(() => {
     job.play(hire("olga", "office"), hire("fay", "foreman"), seed)
+  })
+}
+
+test "a foreman can't tell that another's crew exists, or what it holds" with scenarios {
+  set_time_limit(5m)
+  two_worlds.run(with_server, worlds => {
+    office = open_job()
+    (fay, gus) = (hire("fay", "foreman"), add_crew(office, "BLUE", "L1", "gus"))
+    (first, second) = (add_sheet(office, "E-1", "A", 2), add_sheet(office, "E-2", "A", 2))
+    expect download(gus, "BLUE", second).status() == 200
+    fay_id = office.get("/people").text_at("people.2.id")
+    _ = worlds.secretly(owner: fay, outsiders: [gus, anonymous()], () => {
+      expect put_crew(office, "RED", "L1", "fay").status() == 200
+      download(fay, "RED", first)
+    })
+
+    _ = download(gus, "RED", first)
+    for path in ["/crews/RED/paper/{first}", "/crews/RED", "/issues/{first}", "/people/{fay_id}"] {
+      _ = gus.delete(path)
+    }
+
+    _ = gus.post("/password", `{"password":"a guess","new_password":"his own words"}`)
+    worlds.also_get(["/crews/RED/set", "/crews/RED/paper"])
   })
 }
 
