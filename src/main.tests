@@ -3,7 +3,7 @@ import json
 import tasks
 import server/access_test { Customer }
 import server/request_search
-import server/scenarios { Reply, TestClient, anonymous, as_user, kill, start }
+import server/scenarios { Reply, TestClient, anonymous, as_user, kill, power_loss, start, wait }
 import server/two_worlds
 import ./job
 
@@ -217,6 +217,26 @@ test "the office sees each sheet's history, and can take back a mistake" with sc
     expect file.body == pdf("E-1/B") and file.contains("E-1_B_2027-01-09.pdf")
     expect hire("fay", "foreman").get("/issues/{mistake}/file").status() == 403
     expect hire("sam", "supervisor").delete("/issues/{mistake}").status() == 403
+  })
+}
+
+test "a file outlasts its void, its repeat, its uploader and the store's upkeep" with scenarios {
+  with_server(() => {
+    office = open_job()
+    (kept, mistake) = (add_sheet(office, "E-1", "A", 2), add_sheet(office, "E-2", "A", 2))
+    expect upload(office, first_revision, "E-1/A").status() == 200
+    expect upload(office, first_revision, "other lines").status() == 409
+    for _ in 0..2 { expect office.delete("/issues/{mistake}").status() == 204 }
+    olga = office.get("/people").text_at("people.1.id")
+    expect log_in("admin").delete("/people/{olga}").status() == 204
+
+    wait(24h * 60)
+    power_loss()
+    start([])
+    wait(24h)
+    admin = log_in("admin")
+    expect admin.get("/issues/{kept}/file").body == pdf("E-1/A")
+    expect admin.get("/issues/{mistake}/file").body == pdf("E-2/A")
   })
 }
 

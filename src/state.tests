@@ -44,6 +44,15 @@ test "nobody removes an area, or alters or removes an upload" {
   })
 }
 
+test "nobody brings a voided upload back" {
+  var before = State {}
+  add_upload(edit before, "E-1")
+  var after = copy before, tx = saved_state.fake_tx("x", Moment.epoch(), role: Role.admin.rank)
+  _ = before.uploads.update("E-1", upload => { upload.is_void = true })
+  saved_state.run_rules(before, after, edit tx)
+  expect tx.broken_rule is not none
+}
+
 test "a foreman changes only their own crew's paper, and not the crew" {
   held = (code("RED"), "E-1")
   expect is_allowed("fay", :foreman, state => state.downloads.remove(held))
