@@ -163,6 +163,8 @@ test "an upload that looks mistyped is refused" with scenarios {
     tomorrow = "/sheets/E-1?issued=2027-03-02&area=L1&approved=true"
     expect office.call_with_bytes("POST", tomorrow, "not a drawing").status() == 415
     expect upload(hire("sam", "supervisor"), tomorrow).status() == 403
+    expect upload(hire("fay", "foreman"), tomorrow).status() == 403
+    expect upload(anonymous(), tomorrow).status() == 401
     expect office.get("/areas/L1/set").int_at("sheets.size") == 0
     expect upload(office, tomorrow).status() == 201
   })
@@ -561,12 +563,17 @@ fn set_up_people(name: Str) -> Customer {
   _ = add_sheet(office, "E-{name}", "B", 4)
   expect foreman.delete("/crews/{name}/paper/{note}").status() == 204
 
+  gone_id = add_person(log_in("admin"), "{name}-gone", "office").text_at("id")
+  gone = log_in("{name}-gone")
+  expect log_in("admin").delete("/people/{gone_id}").status() == 204
+
   Customer {
     people: [office, supervisor, foreman],
     refused: [
       (supervisor, "POST PUT DELETE /* except /crews/* /login /logout /password"),
       (foreman, "/* except /areas /crews/* /healthz /login /logout /password"),
       (foreman, "PUT DELETE /crews/:crew"),
+      (gone, "/* except /healthz /login"),
     ],
     leavers: [(spare, spare.new_request("POST", "/logout", ""))],
   }
