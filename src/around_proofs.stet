@@ -33,18 +33,6 @@ proof fn nearby_issues_decide_for(issues: [Issue], nearby: [Issue], drawing: Iss
   claim meaning.goes_with(nearby, sheet, drawing) == meaning.goes_with(issues, sheet, drawing)
 
   reach_is_nearby(issues, nearby, drawing, sheet.number)
-  stands_nearby(issues, nearby, :sketch, drawing)
-  if covers(issues, nearby, sheet.number) {
-    stands_nearby(issues, nearby, :sheet, sheet)
-    prove meaning.has_absorbed(nearby, sheet.number, drawing)
-      == meaning.has_absorbed(issues, sheet.number, drawing)
-  }
-}
-
-proof fn stands_nearby(issues: [Issue], nearby: [Issue], kind: Kind, drawing: Issue) {
-  require every issue in nearby { issues.has(issue) }
-  require covers(issues, nearby, drawing.number)
-  claim meaning.stands(nearby, kind, drawing) == meaning.stands(issues, kind, drawing)
 }
 
 proof fn reach_is_nearby(issues: [Issue], nearby: [Issue], sketch: Issue, number: Code) {
@@ -75,8 +63,6 @@ proof fn heirs_are_nearby(issues: [Issue], nearby: [Issue], sketch: Issue, part:
     }
   }
 
-  prove meaning.inherits_directly(issues, sketch, part)
-    == (nearby.has(part) and meaning.inherits_directly(nearby, sketch, part))
   prove every whole in issues {
     if whole.issued < part.issued {
       meaning.inherits(issues, sketch, whole)

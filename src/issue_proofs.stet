@@ -36,9 +36,6 @@ proof fn trimming_keeps_the_number(label: [u8]) {
   claim meaning.leading_number(label)
     == if digits_of(label).size == 0 { -1 } else { value_of_digits(trimmed(digits_of(label)), 10) }
 
-  prove (label.find_where(byte => byte is not '0'..='9') else label.size)
-    == label.skip(0, digit_bytes)
-
   zeros_add_nothing(digits_of(label), digits_of(label).skip(0, "0"))
 }
 

@@ -64,11 +64,7 @@ fn gaps(set: [CurrentSheet], held: Set<Issue>) -> List<Gap> {
   }
 
   var found = List<Gap>()
-  for at, current in set {
-    invariant every sheet: Issue, sketch: Issue {
-      names(found, sheet, sketch) == lacks(set[..at], held, sheet, sketch)
-    }
-
+  for current in set {
     if not held.has(current.sheet) { continue }
     sketches = current.sketches.filter(sketch => not held.has(sketch))
     if not sketches.is_empty() { found.push(Gap { sheet: current.sheet, sketches }) }

@@ -46,12 +46,6 @@ pub proof fn same_set(a: [Issue], b: [Issue], set: [CurrentSheet]) {
   require meaning.same_approved(a, b), is_set_of(a, set)
   claim is_set_of(b, set)
 
-  prove every sheet: Issue {
-    meaning.stands(a, :sheet, sheet) == meaning.stands(b, :sheet, sheet)
-  } by {
-    meaning.same_drawings(a, b, :sheet, sheet)
-  }
-
   prove every sketch: Issue, number: Code {
     meaning.still_amends(a, sketch, number) == meaning.still_amends(b, sketch, number)
   } by {

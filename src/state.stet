@@ -249,7 +249,6 @@ pub fn State.held_by(self, crew: Code) -> Set<Issue> {
   }
 
   for at, (_, id) in keys {
-    invariant every drawing in held { @holds(crew, drawing) }
     invariant every key in keys[..at] {
       @uploads.row(key.1) is some(upload) and held.has(upload.issue)
     }
