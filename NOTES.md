@@ -10,7 +10,8 @@ SPEC.md leaves these open. Each says what the program does today.
 3. **When does a crew stop holding old paper?** When its foreman or a supervisor says that it's been
    discarded. Downloading the new revision doesn't take the old one off the wall.
 4. **Which of two revisions with one issue date is later?** The one with the later revision label:
-   none, then A, B … Z, AA, and then 0, 1, 1A, 2 … 10.
+   none, then A, B … Z, AA, and then 0, 1, 1A, 2 … 10. Among labels that start with a letter, the
+   longer is the later, so A1 comes after B.
 5. **Is there more than one building project?** A server holds one, and a sheet's number means the
    same sheet in all of its areas. Run another server for another project.
 6. **Which part of a split sheet gets its sketches?** Every part, until that part absorbs them.
@@ -20,6 +21,7 @@ SPEC.md leaves these open. Each says what the program does today.
 ## Rules that must always hold
 1. The current set is the same whatever order the uploads arrived in.
 2. A sheet is in the set until a later approved issue revises, splits or withdraws it, and no longer.
+   So it never has two current revisions.
 3. Nothing that was issued only for pricing ever changes what a crew builds from.
 4. A sheet is listed with every sketch that still amends it, and none that it has absorbed.
 5. A crew is reported exactly when it holds an obsolete drawing, or a sheet without one of its
@@ -49,6 +51,9 @@ SPEC.md leaves these open. Each says what the program does today.
 - A voided upload counts as never issued, and is obsolete for any crew that holds it. Voiding can't
   be undone, but the drawing can be uploaded again.
 - A download is recorded before its file is sent, so one that breaks off still counts as held.
+- A foreman who asks for another's crew gets 404, as if it didn't exist.
+- A drawing's status, and the reason that it's obsolete, is the last thing that ended it. Within one
+  day, `withdrawn` wins over `replaced`, and that over `superseded`.
 - A sheet that a crew never downloaded doesn't make it outdated.
 - A crew keeps its paper when its area or foreman changes, and may still download the sketches for a
   current sheet that it holds. It can't be removed until all of its paper is discarded.

@@ -71,26 +71,51 @@ An upload's body is a PDF, PNG or JPEG of up to 256 MiB. `issued` is the date on
 Repeat `replaces`, `absorbs` or `amends` for each number, up to 200.
 
 ## What's proved, and what's tested
-Proved, for any list of issues:
-- The set has exactly the approved sheets that no later approved issue has revised, replaced or
-  withdrawn. It never has two revisions of one sheet, unless they share a date and a label, which
-  the server refuses on upload.
+src/meaning.stet defines the words below, such as "later" and "still amends", and calls none of the
+code that's proved against it. The proofs take the store library's word for how its tables and
+indexes work, and cover only the calls that return.
+
+### Proved
+The set, from the stored uploads to the ids in the reply:
+- An area's set has exactly its approved sheets that no later approved issue has revised, replaced or
+  withdrawn. A voided upload counts as never issued.
 - Each sheet has exactly the sketches that still amend it, including those that came down to it
-  through splits, and none that it has absorbed. src/meaning.stet defines those words.
+  through splits, and none that it has absorbed.
+- Within a day, revisions go by their labels, with numbers compared by their value.
 - Neither the order of the issues nor any pricing issue changes which sheets and sketches are listed.
+- Two revisions of a sheet are never both current, even in different areas, and no sheet is listed
+  with two revisions of a sketch.
 
-Also proved:
-- Given the set and the paper that a crew holds, the crew counts as outdated exactly when it holds an
-  obsolete drawing or lacks a held sheet's sketch, and its lists of what's obsolete and what to
-  download are exact.
-- No route alters or removes an upload, apart from voiding it, or removes a crew that holds paper.
-  This takes the store library's word for how it works.
+A crew's paper, from the stored uploads and downloads to the lists that a report is written from:
+- A crew is listed as outdated exactly when it holds an obsolete drawing or lacks a held sheet's
+  sketch. What's obsolete, which sketches are missing from which sheets, and what's left to download
+  are all exact.
+- The check on a download passes exactly when the caller may act for the crew, and the drawing is a
+  current sheet in its area or its hands, or a sketch of one. So it's never void or for pricing.
+- That route sends a file only after the change that records it has succeeded. The only other route
+  that can send an uploaded file is `GET /issues/:id/file`.
+- The check of who may act for a crew refuses another foreman just as if the crew didn't exist.
 
-Checked on every change, as the server runs: only the office changes drawings and areas, and a
+For every route, including any that's added later:
+- None alters or removes an upload, apart from voiding it, or removes a crew that holds paper.
+- None adds a drawing to a crew's record unless it's current for that crew.
+- None stores two uploads that issue order can't tell apart, unless one is void, or stores an upload
+  under another's id. The proofs about the reply's ids, two revisions and void downloads rely on
+  this. It's proved of a store that starts empty, and isn't checked when saved data is opened.
+
+### Checked on every change, as the server runs
+Only the office changes drawings and areas, no area is removed, a foreman can't change a crew, and a
 foreman changes only their own crew's paper.
 
-Only tested: the order of revision labels within a day; reading the uploads and a crew's paper from
-the store, narrowing the set to an area, and writing the responses; which sketches are named as
-missing, and the reasons given; refusing a download that isn't current; who may read what; and
-surviving races and crashes. test/large_job.py runs the built server. With 50,000 issues, a set
-takes about 0.2 s and the list of outdated crews 0.4 s.
+### Only tested
+- Turning a request into an upload, and which uploads are accepted, repeated or refused.
+- That each handler passes the right caller, crew and area to the proved functions.
+- The rest of each reply: a drawing's details, the order of a list and that it has no repeats, the
+  step from a report's lists to its JSON, and each `status` and `reason`.
+- Discarding paper, accounts, who may read what, and that no reply tells a foreman of another's crew.
+- That files are kept, and surviving races and crashes.
+
+src/job.tests plays drawn jobs through the routes, with voids, two areas and two crews. After each
+step it compares every set, report, status and download with a separate model, src/clerk.tests.
+test/large_job.py runs the built server. With 50,000 issues, a set takes about 0.2 s and the list of
+outdated crews 0.4 s.
