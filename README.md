@@ -93,7 +93,7 @@ A crew's paper, from the stored uploads and downloads to the lists that a report
 - The check on a download passes exactly when the caller may act for the crew, and the drawing is a
   current sheet in its area or its hands, or a sketch of one. So it's never void or for pricing.
 - That route sends a file only after the change that records it has succeeded. The only other route
-  that can send an uploaded file is `GET /issues/:id/file`.
+  that calls the library's function for sending a file is `GET /issues/:id/file`.
 - The check of who may act for a crew refuses another foreman just as if the crew didn't exist.
 
 For every route, including any that's added later:

@@ -29,6 +29,12 @@ fn download(caller: SignedIn<Text>, edit out: http.Stream, request: Request, cre
     any saved_state.Database<State>.change<Upload>(_, _) returned saved { saved == sent }
   }
 
+  claim before history.send_file(_, sent, _) {
+    any holdings.record_download(_, _, name, _, _) returned recorded {
+      name == crew and recorded == sent
+    }
+  }
+
   upload = database.change(caller, (state, tx) => {
     holdings.record_download(edit state, caller, crew, id, tx.now)
   })
