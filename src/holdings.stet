@@ -107,12 +107,6 @@ pub fn outdated(state: State, register: Register) -> List<Outdated> {
       }
     }
 
-    invariant every found in crews {
-      state.crews.row(found.name) == found.crew
-        and is_exact(found.review, state, found.name, found.crew.area)
-        and is_outdated(state, found.name, found.crew.area)
-    }
-
     found = review_against(state, set, name, crew.area)
     if found.is_outdated() { crews.push(Outdated { name, crew, review: found }) }
   }

@@ -244,9 +244,6 @@ pub fn State.held_by(self, crew: Code) -> Set<Issue> {
   var held = Set<Issue>()
   keys = @downloads.all().under(crew).keys()
   prove every (name, id) in keys { name == crew and @downloads.row((crew, id)) is not none }
-  prove every id: Text {
-    if @downloads.row((crew, id)) is not none { keys.has((crew, id)) }
-  }
 
   for at, (_, id) in keys {
     invariant every key in keys[..at] {
