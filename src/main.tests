@@ -442,6 +442,26 @@ test "a sketch that came down through splits can be downloaded, until a void bre
   })
 }
 
+test "a crew keeps a sketch when its sheet is renumbered to one that had absorbed it"
+    with scenarios {
+  with_server(() => {
+    office = open_job()
+    fay = add_crew(office, "RED", "L1", "fay")
+    _ = add_sheet(office, "E-1", "A", 2)
+    note = add_sketch(office, "SK-1", 3, "E-1&amends=E-2")
+    _ = add_sheet(office, "E-2", "B", 4, "&absorbs=SK-1")
+    expect download(fay, "RED", note).status() == 200
+
+    // Both sheets move up by one.
+    _ = add_sheet(office, "E-2", "C", 5, "&replaces=E-1")
+    _ = add_sheet(office, "E-3", "C", 5, "&replaces=E-2")
+    expect describe_set(fay.get("/crews/RED/set")) == "E-2/C + SK-1/0, E-3/C"
+    expect outdated_crews(office).is_empty()
+    expect office.get("/sketches/SK-1").text_at("issues.0.status") == "current"
+    expect download(fay, "RED", note).status() == 200
+  })
+}
+
 test "paper stays with a crew that moves or loses its foreman" with scenarios {
   with_server(() => {
     office = open_job()

@@ -133,6 +133,18 @@ test "a sheet that's renumbered and then renumbered back keeps its sketch" {
   ]) == "E-1 + SK-1"
 }
 
+test "a sheet that absorbed a sketch gets it again from a sheet that it takes over" {
+  half_absorbed: List<Issue> = [
+    sheet("E-2", 1),
+    sketch("SK-1", 2, ["E-1", "E-2"]),
+    sheet("E-1/B", 3, absorbs: ["SK-1"]),
+  ]
+  merged = half_absorbed + [sheet("E-1/C", each(3, 4), replaces: ["E-2"])]
+  expect set_of(merged) == "E-1/C + SK-1"
+  expect set_of(merged + [sheet("E-3", 5, replaces: ["E-1"])]) == "E-3 + SK-1"
+  expect set_of(merged + [sheet("E-1/D", 5, absorbs: ["SK-1"])]) == "E-1/D"
+}
+
 fn statuses(issues: [Issue]) -> List<Status> {
   register = Register.new(issues)
   issues.map(issue => register.status(issue))
