@@ -93,3 +93,26 @@ pub proof fn no_sketch_is_dropped_without_a_word(issues: [Issue], sheet: Issue, 
   prove meaning.stands(approved, :sketch, sketch)
   prove not meaning.has_absorbed(approved, sheet.number, sketch)
 }
+
+// When `part` first takes over a sheet that never absorbed its sketch, only `part` or a revision
+// that's no older can take the sketch off. What its number absorbed before then doesn't count.
+pub proof fn no_sketch_is_lost_in_a_merger(
+  issues: [Issue],
+  number: Code,
+  part: Issue,
+  sketch: Issue,
+) {
+  require meaning.stands(issues, :sketch, sketch), meaning.names(sketch, number)
+  require meaning.takes_over(part, number), sketch.issued <= part.issued
+  require every other in issues {
+    other == part or other.number != part.number or not meaning.takes_over(other, number)
+  }
+
+  require every other in issues {
+    if other.content is :sheet(details) and details.absorbs.has(sketch.number) {
+      other.number != number and (other.number != part.number or other.issued < part.issued)
+    }
+  }
+
+  claim lists_with(set_from(issues), part, sketch) == lists(set_from(issues), part)
+}

@@ -1,6 +1,6 @@
 import random
 import ./clerk { Day, Label, Number, Slip }
-import ./samples { for_pricing, issue_of, sheet, sketch, withdrawal }
+import ./samples { code, for_pricing, issue_of, sheet, sketch, withdrawal }
 
 fn describe(issues: [Issue]) -> Text {
   lines = Register.new(issues).current_set().map(current => {
@@ -207,5 +207,42 @@ test "an issue's status is current just when it's in the set" (delivered: List<S
   listed = register.current_set().flat_map(current => [current.sheet] + current.sketches)
   for issue in issues {
     expect (register.status(issue) == :current) == listed.has(issue)
+  }
+}
+
+// ## One more revision, after any history
+
+// Issues a revision of `number` after all the others, and returns the sketches that it's listed
+// with.
+fn sketches_once_revised(issues: [Issue], number: Code, replaces: [Code]) -> Set<Issue> {
+  texts = replaces.map(replaced => Text(replaced))
+  revision = sheet(Text(number), 9, replaces: texts.map(text => text[..]))
+  set = Register.new(issues + [revision]).current_set()
+  listed = set.first_where(current => current.sheet == revision) else panic("it's the latest")
+  Set.of(listed.sketches)
+}
+
+test "merging or renumbering sheets neither loses a sketch nor adds one" (delivered: List<Slip>) {
+  issues = accepted(delivered).map(slip => issue_of(slip))
+  set = Register.new(issues).current_set()
+  for kept in set {
+    number = kept.sheet.number
+    expect sketches_once_revised(issues, code("NEW"), [number]) == Set.of(kept.sketches)
+    for merged in set.filter(other => other != kept) {
+      expect sketches_once_revised(issues, number, [merged.sheet.number])
+        == Set.of(kept.sketches + merged.sketches)
+    }
+  }
+}
+
+test "saying again what a sheet replaced brings no sketch back" (delivered: List<Slip>) {
+  issues = accepted(delivered).map(slip => issue_of(slip))
+  for current in Register.new(issues).current_set() {
+    part = current.sheet
+    gone = numbers_of(part).filter(number => {
+      not issues.any(other => other.number == number and other.issued >= part.issued)
+    })
+
+    expect sketches_once_revised(issues, part.number, gone) == Set.of(current.sketches)
   }
 }
