@@ -46,6 +46,9 @@ SPEC.md leaves these open. Each says what the program does today.
   So a part of a split may keep the old number.
 - A revision absorbs only a sketch that's dated on or before its own day, and only for its own sheet.
   A sketch that's revised after that amends the sheet again.
+- A sheet that replaces another gets that one's sketches, even one that its own number had absorbed
+  earlier, until that revision or a later one absorbs them. Repeating `replaces` on a later revision
+  brings none back, unless the replaced number has been reissued in between.
 - A sketch that names a sheet which has already been split goes to the parts, unless that number has
   been reissued in between.
 - A voided upload counts as never issued, and is obsolete for any crew that holds it. Voiding can't

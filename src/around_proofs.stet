@@ -32,13 +32,13 @@ proof fn nearby_issues_decide_for(issues: [Issue], nearby: [Issue], drawing: Iss
   require surrounds(issues, nearby, drawing)
   claim meaning.goes_with(nearby, sheet, drawing) == meaning.goes_with(issues, sheet, drawing)
 
-  reach_is_nearby(issues, nearby, drawing, sheet.number)
+  need_is_nearby(issues, nearby, drawing, sheet.number)
 }
 
-proof fn reach_is_nearby(issues: [Issue], nearby: [Issue], sketch: Issue, number: Code) {
+proof fn need_is_nearby(issues: [Issue], nearby: [Issue], sketch: Issue, number: Code) {
   require surrounds(issues, nearby, sketch)
-  claim meaning.reaches(nearby, sketch, number) == meaning.reaches(issues, sketch, number)
-  claim if meaning.reaches(nearby, sketch, number) { covers(issues, nearby, number) }
+  claim meaning.needs(nearby, number, sketch) == meaning.needs(issues, number, sketch)
+  claim if meaning.needs(nearby, number, sketch) { covers(issues, nearby, number) }
 
   prove every part in issues {
     meaning.inherits(issues, sketch, part)
@@ -56,10 +56,10 @@ proof fn heirs_are_nearby(issues: [Issue], nearby: [Issue], sketch: Issue, part:
 
   prove every number: Code {
     if covers(issues, nearby, number) {
-      meaning.passes_on(issues, number, sketch, part)
+      meaning.succeeds_to(issues, number, part)
+          == (nearby.has(part) and meaning.succeeds_to(nearby, number, part))
+        and meaning.passes_on(issues, number, sketch, part)
           == (nearby.has(part) and meaning.passes_on(nearby, number, sketch, part))
-        and meaning.is_reissued(issues, number, sketch, part)
-          == meaning.is_reissued(nearby, number, sketch, part)
     }
   }
 

@@ -24,6 +24,8 @@ pub fn Slip.is_withdrawal(self) -> Bool { @act is :withdraw_sheet | :withdraw_sk
 
 pub fn Slip.is_of_a_sheet(self) -> Bool { @act is :draw_sheet(_, _, _) | :withdraw_sheet }
 
+fn Slip.draws(self, number: Number) -> Bool { @act is :draw_sheet(_, _, _) and @number == number }
+
 fn Slip.replaces(self, number: Number) -> Bool {
   @act is :draw_sheet(_, replaces, _) and replaces.has(number)
 }
@@ -33,28 +35,38 @@ data Trail { pinned: Set<Number>, drawn_into: Set<Number> }
 
 // Follows one sketch through the days.
 fn trail_of(slips: [Slip], note: Slip) -> Trail {
-  :draw_sketch(named) = note.act else panic("that isn't a sketch")
-  var inherited = Set<Number>(), absorbed = Set<Number>()
-  for day in 1..=5 {
-    (had_inherited, had_absorbed) = (copy inherited, copy absorbed)
-    for slip in slips.filter(slip => slip.day == day) {
-      :draw_sheet(_, replaces, absorbs) = slip.act else continue
-      if absorbs.has(note.number) and day >= note.day { absorbed.add(slip.number) }
-      for whole in replaces {
-        means_new_sheet = slips.any(other => {
-          other.number == whole
-            and other.act is :draw_sheet(_, _, _)
-            and day <= other.day < note.day
-        })
+  :draw_sketch(amends) = note.act else panic("that isn't a sketch")
 
-        is_pinned = had_inherited.has(whole) or (named.has(whole) and not means_new_sheet)
-        if is_pinned and not had_absorbed.has(whole) { inherited.add(slip.number) }
+  // A sheet that absorbs the sketch leaves `named` and `inherited`, but may inherit it afterward.
+  var named = Set.of(amends), inherited = Set<Number>()
+  var reached = Set.of(amends), absorbed = Set<Number>()
+  var taken_over = Set<(Number, Number)>()  // Each whole and its part, until the whole is redrawn.
+  for day in 1..=5 {
+    (was_named, had_inherited) = (copy named, copy inherited)
+    today = slips.filter(slip => slip.day == day).sorted_by(slip => slip.label)
+    for slip in today {
+      :draw_sheet(_, replaces, absorbs) = slip.act else continue
+      for whole in replaces {
+        if taken_over.has((whole, slip.number)) { continue }
+        taken_over.add((whole, slip.number))
+        means_new_sheet = slips.any(other => other.draws(whole) and day <= other.day < note.day)
+        if had_inherited.has(whole) or (was_named.has(whole) and not means_new_sheet) {
+          inherited.add(slip.number)
+          reached.add(slip.number)
+        }
+      }
+
+      if absorbs.has(note.number) and day >= note.day {
+        absorbed.add(slip.number)
+        named.retain(number => number != slip.number)
+        inherited.retain(number => number != slip.number)
       }
     }
+
+    taken_over.retain(((whole, _)) => not today.any(slip => slip.draws(whole)))
   }
 
-  reached = Set.of(named).union(inherited)
-  Trail { pinned: reached.difference(absorbed), drawn_into: reached.intersection(absorbed) }
+  Trail { pinned: named.union(inherited), drawn_into: reached.intersection(absorbed) }
 }
 
 pub data Listing { sheet: Slip, sketches: List<Slip> }

@@ -51,15 +51,26 @@ pub fn Issue.absorbs(self, sketch: Issue) -> Bool {
   @content is :sheet(sheet) and sheet.absorbs.has(sketch.number) and @issued >= sketch.issued
 }
 
+// Whether this absorbs a sketch that `heir` inherited from another sheet.
+pub fn Issue.absorbs_since(self, heir: Issue, sketch: Issue) -> Bool {
+  claim if @is_approved { result == meaning.draws_in_since(self, heir, sketch) }
+
+  @number == heir.number and @absorbs(sketch) and not heir.comes_after(self)
+}
+
+// For two issues of one number.
+pub fn Issue.comes_after(self, other: Issue) -> Bool {
+  if @issued != other.issued { return @issued > other.issued }
+  @content is :withdrawal(_) or is_later_label(@revision, other.revision)
+}
+
 // Whether this issue, if it's approved, puts an end to `drawing`.
 pub fn Issue.ends(self, drawing: Issue) -> Bool {
   if @kind() != drawing.kind() { return false }
 
   // A sheet that's reissued on the day of its split is one of the parts, and stays.
   if @replaces(drawing.number) and @issued > drawing.issued { return true }
-  if @number != drawing.number { return false }
-  if @issued != drawing.issued { return @issued > drawing.issued }
-  @content is :withdrawal(_) or is_later_label(@revision, drawing.revision)
+  @number == drawing.number and @comes_after(drawing)
 }
 
 fn is_later_label(revision: Code?, other: Code?) -> Bool {

@@ -115,4 +115,15 @@ pub proof fn no_sketch_is_lost_in_a_merger(
   }
 
   claim lists_with(set_from(issues), part, sketch) == lists(set_from(issues), part)
+
+  spec approved = Register.new(issues).approved
+  if lists(set_from(issues), part) {
+    prove meaning.stands(approved, :sheet, part)
+    prove meaning.stands(approved, :sketch, sketch)
+    prove meaning.succeeds_to(approved, number, part)
+    prove meaning.passes_on(approved, number, sketch, part)
+    prove meaning.inherits(approved, sketch, part)
+    prove not meaning.has_absorbed_since(approved, part, sketch)
+    prove meaning.still_amends(approved, sketch, part.number)
+  }
 }

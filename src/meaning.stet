@@ -2,6 +2,7 @@
 // it. It deliberately calls none of the code, so that a slip there can't change both.
 part meaning_proofs
 
+import time { Date }
 import ./code { Code }
 import ./issue { Issue, Kind }
 
@@ -85,35 +86,66 @@ pub spec fn has_absorbed(issues: [Issue], number: Code, sketch: Issue) -> Bool {
   any revision in issues { draws_in(revision, number, sketch) }
 }
 
+// A revision from before `heir` can't have drawn the sketch into the lines that `heir` took over.
+pub spec fn draws_in_since(revision: Issue, heir: Issue, sketch: Issue) -> Bool {
+  draws_in(revision, heir.number, sketch) and not comes_after(heir, revision)
+}
+
+pub spec fn has_absorbed_since(issues: [Issue], heir: Issue, sketch: Issue) -> Bool {
+  any revision in issues { draws_in_since(revision, heir, sketch) }
+}
+
 pub spec fn names(sketch: Issue, number: Code) -> Bool {
   sketch.content is :sketch(details) and details.amends.has(number)
 }
 
-// `part` replaces the sheet `number`, which hadn't absorbed the sketch on an earlier day.
-pub spec fn passes_on(issues: [Issue], number: Code, sketch: Issue, part: Issue) -> Bool {
-  part.is_approved and takes_over(part, number) and not any revision in issues {
-    draws_in(revision, number, sketch) and revision.issued < part.issued
-  }
-}
-
-// The sheet `number` was issued afresh between `part` and the sketch.
-pub spec fn is_reissued(issues: [Issue], number: Code, sketch: Issue, part: Issue) -> Bool {
+// The sheet `number` was issued afresh on the day `from` or later, and before the day `until`.
+pub spec fn is_reissued(issues: [Issue], number: Code, from: Date, until: Date) -> Bool {
   any revision in issues {
     revision.is_approved
       and revision.number == number
       and revision.content is :sheet(_)
-      and part.issued <= revision.issued < sketch.issued
+      and from <= revision.issued < until
   }
+}
+
+// An earlier revision of `part` had already taken over all that there was of the sheet `number`.
+pub spec fn is_repeat(issues: [Issue], number: Code, part: Issue) -> Bool {
+  any earlier in issues {
+    earlier.is_approved
+      and earlier.number == part.number
+      and takes_over(earlier, number)
+      and comes_after(part, earlier)
+      and not is_reissued(issues, number, earlier.issued, part.issued)
+  }
+}
+
+pub spec fn succeeds_to(issues: [Issue], number: Code, part: Issue) -> Bool {
+  part.is_approved and takes_over(part, number) and not is_repeat(issues, number, part)
+}
+
+// `part` replaces the sheet `number`, which hadn't absorbed the sketch on an earlier day. If that
+// number was reissued before the sketch, the sketch means the new sheet.
+pub spec fn passes_on(issues: [Issue], number: Code, sketch: Issue, part: Issue) -> Bool {
+  succeeds_to(issues, number, part)
+    and not is_reissued(issues, number, part.issued, sketch.issued)
+    and not any revision in issues {
+      draws_in(revision, number, sketch) and revision.issued < part.issued
+    }
 }
 
 pub spec fn inherits_directly(issues: [Issue], sketch: Issue, part: Issue) -> Bool {
-  sketch.content is :sketch(details) and any number in details.amends {
-    passes_on(issues, number, sketch, part) and not is_reissued(issues, number, sketch, part)
-  }
+  sketch.content is :sketch(details)
+    and any number in details.amends { passes_on(issues, number, sketch, part) }
 }
 
+// `part` replaces the sheet of `whole`, which hadn't absorbed the sketch in between.
 pub spec fn follows(issues: [Issue], sketch: Issue, whole: Issue, part: Issue) -> Bool {
-  whole.issued < part.issued and passes_on(issues, whole.number, sketch, part)
+  whole.issued < part.issued
+    and succeeds_to(issues, whole.number, part)
+    and not any revision in issues {
+      draws_in_since(revision, whole, sketch) and revision.issued < part.issued
+    }
 }
 
 // This grows with the issue date, which shows that a chain of splits has a start.
@@ -130,15 +162,17 @@ pub spec fn inherits(issues: [Issue], sketch: Issue, part: Issue) -> Bool {
   }
 }
 
-pub spec fn reaches(issues: [Issue], sketch: Issue, number: Code) -> Bool {
-  names(sketch, number)
-    or any part in issues { part.number == number and inherits(issues, sketch, part) }
+// The sketch names this sheet or has passed to it, and hasn't been absorbed since.
+pub spec fn needs(issues: [Issue], number: Code, sketch: Issue) -> Bool {
+  (names(sketch, number) and not has_absorbed(issues, number, sketch)) or any heir in issues {
+    heir.number == number
+      and inherits(issues, sketch, heir)
+      and not has_absorbed_since(issues, heir, sketch)
+  }
 }
 
 pub spec fn still_amends(issues: [Issue], sketch: Issue, number: Code) -> Bool {
-  stands(issues, :sketch, sketch)
-    and reaches(issues, sketch, number)
-    and not has_absorbed(issues, number, sketch)
+  stands(issues, :sketch, sketch) and needs(issues, number, sketch)
 }
 
 // `drawing` is this current sheet, or one of the sketches that it's listed with.

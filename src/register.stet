@@ -2,6 +2,7 @@
 // of the issues that it's given.
 part register_proofs
 
+import time { Date }
 import ./code { Code }
 import ./issue { Issue }
 import ./meaning
@@ -73,24 +74,51 @@ fn Register.has_absorbed(self, number: Code, sketch: Issue) -> Bool {
   @history(number).any(revision => revision.number == number and revision.absorbs(sketch))
 }
 
-// Whether `part` takes over from the sheet `number` before that has absorbed the sketch.
-fn Register.passes_on(self, number: Code, sketch: Issue, part: Issue) -> Bool {
-  claim if part.is_approved { result == meaning.passes_on(@approved, number, sketch, part) }
+// The same for a sketch that `heir` inherited, which no earlier revision can have absorbed.
+fn Register.has_absorbed_since(self, heir: Issue, sketch: Issue) -> Bool {
+  claim result == meaning.has_absorbed_since(@approved, heir, sketch)
 
-  part.replaces(number) and not @history(number).any(revision => {
-    revision.number == number and revision.absorbs(sketch) and revision.issued < part.issued
+  @history(heir.number).any(revision => revision.absorbs_since(heir, sketch))
+}
+
+fn Register.is_reissued(self, number: Code, from: Date, until: Date) -> Bool {
+  claim result == meaning.is_reissued(@approved, number, from, until)
+
+  @history(number).any(revision => {
+    revision.number == number and revision.content is :sheet(_) and from <= revision.issued < until
   })
 }
 
-// Whether the sheet `number` was reissued at or after its split, and before the sketch. The sketch
-// then means the new sheet of that number, and not the whole that was split.
-fn Register.is_reissued_between(self, number: Code, part: Issue, sketch: Issue) -> Bool {
-  claim result == meaning.is_reissued(@approved, number, sketch, part)
+// The revisions that take over from the sheet `number`. One that only repeats what an earlier
+// revision said takes over nothing, so it doesn't bring back a sketch that has been absorbed.
+fn Register.successors(self, number: Code) -> List<Issue> {
+  claim every part: Issue {
+    result.has(part) == (@approved.has(part) and meaning.succeeds_to(@approved, number, part))
+  }
 
-  @history(number).any(revision => {
-    revision.number == number
-      and revision.content is :sheet(_)
-      and part.issued <= revision.issued < sketch.issued
+  @history(number).filter(part => part.replaces(number) and not @is_repeat(number, part))
+}
+
+fn Register.is_repeat(self, number: Code, part: Issue) -> Bool {
+  claim result == meaning.is_repeat(@approved, number, part)
+
+  @history(part.number).any(earlier => {
+    earlier.number == part.number
+      and earlier.replaces(number)
+      and part.comes_after(earlier)
+      and not @is_reissued(number, earlier.issued, part.issued)
+  })
+}
+
+// Whether the sheet `number`, which the sketch names, hands it to its successor `part`. If that
+// number was reissued before the sketch, the sketch means the new sheet.
+fn Register.passes_on(self, number: Code, sketch: Issue, part: Issue) -> Bool {
+  claim if meaning.succeeds_to(@approved, number, part) {
+    result == meaning.passes_on(@approved, number, sketch, part)
+  }
+
+  not @is_reissued(number, part.issued, sketch.issued) and not @history(number).any(revision => {
+    revision.number == number and revision.absorbs(sketch) and revision.issued < part.issued
   })
 }
 
@@ -132,9 +160,9 @@ fn Register.first_heirs(self, sketch: Issue) -> List<Issue> {
     result.has(part) == (@approved.has(part) and meaning.inherits_directly(@approved, sketch, part))
   }
 
-  sketch.amends().flat_map(number => @history(number).filter(part => {
-    @passes_on(number, sketch, part) and not @is_reissued_between(number, part, sketch)
-  }))
+  sketch.amends().flat_map(number => {
+    @successors(number).filter(part => @passes_on(number, sketch, part))
+  })
 }
 
 fn Register.next_heirs(self, sketch: Issue, heir: Issue) -> List<Issue> {
@@ -142,8 +170,18 @@ fn Register.next_heirs(self, sketch: Issue, heir: Issue) -> List<Issue> {
     result.has(part) == (@approved.has(part) and meaning.follows(@approved, sketch, heir, part))
   }
 
-  @history(heir.number)
-    .filter(part => part.issued > heir.issued and @passes_on(heir.number, sketch, part))
+  @successors(heir.number).filter(part => @follows(sketch, heir, part))
+}
+
+// Whether `heir` still has the sketch to hand to its successor `part`.
+fn Register.follows(self, sketch: Issue, heir: Issue, part: Issue) -> Bool {
+  claim if meaning.succeeds_to(@approved, heir.number, part) {
+    result == meaning.follows(@approved, sketch, heir, part)
+  }
+
+  part.issued > heir.issued and not @history(heir.number).any(revision => {
+    revision.absorbs_since(heir, sketch) and revision.issued < part.issued
+  })
 }
 
 fn add_new(edit issues: List<Issue>, more: [Issue]) {
@@ -155,24 +193,25 @@ fn add_new(edit issues: List<Issue>, more: [Issue]) {
   for next in more { issues.push_unique(next) }
 }
 
-// The numbers of the sheets that this sketch names or has passed to.
-fn Register.reach(self, sketch: Issue) -> List<Code> {
-  claim every number: Code {
-    result.has(number) == meaning.reaches(@approved, sketch, number)
-  }
-
-  sketch.amends() + @heirs(sketch).map(heir => heir.number)
-}
-
-// Those of them that still need it.
+// The numbers of the sheets that this sketch names or has passed to, and that still need it.
 fn Register.amended_by(self, sketch: Issue) -> List<Code> {
   claim every number: Code {
-    result.has(number)
-      == (meaning.reaches(@approved, sketch, number)
-        and not meaning.has_absorbed(@approved, number, sketch))
+    result.has(number) == meaning.needs(@approved, number, sketch)
   }
 
-  @reach(sketch).filter(number => not @has_absorbed(number, sketch))
+  named = sketch.amends().filter(number => not @has_absorbed(number, sketch))
+  named + @pending_heirs(sketch).map(heir => heir.number)
+}
+
+fn Register.pending_heirs(self, sketch: Issue) -> List<Issue> {
+  claim every heir: Issue {
+    result.has(heir)
+      == (@approved.has(heir)
+        and meaning.inherits(@approved, sketch, heir)
+        and not meaning.has_absorbed_since(@approved, heir, sketch))
+  }
+
+  @heirs(sketch).filter(heir => not @has_absorbed_since(heir, sketch))
 }
 
 fn Register.sketches_by_sheet(self) -> Map<Code, List<Issue>> {
@@ -268,7 +307,8 @@ fn Register.sketch_status(self, sketch: Issue) -> Status {
   }
 
   is_waiting = needing.any(number => @history(number).all(other => other.kind() is :sketch))
-  is_absorbed = @reach(sketch).any(number => @has_absorbed(number, sketch))
+  reached = sketch.amends() + @heirs(sketch).map(heir => heir.number)
+  is_absorbed = reached.any(number => @has_absorbed(number, sketch))
   if is_absorbed and not is_waiting { :absorbed } else { :no_sheet }
 }
 

@@ -145,6 +145,15 @@ test "a sheet that absorbed a sketch gets it again from a sheet that it takes ov
   expect set_of(merged + [sheet("E-1/D", 5, absorbs: ["SK-1"])]) == "E-1/D"
 }
 
+test "a part that repeats its `replaces` gets a sketch again only if the old number was reissued" {
+  split: List<Issue> = [
+    sketch("SK-1", 1, ["E-1"]),
+    sheet("E-2/A", 2, replaces: ["E-1"], absorbs: ["SK-1"]),
+  ]
+  expect set_of(split + [sheet("E-2/B", each(2, 3), replaces: ["E-1"])]) == "E-2/B"
+  expect set_of(split + [sheet("E-1/B", 2), sheet("E-2/B", 3, replaces: ["E-1"])]) == "E-2/B + SK-1"
+}
+
 fn statuses(issues: [Issue]) -> List<Status> {
   register = Register.new(issues)
   issues.map(issue => register.status(issue))
