@@ -170,6 +170,18 @@ test "an upload that looks mistyped is refused" with scenarios {
   })
 }
 
+test "asking to withdraw one old revision doesn't withdraw the whole sheet" with scenarios {
+  with_server(() => {
+    office = open_job()
+    _ = add_sheet(office, "E-1", "A", 2)
+    _ = add_sheet(office, "E-1", "B", 5)
+    body = `{"issued":"2027-01-09","approved":true}`
+    reply = office.post("/sheets/E-1/withdrawals?revision=A", body)
+    expect describe_set(office.get("/areas/L1/set")) == "E-1/B"
+    expect reply.status() == 400
+  })
+}
+
 fn add_sketch(office: TestClient, number: Str, day: Int, amends: Str) -> Text {
   query = "revision=0&issued=2027-01-{day.zero_pad(2)}&approved=true&amends={amends}"
   reply = upload(office, "/sketches/{number}?{query}", number)
