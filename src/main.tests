@@ -182,6 +182,37 @@ test "asking to withdraw one old revision doesn't withdraw the whole sheet" with
   })
 }
 
+test "a route that records an issue shows each name in its query, or else records nothing"
+    with scenarios {
+  with_server(() => {
+    office = open_job()
+    for at, (name, value) in [
+      ("issued", "2027-01-05"),
+      ("approved", "false"),
+      ("revision", "R7"),
+      ("title", "Lighting"),
+      ("area", "L2"),
+      ("replaces", "X-1"),
+      ("absorbs", "X-2"),
+      ("amends", "X-3"),
+      ("mistyped", "X-4"),
+    ] {
+      (asked, dated) = ("{name}={value}", "issued=2027-01-02&approved=true")
+      body = `{"issued":"2027-01-02","approved":true}`
+      earlier = office.get("/issues").int_at("issues.size")
+      replies = [
+        upload(office, "/sheets/N{at}?{dated}&area=L1&{asked}"),
+        upload(office, "/sketches/N{at}?{dated}&amends=E-1&{asked}"),
+        office.post("/sheets/N{at}/withdrawals?{asked}", body),
+        office.post("/sketches/N{at}/withdrawals?{asked}", body),
+      ]
+      recorded = replies.filter(reply => reply.status() != 400)
+      for reply in recorded { expect reply.status() == 201 and reply.body.contains(value) }
+      expect office.get("/issues").int_at("issues.size") == earlier + recorded.size
+    }
+  })
+}
+
 fn add_sketch(office: TestClient, number: Str, day: Int, amends: Str) -> Text {
   query = "revision=0&issued=2027-01-{day.zero_pad(2)}&approved=true&amends={amends}"
   reply = upload(office, "/sketches/{number}?{query}", number)
