@@ -34,7 +34,7 @@ SPEC.md leaves these open. Each says what the program does today.
   underscores, and case doesn't matter. E101 and E-101 are different sheets. Sheets and sketches are
   numbered apart.
 - An upload is refused if its date is after tomorrow in UTC, its area hasn't been declared, or its
-  query has an unknown name.
+  query has an unknown name. A withdrawal has the same limit on its date, and takes no query.
 - An upload that repeats another's number, date, revision and approval gets 200 if all else is the
   same too. If not it gets 409, and the first one stands until it's voided.
 - An issue may name a sheet or a sketch that hasn't arrived yet, so a mistyped number is accepted.

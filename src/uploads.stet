@@ -46,7 +46,9 @@ fn upload_sheet(
   number: Code,
   query: SheetQuery,
 ) {
-  check_query_names(request, ["area", "replaces", "absorbs"])
+  check_query_names(request, [
+    "issued", "approved", "revision", "title", "area", "replaces", "absorbs",
+  ])
   error.check(
     not query.replaces.has(number),
     "a sheet replaces its own earlier revisions without saying so",
@@ -82,7 +84,7 @@ fn upload_sketch(
   number: Code,
   query: SketchQuery,
 ) {
-  check_query_names(request, ["amends"])
+  check_query_names(request, ["issued", "approved", "revision", "title", "amends"])
   error.check(not query.amends.is_empty(), "`amends` has to name a sheet")
   details = Details {
     number,
@@ -113,6 +115,7 @@ fn withdraw(
   number: Code,
   form: Withdrawal,
 ) -> Response {
+  check_query_names(request, [])
   details = Details {
     number,
     issued: form.issued,
@@ -127,12 +130,15 @@ fn withdraw(
 }
 
 // The library ignores a name that it doesn't know, but a mistyped `replaces` would then leave an
-// obsolete sheet in the set.
-fn check_query_names(request: Request, own_names: [Str]) {
+// obsolete sheet in the set, and a withdrawal with a `revision` would end every revision.
+fn check_query_names(request: Request, known: [Str]) {
   query = request.target().cut('?').1 else return
   for url.Param { name, .. } in url.parse_query(query) {
-    is_known = ["issued", "approved", "revision", "title"].has(name) or own_names.has(name)
-    error.check(is_known, "the query has a name that this route doesn't take", code: "unknown_name")
+    error.check(
+      known.has(name),
+      "the query has a name that this route doesn't take",
+      code: "unknown_name",
+    )
   }
 }
 
