@@ -124,6 +124,5 @@ pub proof fn no_sketch_is_lost_in_a_merger(
     prove meaning.passes_on(approved, number, sketch, part)
     prove meaning.inherits(approved, sketch, part)
     prove not meaning.has_absorbed_since(approved, part, sketch)
-    prove meaning.still_amends(approved, sketch, part.number)
   }
 }

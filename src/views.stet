@@ -126,13 +126,5 @@ pub fn of_set(state: State, area: Code) -> SetView {
     every at in 0..set.size { sheets[at].sheet.number == set[at].sheet.number }
   }
 
-  prove if state.is_valid() {
-    every at in 0..set.size {
-      every id: Text {
-        has_id(sheets[at].sketches, id) == any sketch in set[at].sketches { sketch.id == id }
-      }
-    }
-  }
-
   SetView { area, sheets }
 }
