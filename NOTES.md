@@ -17,6 +17,19 @@ SPEC.md leaves these open. Each says what the program does today.
 6. **Which part of a split sheet gets its sketches?** Every part, until that part absorbs them.
 7. **Should a set download as one file?** Today a foreman lists the set and downloads each drawing,
    so the record shows just what was fetched.
+8. **Should a split ever end the part that kept the old number?** It does if another part says
+   `replaces` on a later day, whether that part is late or is a revision that repeats it. That looks
+   just like a merger, so the sheet leaves the set until the upload is voided or the sheet reissued.
+9. **Should a sketch's new revision go to every sheet that had the old one?** It goes by its own
+   `amends`. If E-1 was split into E-1 and E-2, a later revision that names only E-1 leaves E-2 with
+   neither revision.
+10. **Should `absorbs` name a sketch's revision?** It names only the number, so a sketch that's
+    revised again on the day that it's absorbed counts as absorbed too.
+11. **Should a sheet that gets its old number back stay clear of what it absorbed meanwhile?** It
+    doesn't. If E-1 became E-2, which absorbed a sketch, and then E-1 again, the sketch is listed
+    until a revision of E-1 absorbs it.
+12. **Should a very old issue date be refused?** It isn't, so a new revision that's dated 2016 for
+    2026 is accepted, and counts as superseded.
 
 ## Rules that must always hold
 1. The current set is the same whatever order the uploads arrived in.
@@ -35,6 +48,7 @@ SPEC.md leaves these open. Each says what the program does today.
   numbered apart.
 - An upload is refused if its date is after tomorrow in UTC, its area hasn't been declared, or its
   query has an unknown name. A withdrawal has the same limit on its date, and takes no query.
+- A server keeps up to 100,000 files and 1 TiB, counting void ones, and then refuses uploads.
 - An upload that repeats another's number, date, revision and approval gets 200 if all else is the
   same too. If not it gets 409, and the first one stands until it's voided.
 - An issue may name a sheet or a sketch that hasn't arrived yet, so a mistyped number is accepted.

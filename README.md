@@ -70,6 +70,9 @@ An upload's body is a PDF, PNG or JPEG of up to 256 MiB. `issued` is the date on
 `approved=false` means for pricing only. To split a sheet, upload each part with `replaces=E-101`.
 Repeat `replaces`, `absorbs` or `amends` for each number, up to 200.
 
+A part that keeps the old number takes no `replaces`. It mustn't be dated before the other parts, and
+their later revisions mustn't say `replaces` again, or they'd replace it too.
+
 ## What's proved, and what's tested
 src/meaning.stet defines the words below, such as "later" and "still amends", and calls none of the
 code that's proved against it. The proofs take the store library's word for how its tables and
@@ -80,8 +83,9 @@ The set, from the stored uploads to the ids in the reply:
 - An area's set has exactly its approved sheets that no later approved issue has revised, replaced or
   withdrawn. A voided upload counts as never issued.
 - Each sheet has exactly the sketches that still amend it, including those that came down to it
-  through splits, and none that it has absorbed.
-- Within a day, revisions go by their labels, with numbers compared by their value.
+  through splits and mergers, and none that it has absorbed since it got them.
+- Within a day, revisions go by their labels: first by the value of any number that they start with,
+  and then by length and the alphabet.
 - Neither the order of the issues nor any pricing issue changes which sheets and sketches are listed.
 - Two revisions of a sheet are never both current, even in different areas, and no sheet is listed
   with two revisions of a sketch.
@@ -109,7 +113,8 @@ foreman changes only their own crew's paper.
 
 ### Only tested
 - Turning a request into an upload, and which uploads are accepted, repeated or refused.
-- That each handler passes the right caller, crew and area to the proved functions.
+- That each handler passes the right caller, crew, area and drawing to the proved functions, and that
+  a download has that drawing's file.
 - The rest of each reply: a drawing's details, the order of a list and that it has no repeats, the
   step from a report's lists to its JSON, and each `status` and `reason`.
 - Discarding paper, accounts, who may read what, and that no reply tells a foreman of another's crew.
