@@ -1,4 +1,5 @@
-// The short names that people type: sheet and sketch numbers, revision labels, areas and crews.
+// The short names that people type: sheet and sketch numbers, revision labels, areas, crews and
+// deliveries.
 
 // A code has one spelling, in capitals, so that e-101 can't stay current beside E-101.
 pub type Code = distinct Text where is_code(it)
@@ -16,4 +17,11 @@ pub Code is Shown {
 pub Code is FromText {
   misfit = "must be 1 to 40 letters, digits, hyphens, dots or underscores, such as E-101"
   fn read(text: Str) -> Code? { Code.of(text.upper_ascii()) }
+}
+
+// Sorted and without repeats, so that two lists of the same numbers compare equal.
+pub fn as_set(numbers: [Code]) -> List<Code> {
+  var sorted = numbers.sorted()
+  sorted.dedup()
+  sorted
 }

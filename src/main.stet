@@ -14,6 +14,7 @@ import ./access { Role }
 import ./accounts
 import ./areas
 import ./crews
+import ./deliveries
 import ./downloads
 import ./history
 import ./state { database }
@@ -28,6 +29,7 @@ fn add_routes(edit router: http.Router<Text>) {
   accounts.add_routes(edit router)
   areas.add_routes(edit router)
   uploads.add_routes(edit router)
+  deliveries.add_routes(edit router)
   history.add_routes(edit router)
   crews.add_routes(edit router)
   downloads.add_routes(edit router)
@@ -45,7 +47,7 @@ fn main() {
   http_config = http.Config {
     max_body: 65_536,
     staff_role: Role.office.rank,
-    logged_params: ["area", "crew", "id", "number"],
+    logged_params: ["area", "crew", "id", "name", "number"],
   }
 
   // Check the settings first, since opening the data may upgrade it, and that can't be undone.

@@ -524,6 +524,41 @@ test "paper stays with a crew that moves or loses its foreman" with scenarios {
   })
 }
 
+// ## Deliveries
+
+fn put_delivery(by: TestClient, name: Str, sheets: [Text], sketches: [Text] = []) -> Reply {
+  body = json.object().put("sheets", sheets).put("sketches", sketches)
+  by.put("/deliveries/{name}", body.finish())
+}
+
+test "the office opens a delivery and corrects its lists" with scenarios {
+  with_server(() => {
+    office = open_job()
+    expect put_delivery(office, "d2", ["E-9"], ["SK-9"]).status() == 201
+    expect put_delivery(office, "D2", ["e-2", "E-10", "E-2"]).status() == 200
+    expect office.put("/deliveries/D1", `{"sketches":["SK-1"]}`).status() == 201
+    expect office.get("/deliveries").json_at("deliveries")
+      == `[{"name":"D1","released_at":null},{"name":"D2","released_at":null}]`
+
+    corrected = office.get("/deliveries/d2")
+    expect corrected.json_at("sheets") == `["E-10","E-2"]` and corrected.json_at("sketches") == "[]"
+    expect corrected.json_at("released_at") == "null"
+    expect office.get("/deliveries/D3").status() == 404
+  })
+}
+
+test "a transmittal lists up to 2,000 numbers of each kind" with scenarios {
+  with_server(() => {
+    office = open_job()
+    numbers = List.filled_by(2_001, at => at.zero_pad(40))
+    expect put_delivery(office, "D1", numbers).status() == 400
+    expect put_delivery(office, "D1", [], numbers).status() == 400
+    expect put_delivery(office, "D1", ["E 1"]).status() == 400
+    expect office.put("/deliveries/D1", `{"sheet":["E-1"]}`).status() == 400
+    expect put_delivery(office, "D1", numbers[1..], numbers[1..]).status() == 201
+  })
+}
+
 // ## Races, failures and generated requests
 
 const first_revision = "/sheets/E-1?revision=A&issued=2027-01-02&area=L1&approved=true"
@@ -609,6 +644,7 @@ test "a foreman can't tell that another's crew exists, or what it holds" with sc
       _ = gus.delete(path)
     }
 
+    _ = put_delivery(gus, "D1", ["E-1"])
     _ = gus.post("/password", `{"password":"a guess","new_password":"his own words"}`)
     worlds.also_get(["/crews/RED/set", "/crews/RED/paper"])
   })
@@ -625,6 +661,8 @@ fn set_up_people(name: Str) -> Customer {
   for id in [first, note] { expect download(foreman, name, id).status() == 200 }
   _ = add_sheet(office, "E-{name}", "B", 4)
   expect foreman.delete("/crews/{name}/paper/{note}").status() == 204
+
+  expect put_delivery(office, name, ["E-{name}"], ["SK-{name}"]).status() == 201
 
   gone_id = add_person(log_in("admin"), "{name}-gone", "office").text_at("id")
   gone = log_in("{name}-gone")

@@ -84,11 +84,18 @@ pub data Crew { area: Code, foreman_id: Text }
 // A drawing that a crew has downloaded, and hasn't discarded.
 pub data Download { at: Moment }
 
+// The numbers on a delivery's cover note.
+pub data Transmittal { sheets: List<Code>, sketches: List<Code> }
+
+// A delivery is open until it's released.
+pub data Delivery { listed: Transmittal, released_at: Moment? = none }
+
 pub type State {
   pub areas: store.Table<Code, Area> = store.Table(),
   pub uploads: store.Table<Text, Upload, store.InMemory, UploadIndexes> = store.Table(),  // by id
   pub crews: store.Table<Code, Crew> = store.Table(),
   pub downloads: store.Table<(Code, Text), Download> = store.Table(),  // by crew and upload
+  pub deliveries: store.Table<Code, Delivery> = store.Table(),
 }
 
 pub State is store.Tables
@@ -262,7 +269,7 @@ pub State is saved_state.Stored {
 
   fn rules(before: State, after: State, edit tx: Tx) {
     // A new table won't compile until it's listed here.
-    State { areas, uploads, crews, downloads } = after
+    State { areas, uploads, crews, downloads, deliveries } = after
     is_office = tx.role >= Role.office.rank
 
     areas_stay = areas.all_changes(before.areas, (_, _, area) => is_office and area is not none)
@@ -279,6 +286,9 @@ pub State is saved_state.Stored {
     kept_uploads_stay =
       tx.keeps_rule("an upload may be voided, but never altered or removed", uploads_stay)
     proved require kept_uploads_stay
+
+    loaded_by_office = deliveries.all_changes(before.deliveries, (_, _, _) => is_office)
+    tx.guard_rule("only the office changes deliveries", loaded_by_office)
 
     by_supervisor = crews.all_changes(before.crews, (_, _, _) => tx.role >= Role.supervisor.rank)
     tx.guard_rule("a foreman can't change a crew", by_supervisor)

@@ -33,6 +33,15 @@ test "only the office changes areas and drawings" {
   }) == is_office
 }
 
+const empty_delivery = Delivery { listed: Transmittal { sheets: [], sketches: [] } }
+
+test "only the office changes deliveries" {
+  role = each(Role.all)
+  is_office = role is :office | :admin
+  expect is_allowed("x", role, state => state.deliveries.put(code("D2"), empty_delivery))
+    == is_office
+}
+
 test "nobody removes an area, or alters or removes an upload" {
   expect not is_allowed("x", :admin, state => state.areas.remove(code("L1")))
   expect not is_allowed("x", :admin, state => state.uploads.remove("E-1"))

@@ -9,7 +9,7 @@ import server/rules
 import server/saved_state { Tx }
 import server/verbs { Verbs }
 import ./access { Office }
-import ./code { Code }
+import ./code { Code, as_set }
 import ./issue { Content, Issue, Kind, Sheet, Sketch }
 import ./state { Document, State, Title, Upload, database, place_of }
 import ./views
@@ -140,13 +140,6 @@ fn check_query_names(request: Request, known: [Str]) {
       code: "unknown_name",
     )
   }
-}
-
-// Sorted and without repeats, so that a second delivery of a sheet compares equal to the first.
-fn as_set(numbers: [Code]) -> List<Code> {
-  var sorted = numbers.sorted()
-  sorted.dedup()
-  sorted
 }
 
 // What the office says about an issue.

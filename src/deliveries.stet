@@ -1,0 +1,69 @@
+// The routes by which the office loads a delivery, sees what it will do, and releases it whole.
+import error
+import json { Json }
+import server/http { Request, Response }
+import server/verbs { Verbs }
+import ./access { Office, Supervisor }
+import ./code { Code, as_set }
+import ./state { Delivery, Transmittal, database }
+
+// The longest transmittal takes 172 KB, before any white space.
+const max_transmittal_bytes = 1 << 20
+
+pub fn add_routes(edit router: http.Router<Text>) {
+  router.read("GET /deliveries", list)
+  router.read("GET /deliveries/:name", show)
+  router.with(http.Options { max_body: max_transmittal_bytes }, group => {
+    group.write("PUT /deliveries/:name", save)
+  })
+}
+
+data Summary { name: Code, released_at: Moment? }
+Summary is Json { writes_null = true }
+
+data Summaries is Json { deliveries: List<Summary> }
+
+fn list(_: Supervisor, request: Request) -> Summaries {
+  database.read(request, state => {
+    deliveries = state.deliveries.all().map(row => {
+      Summary { name: row.key(), released_at: row.value().released_at }
+    })
+
+    Summaries { deliveries }
+  })
+}
+
+// `released_at` is always written, as null while the delivery is open.
+data DeliveryView is Json {
+  name: Code,
+  released_at: Moment??,
+  sheets: List<Code>,
+  sketches: List<Code>,
+}
+
+fn view(name: Code, delivery: Delivery) -> DeliveryView {
+  DeliveryView {
+    name,
+    released_at: some(delivery.released_at),
+    sheets: delivery.listed.sheets,
+    sketches: delivery.listed.sketches,
+  }
+}
+
+fn show(_: Supervisor, request: Request, name: Code) -> DeliveryView {
+  database.read(request, state => view(name, error.found(state.deliveries.get(name))))
+}
+
+type Listed = List<Code> where it.size <= 2_000
+data TransmittalForm is Json { sheets: Listed = [], sketches: Listed = [] }
+
+// Opens a delivery, or corrects its lists.
+fn save(office: Office, request: Request, name: Code, form: TransmittalForm) -> Response {
+  listed = Transmittal { sheets: as_set(form.sheets), sketches: as_set(form.sketches) }
+  database.write(request, office, (state, _) => {
+    status: u16 = if state.deliveries.has(name) { 200 } else { 201 }
+    delivery = Delivery { listed }
+    state.deliveries.put(name, delivery)
+    http.json_of(status, view(name, delivery))
+  })
+}
