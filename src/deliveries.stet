@@ -6,13 +6,14 @@ import server/verbs { Verbs }
 import ./access { Office, Supervisor }
 import ./code { Code, as_set }
 import ./state { Delivery, Transmittal, database }
+import ./views { IssueView }
 
 // The longest transmittal takes 172 KB, before any white space.
 const max_transmittal_bytes = 1 << 20
 
 pub fn add_routes(edit router: http.Router<Text>) {
   router.read("GET /deliveries", list)
-  router.read("GET /deliveries/:name", show)
+  router.with(views.whole_job, group => { group.read("GET /deliveries/:name", show) })
   router.with(http.Options { max_body: max_transmittal_bytes }, group => {
     group.write("PUT /deliveries/:name", save)
   })
@@ -39,6 +40,7 @@ data DeliveryView is Json {
   released_at: Moment??,
   sheets: List<Code>,
   sketches: List<Code>,
+  issues: List<IssueView>? = none,
 }
 
 fn view(name: Code, delivery: Delivery) -> DeliveryView {
@@ -51,7 +53,12 @@ fn view(name: Code, delivery: Delivery) -> DeliveryView {
 }
 
 fn show(_: Supervisor, request: Request, name: Code) -> DeliveryView {
-  database.read(request, state => view(name, error.found(state.deliveries.get(name))))
+  database.read(request, state => {
+    delivery = error.found(state.deliveries.get(name))
+    register = state.register()
+    issues = state.uploads_in(name).map(upload => views.with_status(state, register, upload))
+    DeliveryView { ..view(name, delivery), issues }
+  })
 }
 
 type Listed = List<Code> where it.size <= 2_000

@@ -108,7 +108,7 @@ fn report(
       state.downloads.get((name, drawing.id)) else panic("obsolete paper is paper that's held")
     ObsoleteView {
       drawing: views.of_upload(upload),
-      reason: reason(upload.status(register)),
+      reason: reason(state.status(register, upload)),
       downloaded_at: taken.at,
     }
   })

@@ -30,7 +30,7 @@ fn list(_: Supervisor, request: Request, wanted: Wanted) -> IssueList {
   database.read(request, state => {
     register = state.register()
     page = state.uploads.all()
-      .page(wanted.from, wanted.limit, (_, upload) => { views.with_status(register, upload) })
+      .page(wanted.from, wanted.limit, (_, upload) => views.with_status(state, register, upload))
 
     IssueList { issues: page.items, next: page.next }
   })
@@ -56,7 +56,7 @@ fn history(request: Request, kind: Kind, number: Code) -> IssueList {
     })
 
     register = state.register()
-    IssueList { issues: uploads.map(upload => views.with_status(register, upload)) }
+    IssueList { issues: uploads.map(upload => views.with_status(state, register, upload)) }
   })
 }
 

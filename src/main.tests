@@ -196,6 +196,7 @@ test "a route that records an issue shows each name in its query, or else record
       ("absorbs", "X-2"),
       ("amends", "X-3"),
       ("mistyped", "X-4"),
+      ("delivery", "X-5"),
     ] {
       (asked, dated) = ("{name}={value}", "issued=2027-01-02&approved=true")
       body = `{"issued":"2027-01-02","approved":true}`
@@ -559,6 +560,89 @@ test "a transmittal lists up to 2,000 numbers of each kind" with scenarios {
   })
 }
 
+fn statuses_at(by: TestClient, path: Str) -> List<Text> {
+  reply = by.get(path)
+  List.filled_by(reply.int_at("issues.size"), at => reply.text_at("issues.{at}.status"))
+}
+
+fn is_refusal(reply: Reply, status: Int, code: Str) -> Bool {
+  reply.status() == status and reply.text_at("error") == code
+}
+
+fn withdraw_in(office: TestClient, delivery: Str, target: Str, issued: Str) -> Reply {
+  body = json.object().put("issued", issued).put("approved", true).put("delivery", delivery)
+  office.post("{target}/withdrawals", body.finish())
+}
+
+test "an issue that's waiting reaches no crew, and changes no other issue's status" with scenarios {
+  with_server(() => {
+    office = open_job()
+    fay = add_crew(office, "RED", "L1", "fay")
+    held = [add_sheet(office, "E-1", "A", 2), add_sheet(office, "E-2", "A", 2)]
+    expect put_delivery(office, "D1", []).status() == 201
+    waiting = [
+      add_sheet(office, "E-1", "B", 5, "&delivery=d1"),
+      add_sketch(office, "SK-1", 5, "E-2&delivery=D1"),
+      withdraw_in(office, "D1", "/sheets/E-2", "2027-01-06").text_at("id"),
+    ]
+
+    for id in held { expect download(fay, "RED", id).status() == 200 }
+    for id in waiting {
+      expect is_refusal(download(fay, "RED", id), 409, "not_current")
+    }
+
+    expect describe_set(fay.get("/crews/RED/set")) == "E-1/A, E-2/A"
+    expect outdated_crews(office).is_empty()
+    expect statuses_at(office, "/sheets/E-1") == ["current", "waiting"]
+
+    expect office.delete("/issues/{waiting[1]}").status() == 204
+    expect statuses_at(office, "/deliveries/D1") == ["waiting", "void", "waiting"]
+  })
+}
+
+test "an issue that names an unknown or a blank delivery isn't recorded" with scenarios {
+  with_server(() => {
+    office = open_job()
+    sketch = "/sketches/SK-1?issued=2027-01-02&approved=true&amends=E-1"
+    for target in [first_revision, sketch] {
+      for named in ["delivery=D1", "delivery=", "delivery"] {
+        expect is_refusal(upload(office, "{target}&{named}"), 400, "unknown_delivery")
+      }
+    }
+
+    expect is_refusal(
+      withdraw_in(office, "D1", "/sheets/E-1", "2027-01-02"),
+      400,
+      "unknown_delivery",
+    )
+    expect withdraw_in(office, "", "/sheets/E-1", "2027-01-02").status() == 400
+    expect office.get("/issues").int_at("issues.size") == 0
+  })
+}
+
+test "a repeat joins its delivery, or counts at once if it names none" with scenarios {
+  with_server(() => {
+    office = open_job()
+    for name in ["D1", "D2", "D3"] { expect put_delivery(office, name, []).status() == 201 }
+    first = upload(office, "{first_revision}&delivery=D1")
+    expect first.status() == 201 and first.text_at("status") == "waiting"
+    again = upload(office, "{first_revision}&delivery=D2")
+    expect again.status() == 200 and again.body == first.body
+    expect statuses_at(office, "/deliveries/D2") == ["waiting"]
+
+    for target in [first_revision, "{first_revision}&delivery=D3"] {
+      expect is_refusal(upload(office, target, "other lines"), 409, "revision_taken")
+    }
+
+    expect statuses_at(office, "/issues") == ["waiting"]
+    expect statuses_at(office, "/deliveries/D3").is_empty()
+
+    expect upload(office, first_revision).status() == 200
+    expect upload(office, "{first_revision}&delivery=D3").status() == 200
+    expect statuses_at(office, "/deliveries/D3") == ["current"]
+  })
+}
+
 // ## Races, failures and generated requests
 
 const first_revision = "/sheets/E-1?revision=A&issued=2027-01-02&area=L1&approved=true"
@@ -663,6 +747,8 @@ fn set_up_people(name: Str) -> Customer {
   expect foreman.delete("/crews/{name}/paper/{note}").status() == 204
 
   expect put_delivery(office, name, ["E-{name}"], ["SK-{name}"]).status() == 201
+  _ = add_sheet(office, "E-{name}", "C", 5, "&delivery={name}")
+  _ = add_sketch(office, "SK-{name}", 6, "E-{name}&delivery={name}")
 
   gone_id = add_person(log_in("admin"), "{name}-gone", "office").text_at("id")
   gone = log_in("{name}-gone")

@@ -280,6 +280,7 @@ pub type Status =
   | no_sheet
   | notice
   | pricing_only
+  | waiting
   | void
 
 pub fn Register.status(self, issue: Issue) -> Status {

@@ -30,10 +30,6 @@ pub data Upload {
   is_void: Bool = false,
 }
 
-pub fn Upload.status(self, register: Register) -> Status {
-  if @is_void { :void } else { register.status(@issue) }
-}
-
 // An issue's place in issue order. Two uploads in one place would have to be ordered by arrival, so
 // each place takes only one.
 pub type Place = (Text, Code, Date, Text, Text)
@@ -90,30 +86,55 @@ pub data Transmittal { sheets: List<Code>, sketches: List<Code> }
 // A delivery is open until it's released.
 pub data Delivery { listed: Transmittal, released_at: Moment? = none }
 
+// An upload's place in a delivery. Deliveries overlap, so it may have several.
+pub data Enclosure {}
+
+pub data EnclosureIndexes { upload: store.Index<Text> }
+
+pub EnclosureIndexes is store.Indexes<(Code, Text), Enclosure> {
+  fn add_keys(edit self, key: (Code, Text), _enclosure: Enclosure) { @upload.add(key.1) }
+}
+
+// Marks an upload that has only been sent in deliveries that are still open. It doesn't count yet.
+pub data Wait {}
+
 pub type State {
   pub areas: store.Table<Code, Area> = store.Table(),
   pub uploads: store.Table<Text, Upload, store.InMemory, UploadIndexes> = store.Table(),  // by id
   pub crews: store.Table<Code, Crew> = store.Table(),
   pub downloads: store.Table<(Code, Text), Download> = store.Table(),  // by crew and upload
   pub deliveries: store.Table<Code, Delivery> = store.Table(),
+
+  // By delivery and upload.
+  pub enclosures: store.Table<(Code, Text), Enclosure, store.InMemory, EnclosureIndexes> =
+    store.Table(),
+
+  pub waiting: store.Table<Text, Wait> = store.Table(),  // by upload
 }
 
 pub State is store.Tables
 
 pub const database = saved_state.Database<State>.new()
 
-// All that counts as issued, which is every upload that isn't void.
+// All that counts as issued, which is every upload that's neither void nor waiting.
 pub spec fn State.issues(self) -> [Issue] {
   claim every issue: Issue {
     result.has(issue) == any id: Text { @counts(id, issue) }
   }
 
-  @uploads.entries().filter(((_, upload)) => not upload.is_void).map(((_, upload)) => upload.issue)
+  @uploads.entries()
+    .filter(((id, upload)) => not upload.is_void and not @waits(id))
+    .map(((_, upload)) => upload.issue)
 }
 
 pub spec fn State.counts(self, id: Text, issue: Issue) -> Bool {
-  @uploads.row(id) is some(upload) and not upload.is_void and upload.issue == issue
+  @uploads.row(id) is some(upload)
+    and not upload.is_void
+    and not @waits(id)
+    and upload.issue == issue
 }
+
+pub spec fn State.waits(self, id: Text) -> Bool { @waiting.row(id) is not none }
 
 // `State.rules` proves that every change keeps this true.
 pub spec fn State.is_valid(self) -> Bool { @files_by_id() and @has_no_ties() }
@@ -142,16 +163,21 @@ pub fn State.register(self) -> Register {
   for row in @uploads.all() {
     invariant every issue in issues { @issues().has(issue) }
     invariant every id: Text {
-      if @uploads.row(id) is some(upload) and not upload.is_void {
+      if @uploads.row(id) is some(upload) and not upload.is_void and not @waits(id) {
         _rest.rows_left().has(id) or issues.has(upload.issue)
       }
     }
 
     upload = row.value()
-    if not upload.is_void { issues.push(upload.issue) }
+    if not upload.is_void and not @waiting.has(row.key()) { issues.push(upload.issue) }
   }
 
   Register.new(issues)
+}
+
+pub fn State.status(self, register: Register, upload: Upload) -> Status {
+  if upload.is_void { return :void }
+  if @waiting.has(upload.issue.id) { :waiting } else { register.status(upload.issue) }
 }
 
 pub fn State.set_of(self, area: Code) -> List<CurrentSheet> {
@@ -228,13 +254,21 @@ fn State.filed_under(self, number: Code) -> List<Issue> {
     result.has(issue) == (@issues().has(issue) and mentions(issue, number))
   }
 
-  uploads = @uploads.all_with_key(it => it.number, number).values()
-  uploads.filter(upload => not upload.is_void).map(upload => upload.issue)
+  @uploads
+    .all_with_key(it => it.number, number)
+    .to_list()
+    .filter(((id, upload)) => not upload.is_void and not @waiting.has(id))
+    .map(((_, upload)) => upload.issue)
 }
 
 // For an id that came from this State. Uploads are never removed.
 pub fn State.upload(self, id: Str) -> Upload {
   @uploads.get(id) else panic("an upload is never removed")
+}
+
+// In upload order.
+pub fn State.uploads_in(self, delivery: Code) -> List<Upload> {
+  @enclosures.all().under(delivery).keys().map(((_, id)) => @upload(id))
 }
 
 pub spec fn State.holds(self, crew: Code, drawing: Issue) -> Bool {
@@ -269,7 +303,7 @@ pub State is saved_state.Stored {
 
   fn rules(before: State, after: State, edit tx: Tx) {
     // A new table won't compile until it's listed here.
-    State { areas, uploads, crews, downloads, deliveries } = after
+    State { areas, uploads, crews, downloads, deliveries, enclosures, waiting } = after
     is_office = tx.role >= Role.office.rank
 
     areas_stay = areas.all_changes(before.areas, (_, _, area) => is_office and area is not none)
@@ -288,7 +322,15 @@ pub State is saved_state.Stored {
     proved require kept_uploads_stay
 
     loaded_by_office = deliveries.all_changes(before.deliveries, (_, _, _) => is_office)
+      and enclosures.all_changes(before.enclosures, (_, _, _) => is_office)
+      and waiting.all_changes(before.waiting, (_, _, _) => is_office)
     tx.guard_rule("only the office changes deliveries", loaded_by_office)
+
+    only_new_wait = waiting.all_changes(before.waiting, (id, earlier, _) => {
+      earlier is not none or not before.uploads.has(id)
+    })
+
+    tx.guard_rule("an issue that counts never waits again", only_new_wait)
 
     by_supervisor = crews.all_changes(before.crews, (_, _, _) => tx.role >= Role.supervisor.rank)
     tx.guard_rule("a foreman can't change a crew", by_supervisor)

@@ -8,13 +8,18 @@ fn add_upload(edit state: State, name: Str) {
   state.uploads.put(name, upload)
 }
 
-// Whether the rules let this person make the edit. Fay's crew, RED, starts out holding E-1.
+// Whether the rules let this person make the edit. Fay's crew, RED, starts out holding E-1, and E-3
+// is waiting for D1.
 fn is_allowed(person_id: Str, role: Role, make_edit: fn(edit State)) -> Bool {
   var before = State {}
   before.areas.put(code("L1"), Area { name: "Level 1" })
   add_upload(edit before, "E-1")
   before.crews.put(code("RED"), Crew { area: code("L1"), foreman_id: "fay" })
   before.downloads.put((code("RED"), "E-1"), Download { at: Moment.epoch() })
+  before.deliveries.put(code("D1"), empty_delivery)
+  add_upload(edit before, "E-3")
+  before.enclosures.put((code("D1"), "E-3"), Enclosure {})
+  before.waiting.put("E-3", Wait {})
 
   var after = copy before, tx = saved_state.fake_tx(person_id, Moment.epoch(), role: role.rank)
   make_edit(edit after)
@@ -40,6 +45,13 @@ test "only the office changes deliveries" {
   is_office = role is :office | :admin
   expect is_allowed("x", role, state => state.deliveries.put(code("D2"), empty_delivery))
     == is_office
+  expect is_allowed("x", role, state => state.enclosures.put((code("D1"), "E-1"), Enclosure {}))
+    == is_office
+  expect is_allowed("x", role, state => state.waiting.remove("E-3")) == is_office
+}
+
+test "nobody makes an issue wait once it counts" {
+  expect not is_allowed("x", :admin, state => state.waiting.put("E-1", Wait {}))
 }
 
 test "nobody removes an area, or alters or removes an upload" {
@@ -89,13 +101,18 @@ fn listings(register: Register, drawing: Issue) -> List<Issue> {
     .map(current => current.sheet)
 }
 
-test "the register around a drawing lists it as the whole one does" (slips: List<(Slip, Bool)>) {
+test "the register around a drawing lists it as the whole one does" (
+  slips: List<(Slip, Bool)>,
+  waiting: List<u8>,
+) {
   var state = State {}
   for at, (slip, is_void) in slips {
     issue = Issue { ..issue_of(slip), id: "{at}" }
     upload = Upload { issue, title: "", document: none, uploaded_at: Moment.epoch(), is_void }
     if not state.uploads.has_conflict(issue.id, upload) { state.uploads.insert(issue.id, upload) }
   }
+
+  for at in waiting { state.waiting.put("{at % 8}", Wait {}) }
 
   for upload in state.uploads.all().values() {
     drawing = upload.issue

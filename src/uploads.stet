@@ -11,8 +11,9 @@ import server/verbs { Verbs }
 import ./access { Office }
 import ./code { Code, as_set }
 import ./issue { Content, Issue, Kind, Sheet, Sketch }
+import ./loading
 import ./state { Document, State, Title, Upload, database, place_of }
-import ./views
+import ./views { IssueView }
 
 const max_file_bytes = 256 << 20
 
@@ -37,6 +38,7 @@ data SheetQuery is http.Query {
   area: Code,
   replaces: Numbers = [],
   absorbs: Numbers = [],
+  delivery: Code??,
 }
 
 fn upload_sheet(
@@ -47,7 +49,7 @@ fn upload_sheet(
   query: SheetQuery,
 ) {
   check_query_names(request, [
-    "issued", "approved", "revision", "title", "area", "replaces", "absorbs",
+    "issued", "approved", "revision", "title", "area", "replaces", "absorbs", "delivery",
   ])
   error.check(
     not query.replaces.has(number),
@@ -64,6 +66,7 @@ fn upload_sheet(
       replaces: as_set(query.replaces),
       absorbs: as_set(query.absorbs),
     })),
+    delivery: named_delivery(query.delivery),
   }
 
   receive(office, request, details, edit out)
@@ -75,6 +78,7 @@ data SketchQuery is http.Query {
   revision: Code?,
   title: Title = "",
   amends: Numbers = [],
+  delivery: Code??,
 }
 
 fn upload_sketch(
@@ -84,7 +88,7 @@ fn upload_sketch(
   number: Code,
   query: SketchQuery,
 ) {
-  check_query_names(request, ["issued", "approved", "revision", "title", "amends"])
+  check_query_names(request, ["issued", "approved", "revision", "title", "amends", "delivery"])
   error.check(not query.amends.is_empty(), "`amends` has to name a sheet")
   details = Details {
     number,
@@ -93,12 +97,20 @@ fn upload_sketch(
     issued: query.issued,
     is_approved: query.approved,
     content: :sketch(Frozen.of(Sketch { amends: as_set(query.amends) })),
+    delivery: named_delivery(query.delivery),
   }
 
   receive(office, request, details, edit out)
 }
 
-data Withdrawal is Json { issued: Date, approved: Bool }
+// A blank `delivery` is refused, since taking it for none would send the drawing to the crews.
+fn named_delivery(sent: Code??) -> Code? {
+  name = try sent
+  if name is none { fail loading.unknown_delivery() }
+  name
+}
+
+data Withdrawal is Json { issued: Date, approved: Bool, delivery: Code? }
 
 fn withdraw_sheet(office: Office, request: Request, number: Code, form: Withdrawal) -> Response {
   withdraw(office, request, :sheet, number, form)
@@ -121,6 +133,7 @@ fn withdraw(
     issued: form.issued,
     is_approved: form.approved,
     content: :withdrawal(kind),
+    delivery: form.delivery,
   }
 
   database.write(request, office, (state, tx) => {
@@ -150,6 +163,7 @@ data Details {
   issued: Date,
   is_approved: Bool,
   content: Content,
+  delivery: Code?,
 }
 
 fn Details.check(self, state: State, now: Moment) {
@@ -162,6 +176,8 @@ fn Details.check(self, state: State, now: Moment) {
   if @content is :sheet(sheet) {
     error.check(state.areas.has(sheet.area), "there's no such area", code: "unknown_area")
   }
+
+  loading.check_can_add(state, @delivery)
 }
 
 // Stores the request's body as the drawing's file.
@@ -179,6 +195,8 @@ fn receive(office: Office, request: Request, details: Details, edit out: http.St
       "office"  // All of the files share one quota.
     },
     (state, tx, file, file_type) => {
+      // The delivery may have been released or cancelled while the file was arriving.
+      loading.check_can_add(state, details.delivery)
       record(edit state, edit tx, details, Document { file, media_type: file_type.media_type })
     },
   )
@@ -186,13 +204,17 @@ fn receive(office: Office, request: Request, details: Details, edit out: http.St
 
 // Deliveries overlap, so an issue that's already on file gets 200, and isn't recorded again.
 fn record(edit state: State, edit tx: Tx, details: Details, document: Document?) -> Response {
-  Details { number, revision, title, issued, is_approved, content } = details
+  Details { number, revision, title, issued, is_approved, content, delivery } = details
   issue = Issue { id: tx.new_id(), number, revision, issued, is_approved, content }
   if state.uploads.find(it => it.place, place_of(issue)) is some((_, earlier)) {
     is_same = earlier.issue.content == content
       and earlier.title == title
       and earlier.document?.file.sha256 == document?.file.sha256
-    if is_same { return http.json_of(200, views.of_upload(earlier)) }
+    if is_same {
+      loading.add_repeat(edit state, earlier.issue.id, delivery)
+      return http.json_of(200, receipt(state, earlier))
+    }
+
     fail error.conflict(
       "a different upload has this number, date and revision, so void that one or change the revision",
       code: "revision_taken",
@@ -200,6 +222,12 @@ fn record(edit state: State, edit tx: Tx, details: Details, document: Document?)
   }
 
   upload = Upload { issue, title, document, uploaded_at: tx.now }
-  state.uploads.insert(issue.id, upload)
-  http.json_of(201, views.of_upload(upload))
+  loading.add_new(edit state, upload, delivery)
+  http.json_of(201, receipt(state, upload))
+}
+
+// Any other status would take the whole job to work out, so it's left out.
+fn receipt(state: State, upload: Upload) -> IssueView {
+  view = views.of_upload(upload)
+  if state.waiting.has(upload.issue.id) { IssueView { ..view, status: :waiting } } else { view }
 }

@@ -56,8 +56,8 @@ pub fn of_upload(upload: Upload) -> IssueView {
   }
 }
 
-pub fn with_status(register: Register, upload: Upload) -> IssueView {
-  IssueView { ..of_upload(upload), status: upload.status(register) }
+pub fn with_status(state: State, register: Register, upload: Upload) -> IssueView {
+  IssueView { ..of_upload(upload), status: state.status(register, upload) }
 }
 
 pub fn of_issue(state: State, issue: Issue) -> IssueView { of_upload(state.upload(issue.id)) }
