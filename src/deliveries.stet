@@ -5,7 +5,8 @@ import server/http { Request, Response }
 import server/verbs { Verbs }
 import ./access { Office, Supervisor }
 import ./code { Code, as_set }
-import ./state { Delivery, Transmittal, database }
+import ./loading
+import ./state { Delivery, State, Transmittal, database }
 import ./views { IssueView }
 
 // The longest transmittal takes 172 KB, before any white space.
@@ -17,6 +18,8 @@ pub fn add_routes(edit router: http.Router<Text>) {
   router.with(http.Options { max_body: max_transmittal_bytes }, group => {
     group.write("PUT /deliveries/:name", save)
   })
+
+  router.write("POST /deliveries/:name/release", release)
 }
 
 data Summary { name: Code, released_at: Moment? }
@@ -41,6 +44,7 @@ data DeliveryView is Json {
   sheets: List<Code>,
   sketches: List<Code>,
   issues: List<IssueView>? = none,
+  missing: Transmittal? = none,
 }
 
 fn view(name: Code, delivery: Delivery) -> DeliveryView {
@@ -52,12 +56,18 @@ fn view(name: Code, delivery: Delivery) -> DeliveryView {
   }
 }
 
+fn with_issues(state: State, name: Code, delivery: Delivery) -> DeliveryView {
+  register = state.register()
+  issues = state.uploads_in(name).map(upload => views.with_status(state, register, upload))
+  DeliveryView { ..view(name, delivery), issues }
+}
+
 fn show(_: Supervisor, request: Request, name: Code) -> DeliveryView {
   database.read(request, state => {
     delivery = error.found(state.deliveries.get(name))
-    register = state.register()
-    issues = state.uploads_in(name).map(upload => views.with_status(state, register, upload))
-    DeliveryView { ..view(name, delivery), issues }
+    common = with_issues(state, name, delivery)
+    if delivery.released_at is not none { return common }
+    DeliveryView { ..common, missing: loading.missing(state, name, delivery.listed) }
   })
 }
 
@@ -68,9 +78,14 @@ data TransmittalForm is Json { sheets: Listed = [], sketches: Listed = [] }
 fn save(office: Office, request: Request, name: Code, form: TransmittalForm) -> Response {
   listed = Transmittal { sheets: as_set(form.sheets), sketches: as_set(form.sketches) }
   database.write(request, office, (state, _) => {
-    status: u16 = if state.deliveries.has(name) { 200 } else { 201 }
-    delivery = Delivery { listed }
-    state.deliveries.put(name, delivery)
-    http.json_of(status, view(name, delivery))
+    status: u16 = if loading.list(edit state, name, listed) { 201 } else { 200 }
+    http.json_of(status, view(name, Delivery { listed }))
+  })
+}
+
+fn release(office: Office, request: Request, name: Code) -> Response {
+  database.write(request, office, (state, tx) => {
+    delivery = loading.release(edit state, name, tx.now)
+    http.json_of(200, with_issues(state, name, delivery))
   })
 }

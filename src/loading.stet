@@ -1,12 +1,26 @@
 // How an issue comes to wait for a delivery, and how its wait ends.
 import error
 import ./code { Code }
-import ./state { Delivery, Enclosure, State, Upload, Wait }
+import ./state { Delivery, Enclosure, State, Transmittal, Upload, Wait }
 
-pub fn check_is_open(delivery: Delivery) {
+fn check_is_open(delivery: Delivery) {
   if delivery.released_at is not none {
     fail error.conflict("that delivery has already been released", code: "released")
   }
+}
+
+fn open_delivery(state: State, name: Code) -> Delivery {
+  delivery = error.found(state.deliveries.get(name))
+  check_is_open(delivery)
+  delivery
+}
+
+// Opens a delivery, or corrects an open one's lists. Returns true if it's new.
+pub fn list(edit state: State, name: Code, listed: Transmittal) -> Bool {
+  earlier = state.deliveries.get(name)
+  if earlier is some(delivery) { check_is_open(delivery) }
+  state.deliveries.put(name, Delivery { listed })
+  earlier is none
 }
 
 pub fn unknown_delivery() -> error.Error {
@@ -35,4 +49,31 @@ pub fn add_repeat(edit state: State, id: Str, delivery: Code?) {
   } else {
     state.waiting.remove(id)
   }
+}
+
+// The listed numbers for which the delivery has no issue. A withdrawal or a pricing issue will do.
+pub fn missing(state: State, name: Code, listed: Transmittal) -> Transmittal {
+  arrived = Set.of(state.issues_in(name).map(issue => (issue.kind(), issue.number)))
+  Transmittal {
+    sheets: listed.sheets.filter(number => not arrived.has((:sheet, number))),
+    sketches: listed.sketches.filter(number => not arrived.has((:sketch, number))),
+  }
+}
+
+pub fn release(edit state: State, name: Code, now: Moment) -> Delivery {
+  delivery = open_delivery(state, name)
+  absent = missing(state, name, delivery.listed)
+  if not absent.sheets.is_empty() or not absent.sketches.is_empty() {
+    fail error.conflict("some of the listed numbers haven't been uploaded", code: "incomplete")
+  }
+
+  end_waits(edit state, name)
+  released = Delivery { ..delivery, released_at: now }
+  state.deliveries.put(name, released)
+  released
+}
+
+// Makes all of the delivery's issues count.
+fn end_waits(edit state: State, name: Code) {
+  for (_, id) in state.enclosures.all().under(name).keys() { state.waiting.remove(id) }
 }

@@ -643,6 +643,58 @@ test "a repeat joins its delivery, or counts at once if it names none" with scen
   })
 }
 
+fn release(by: TestClient, name: Str) -> Reply { by.post("/deliveries/{name}/release", "") }
+
+test "a delivery is released only once each listed number has an issue of its kind" with scenarios {
+  with_server(() => {
+    office = open_job()
+    expect put_delivery(office, "D1", ["E-1", "E-2"], ["E-1"]).status() == 201
+    _ = add_sheet(office, "E-2", "A", 2)
+    expect office.delete("/issues/{add_sheet(office, "E-2", "B", 3, "&delivery=D1")}").status()
+      == 204
+    _ = add_sheet(office, "E-1", "A", 2, "&delivery=D1")
+    expect office.get("/deliveries/D1").json_at("missing")
+      == `{"sheets":["E-2"],"sketches":["E-1"]}`
+    expect is_refusal(release(office, "D1"), 409, "incomplete")
+
+    expect withdraw_in(office, "D1", "/sheets/E-2", "2027-01-05").status() == 201
+    expect is_refusal(release(office, "D1"), 409, "incomplete")
+    expect describe_set(office.get("/areas/L1/set")) == "E-2/A"
+
+    pricing = "/sketches/E-1?issued=2027-01-05&approved=false&amends=E-1&delivery=D1"
+    expect upload(office, pricing).status() == 201
+    released = release(office, "D1")
+    expect released.status() == 200 and released.body == office.get("/deliveries/D1").body
+    expect not released.contains("missing")
+    expect released.text_at("released_at").starts_with("2027-03-01T09:")
+    expect statuses_at(office, "/deliveries/D1") == ["void", "current", "notice", "pricing_only"]
+    expect describe_set(office.get("/areas/L1/set")) == "E-1/A"
+    expect release(office, "D2").status() == 404
+  })
+}
+
+test "a released delivery can't be changed, but its issues can be voided" with scenarios {
+  with_server(() => {
+    office = open_job()
+    expect put_delivery(office, "D1", ["E-1"]).status() == 201
+    id = upload(office, "{first_revision}&delivery=D1").text_at("id")
+    expect release(office, "D1").status() == 200
+    expect is_refusal(upload(office, "{first_revision}&delivery=D1"), 409, "released")
+    expect office.delete("/issues/{id}").status() == 204
+
+    for reply in [
+      release(office, "D1"),
+      put_delivery(office, "D1", []),
+      upload(office, "{first_revision}&delivery=D1"),
+      withdraw_in(office, "D1", "/sheets/E-1", "2027-01-05"),
+    ] {
+      expect is_refusal(reply, 409, "released")
+    }
+
+    expect statuses_at(office, "/issues") == ["void"]
+  })
+}
+
 // ## Races, failures and generated requests
 
 const first_revision = "/sheets/E-1?revision=A&issued=2027-01-02&area=L1&approved=true"
@@ -700,6 +752,48 @@ test "whatever fails, a file that reached a crew is on its record" with scenario
     if reply.body.starts_with("%") {
       expect names_at(fay.get("/crews/RED/paper"), "holds") == ["E-1/A"]
     }
+  })
+}
+
+// Loads D1, which splits E-1 in two.
+fn load_split(office: TestClient) {
+  _ = add_sheet(office, "E-1", "A", 2)
+  expect put_delivery(office, "D1", ["E-1A", "E-1B"]).status() == 201
+  for number in ["E-1A", "E-1B"] {
+    _ = add_sheet(office, number, "0", 5, "&replaces=E-1&delivery=D1")
+  }
+}
+
+test "a release is whole to a reader, and an upload that races with it is in it or refused"
+    with scenarios {
+  with_server(() => {
+    office = open_job()
+    load_split(office)
+    late = "/sheets/E-2?revision=0&issued=2027-01-05&area=L2&approved=true&delivery=D1"
+    replies = simulate(only: [], () => tasks.map_index(4, i => match i {
+      0 => upload(office, late)
+      1 => office.get("/areas/L1/set")
+      else => release(office, "D1")
+    }))
+
+    expect describe_set(replies[1]) is "E-1/A" | "E-1A/0, E-1B/0"
+    expect [replies[2].status(), replies[3].status()].sorted() == [200, 409]
+    is_in = describe_set(office.get("/areas/L2/set")) == "E-2/0"
+    expect replies[0].status() == if is_in { 201 } else { 409 }
+    expect not statuses_at(office, "/issues").has("waiting")
+  })
+}
+
+test "whatever fails, a release takes effect whole or not at all" with scenarios {
+  set_time_limit(5m)
+  with_server(() => {
+    office = open_job()
+    load_split(office)
+    reply = simulate(() => release(office, "D1"))
+    is_released = office.get("/deliveries").json_at("deliveries.0.released_at") != "null"
+    if reply.end is :status(200) { expect is_released }
+    expect describe_set(office.get("/areas/L1/set"))
+      == if is_released { "E-1A/0, E-1B/0" } else { "E-1/A" }
   })
 }
 

@@ -271,6 +271,11 @@ pub fn State.uploads_in(self, delivery: Code) -> List<Upload> {
   @enclosures.all().under(delivery).keys().map(((_, id)) => @upload(id))
 }
 
+// The same, leaving void ones aside.
+pub fn State.issues_in(self, delivery: Code) -> List<Issue> {
+  @uploads_in(delivery).filter(upload => not upload.is_void).map(upload => upload.issue)
+}
+
 pub spec fn State.holds(self, crew: Code, drawing: Issue) -> Bool {
   any id: Text {
     @downloads.row((crew, id)) is not none
@@ -331,6 +336,16 @@ pub State is saved_state.Stored {
     })
 
     tx.guard_rule("an issue that counts never waits again", only_new_wait)
+
+    released_stay = deliveries.all_old_rows(
+      before.deliveries,
+      earlier => earlier.released_at is none,
+    )
+      and enclosures.all_changes(before.enclosures, ((name, _), _, _) => {
+        before.deliveries.get(name)?.released_at is none
+      })
+
+    tx.guard_rule("a delivery that has been released never changes", released_stay)
 
     by_supervisor = crews.all_changes(before.crews, (_, _, _) => tx.role >= Role.supervisor.rank)
     tx.guard_rule("a foreman can't change a crew", by_supervisor)

@@ -8,14 +8,16 @@ fn add_upload(edit state: State, name: Str) {
   state.uploads.put(name, upload)
 }
 
-// Whether the rules let this person make the edit. Fay's crew, RED, starts out holding E-1, and E-3
-// is waiting for D1.
+// Whether the rules let this person make the edit. Fay's crew, RED, starts out holding E-1, which
+// was released in D0. E-3 is waiting for D1.
 fn is_allowed(person_id: Str, role: Role, make_edit: fn(edit State)) -> Bool {
   var before = State {}
   before.areas.put(code("L1"), Area { name: "Level 1" })
   add_upload(edit before, "E-1")
   before.crews.put(code("RED"), Crew { area: code("L1"), foreman_id: "fay" })
   before.downloads.put((code("RED"), "E-1"), Download { at: Moment.epoch() })
+  before.deliveries.put(code("D0"), Delivery { ..empty_delivery, released_at: Moment.epoch() })
+  before.enclosures.put((code("D0"), "E-1"), Enclosure {})
   before.deliveries.put(code("D1"), empty_delivery)
   add_upload(edit before, "E-3")
   before.enclosures.put((code("D1"), "E-3"), Enclosure {})
@@ -52,6 +54,14 @@ test "only the office changes deliveries" {
 
 test "nobody makes an issue wait once it counts" {
   expect not is_allowed("x", :admin, state => state.waiting.put("E-1", Wait {}))
+}
+
+test "nobody changes a delivery that has been released" {
+  released = code("D0")
+  expect not is_allowed("x", :admin, state => state.deliveries.put(released, empty_delivery))
+  expect not is_allowed("x", :admin, state => state.deliveries.remove(released))
+  expect not is_allowed("x", :admin, state => state.enclosures.put((released, "E-3"), Enclosure {}))
+  expect not is_allowed("x", :admin, state => state.enclosures.remove((released, "E-1")))
 }
 
 test "nobody removes an area, or alters or removes an upload" {
