@@ -20,6 +20,7 @@ pub fn add_routes(edit router: http.Router<Text>) {
   })
 
   router.write("POST /deliveries/:name/release", release)
+  router.write("DELETE /deliveries/:name", cancel)
 }
 
 data Summary { name: Code, released_at: Moment? }
@@ -87,5 +88,12 @@ fn release(office: Office, request: Request, name: Code) -> Response {
   database.write(request, office, (state, tx) => {
     delivery = loading.release(edit state, name, tx.now)
     http.json_of(200, with_issues(state, name, delivery))
+  })
+}
+
+fn cancel(office: Office, request: Request, name: Code) -> Response {
+  database.write(request, office, (state, _) => {
+    loading.cancel(edit state, name)
+    http.empty(204)
   })
 }

@@ -77,3 +77,18 @@ pub fn release(edit state: State, name: Code, now: Moment) -> Delivery {
 fn end_waits(edit state: State, name: Code) {
   for (_, id) in state.enclosures.all().under(name).keys() { state.waiting.remove(id) }
 }
+
+// Voids the issues that wait for this delivery alone, and frees its name.
+pub fn cancel(edit state: State, name: Code) {
+  _ = open_delivery(state, name)
+  for (_, id) in state.enclosures.all().under(name).keys() { take_out(edit state, name, id) }
+  state.deliveries.remove(name)
+}
+
+fn take_out(edit state: State, name: Code, id: Text) {
+  state.enclosures.remove((name, id))
+  is_in_another = not state.enclosures.all_with_key(it => it.upload, id).keys().is_empty()
+  if is_in_another or not state.waiting.has(id) { return }
+  state.uploads.put(id, Upload { ..state.upload(id), is_void: true })
+  state.waiting.remove(id)
+}

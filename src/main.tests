@@ -685,6 +685,7 @@ test "a released delivery can't be changed, but its issues can be voided" with s
     for reply in [
       release(office, "D1"),
       put_delivery(office, "D1", []),
+      office.delete("/deliveries/D1"),
       upload(office, "{first_revision}&delivery=D1"),
       withdraw_in(office, "D1", "/sheets/E-1", "2027-01-05"),
     ] {
@@ -692,6 +693,28 @@ test "a released delivery can't be changed, but its issues can be voided" with s
     }
 
     expect statuses_at(office, "/issues") == ["void"]
+  })
+}
+
+test "cancelling a delivery voids only what waits for it alone, and frees its name" with scenarios {
+  with_server(() => {
+    office = open_job()
+    for name in ["D1", "D10", "D2"] { expect put_delivery(office, name, []).status() == 201 }
+    query = "issued=2027-01-02&area=L1&approved=true"
+    for at, other in ["&delivery=D1", "&delivery=D10", "&delivery=D2", ""] {
+      expect upload(office, "/sheets/E-{at}?{query}&delivery=D1").status() == 201
+      expect upload(office, "/sheets/E-{at}?{query}{other}").status() == 200
+    }
+
+    expect release(office, "D2").status() == 200
+    expect office.delete("/deliveries/D1").status() == 204
+    expect statuses_at(office, "/issues") == ["void", "waiting", "current", "current"]
+    expect office.delete("/deliveries/D1").status() == 404
+
+    expect put_delivery(office, "D1", []).status() == 201
+    expect statuses_at(office, "/deliveries/D1").is_empty()
+    expect office.delete("/deliveries/D10").status() == 204
+    expect statuses_at(office, "/issues") == ["void", "void", "current", "current"]
   })
 }
 
@@ -784,6 +807,21 @@ test "a release is whole to a reader, and an upload that races with it is in it 
   })
 }
 
+test "of a release and a cancellation that race, just one takes effect" with scenarios {
+  with_server(() => {
+    office = open_job()
+    load_split(office)
+    statuses = simulate(only: [], () => tasks.map_index(2, i => {
+      if i == 0 { release(office, "D1").status() } else { office.delete("/deliveries/D1").status() }
+    }))
+
+    is_released = statuses[0] == 200
+    expect statuses == if is_released { [200, 409] } else { [404, 204] }
+    expect statuses_at(office, "/issues").join(" ")
+      == if is_released { "replaced current current" } else { "current void void" }
+  })
+}
+
 test "whatever fails, a release takes effect whole or not at all" with scenarios {
   set_time_limit(5m)
   with_server(() => {
@@ -822,7 +860,7 @@ test "a foreman can't tell that another's crew exists, or what it holds" with sc
       _ = gus.delete(path)
     }
 
-    _ = put_delivery(gus, "D1", ["E-1"])
+    _ = (put_delivery(gus, "D1", ["E-1"]), release(gus, "D1"), gus.delete("/deliveries/D1"))
     _ = gus.post("/password", `{"password":"a guess","new_password":"his own words"}`)
     worlds.also_get(["/crews/RED/set", "/crews/RED/paper"])
   })
