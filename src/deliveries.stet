@@ -6,8 +6,9 @@ import server/verbs { Verbs }
 import ./access { Office, Supervisor }
 import ./code { Code, as_set }
 import ./loading
+import ./preview { Change }
 import ./state { Delivery, State, Transmittal, database }
-import ./views { IssueView }
+import ./views { IssueView, SheetView }
 
 // The longest transmittal takes 172 KB, before any white space.
 const max_transmittal_bytes = 1 << 20
@@ -38,7 +39,19 @@ fn list(_: Supervisor, request: Request) -> Summaries {
   })
 }
 
-// `released_at` is always written, as null while the delivery is open.
+data ChangeView { number: Code, before: SheetView?, after: SheetView? }
+ChangeView is Json { writes_null = true }
+
+fn of_change(state: State, change: Change) -> ChangeView {
+  ChangeView {
+    number: change.number,
+    before: change.before.map(current => views.of_sheet(state, current)),
+    after: change.after.map(current => views.of_sheet(state, current)),
+  }
+}
+
+// `released_at` is always written, as null while the delivery is open. Only an open one has the
+// fields after `issues`.
 data DeliveryView is Json {
   name: Code,
   released_at: Moment??,
@@ -46,6 +59,8 @@ data DeliveryView is Json {
   sketches: List<Code>,
   issues: List<IssueView>? = none,
   missing: Transmittal? = none,
+  changes: List<ChangeView>? = none,
+  crews: List<Code>? = none,
 }
 
 fn view(name: Code, delivery: Delivery) -> DeliveryView {
@@ -68,7 +83,13 @@ fn show(_: Supervisor, request: Request, name: Code) -> DeliveryView {
     delivery = error.found(state.deliveries.get(name))
     common = with_issues(state, name, delivery)
     if delivery.released_at is not none { return common }
-    DeliveryView { ..common, missing: loading.missing(state, name, delivery.listed) }
+    found = preview.of_release(state, name)
+    DeliveryView {
+      ..common,
+      missing: loading.missing(state, name, delivery.listed),
+      changes: found.changes.map(change => of_change(state, change)),
+      crews: found.crews,
+    }
   })
 }
 

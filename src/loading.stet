@@ -74,7 +74,7 @@ pub fn release(edit state: State, name: Code, now: Moment) -> Delivery {
 }
 
 // Makes all of the delivery's issues count.
-fn end_waits(edit state: State, name: Code) {
+pub fn end_waits(edit state: State, name: Code) {
   for (_, id) in state.enclosures.all().under(name).keys() { state.waiting.remove(id) }
 }
 

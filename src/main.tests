@@ -100,12 +100,13 @@ fn names_at(reply: Reply, path: Str) -> List<Text> {
   List.filled_by(reply.int_at("{path}.size"), at => name_at(reply, "{path}.{at}"))
 }
 
-fn describe_set(set: Reply) -> Text {
-  lines = List.filled_by(set.int_at("sheets.size"), at => {
-    ([name_at(set, "sheets.{at}.sheet")] + names_at(set, "sheets.{at}.sketches")).join(" + ")
-  })
+fn describe_sheet(reply: Reply, path: Str) -> Text {
+  if reply.json_at(path) == "null" { return "null" }
+  ([name_at(reply, "{path}.sheet")] + names_at(reply, "{path}.sketches")).join(" + ")
+}
 
-  lines.join(", ")
+fn describe_set(set: Reply) -> Text {
+  List.filled_by(set.int_at("sheets.size"), at => describe_sheet(set, "sheets.{at}")).join(", ")
 }
 
 test "an area's set follows issue order, and not upload order" with scenarios {
@@ -715,6 +716,59 @@ test "cancelling a delivery voids only what waits for it alone, and frees its na
     expect statuses_at(office, "/deliveries/D1").is_empty()
     expect office.delete("/deliveries/D10").status() == 204
     expect statuses_at(office, "/issues") == ["void", "void", "current", "current"]
+  })
+}
+
+fn changes_of(delivery: Reply) -> List<Text> {
+  List.filled_by(delivery.int_at("changes.size"), at => {
+    sides = ["before", "after"].map(side => describe_sheet(delivery, "changes.{at}.{side}"))
+    "{delivery.text_at("changes.{at}.number")}: {sides.join(" to ")}"
+  })
+}
+
+test "a delivery shows what it alone would change, in every area" with scenarios {
+  with_server(() => {
+    office = open_job()
+    for number in ["E-1", "E-2", "E-3"] { _ = add_sheet(office, number, "A", 2) }
+    for name in ["D1", "D2"] { expect put_delivery(office, name, []).status() == 201 }
+    moved = "/sheets/E-2?revision=B&issued=2027-01-05&area=L2&approved=true&delivery=D1"
+    expect upload(office, moved).status() == 201
+    _ = add_sheet(office, "E-10", "A", 5, "&delivery=D1")
+    _ = add_sketch(office, "SK-1", 5, "E-1&delivery=D1")
+    _ = add_sheet(office, "E-3", "B", 5, "&delivery=D2")
+
+    checked = office.get("/deliveries/D1")
+    expect changes_of(checked)
+      == ["E-1: E-1/A to E-1/A + SK-1/0", "E-10: null to E-10/A", "E-2: E-2/A to E-2/B"]
+    expect describe_set(office.get("/areas/L1/set")) == "E-1/A, E-2/A, E-3/A"
+
+    expect release(office, "D1").status() == 200
+    expect checked.json_at("changes.0.after") == office.get("/areas/L1/set").json_at("sheets.0")
+  })
+}
+
+test "a delivery names a crew that's already outdated only if it would gain something"
+    with scenarios {
+  with_server(() => {
+    office = open_job()
+    fay = add_crew(office, "RED", "L1", "fay")
+    for crew in ["BLUE", "GREEN", "IDLE"] {
+      expect put_crew(office, crew, "L1", "fay").status() == 200
+    }
+
+    (first, second) = (add_sheet(office, "E-1", "A", 2), add_sheet(office, "E-2", "A", 2))
+    for crew in ["RED", "BLUE", "GREEN"] { expect download(fay, crew, first).status() == 200 }
+    expect download(fay, "RED", second).status() == 200
+    expect download(fay, "BLUE", add_sheet(office, "E-3", "A", 2)).status() == 200
+    _ = add_sheet(office, "E-1", "B", 3)
+
+    expect put_delivery(office, "D1", []).status() == 201
+    _ = add_sheet(office, "E-1", "C", 5, "&delivery=D1")
+    expect office.get("/deliveries/D1").json_at("crews") == "[]"
+    _ = add_sketch(office, "SK-1", 5, "E-2&delivery=D1")
+    expect office.get("/deliveries/D1").json_at("crews") == `["RED"]`
+    _ = add_sheet(office, "E-3", "B", 5, "&delivery=D1")
+    expect office.get("/deliveries/D1").json_at("crews") == `["BLUE","RED"]`
   })
 }
 

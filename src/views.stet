@@ -5,7 +5,7 @@ import server/http
 import ./code { Code }
 import ./issue { Issue, Kind }
 import ./meaning
-import ./register { Register, Status }
+import ./register { CurrentSheet, Register, Status }
 import ./state { State, Upload }
 
 // For the routes that work out the whole building's set. On a job of some 50,000 issues, that can
@@ -84,6 +84,13 @@ pub fn of_sketches(state: State, sketches: [Issue]) -> List<IssueView> {
 pub data SheetView is Json { sheet: IssueView, sketches: List<IssueView> }
 pub data SetView is Json { area: Code, sheets: List<SheetView> }
 
+pub fn of_sheet(state: State, current: CurrentSheet) -> SheetView {
+  SheetView {
+    sheet: of_issue(state, current.sheet),
+    sketches: of_sketches(state, current.sketches),
+  }
+}
+
 pub fn of_set(state: State, area: Code) -> SetView {
   claim if state.is_valid() {
     every id: Text {
@@ -115,13 +122,7 @@ pub fn of_set(state: State, area: Code) -> SetView {
     every sketch in current.sketches { state.issues().has(sketch) }
   }
 
-  sheets = set.map(current => {
-    SheetView {
-      sheet: of_issue(state, current.sheet),
-      sketches: of_sketches(state, current.sketches),
-    }
-  })
-
+  sheets = set.map(current => of_sheet(state, current))
   prove if state.is_valid() {
     every at in 0..set.size { sheets[at].sheet.number == set[at].sheet.number }
   }
