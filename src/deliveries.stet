@@ -9,6 +9,7 @@ import ./loading
 import ./preview { Change }
 import ./state { Delivery, State, Transmittal, database }
 import ./views { IssueView, SheetView }
+import ./warnings { Warning }
 
 // The longest transmittal takes 172 KB, before any white space.
 const max_transmittal_bytes = 1 << 20
@@ -61,6 +62,7 @@ data DeliveryView is Json {
   missing: Transmittal? = none,
   changes: List<ChangeView>? = none,
   crews: List<Code>? = none,
+  warnings: List<Warning>? = none,
 }
 
 fn view(name: Code, delivery: Delivery) -> DeliveryView {
@@ -83,12 +85,13 @@ fn show(_: Supervisor, request: Request, name: Code) -> DeliveryView {
     delivery = error.found(state.deliveries.get(name))
     common = with_issues(state, name, delivery)
     if delivery.released_at is not none { return common }
-    found = preview.of_release(state, name)
+    found = preview.of_release(state, name, delivery.listed)
     DeliveryView {
       ..common,
       missing: loading.missing(state, name, delivery.listed),
       changes: found.changes.map(change => of_change(state, change)),
       crews: found.crews,
+      warnings: found.warnings,
     }
   })
 }

@@ -6,18 +6,26 @@ import ./issue { Issue }
 import ./loading
 import ./paper { Review }
 import ./register { CurrentSheet }
-import ./state { State }
+import ./state { State, Transmittal }
+import ./warnings { Warning }
 
 // A side is none if no revision of the sheet is current.
 pub data Change { number: Code, before: CurrentSheet?, after: CurrentSheet? }
 
-pub data Preview { changes: List<Change>, crews: List<Code> }
+pub data Preview { changes: List<Change>, crews: List<Code>, warnings: List<Warning> }
 
-pub fn of_release(state: State, name: Code) -> Preview {
+pub fn of_release(state: State, name: Code, listed: Transmittal) -> Preview {
   var released = copy state
+
+  // allow(lost-edit): this is a dry run.
   loading.end_waits(edit released, name)
-  (before, after) = (state.register().current_set(), released.register().current_set())
-  Preview { changes: changes(before, after), crews: crews_set_back(state, before, released, after) }
+  register = released.register()
+  (before, after) = (state.register().current_set(), register.current_set())
+  Preview {
+    changes: changes(before, after),
+    crews: crews_set_back(state, before, released, after),
+    warnings: warnings.about(state.issues_in(name), listed, register),
+  }
 }
 
 fn changes(before: [CurrentSheet], after: [CurrentSheet]) -> List<Change> {

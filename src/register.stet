@@ -4,7 +4,7 @@ part register_proofs
 
 import time { Date }
 import ./code { Code }
-import ./issue { Issue }
+import ./issue { Issue, Kind }
 import ./meaning
 
 // The approved issues, filed under each number that they have or replace. Leaving the others out
@@ -57,6 +57,13 @@ fn Register.history(self, number: Code) -> [Issue] {
   }
 
   @by_number.get(number) else []
+}
+
+// Whether any revision of this sheet or sketch has been approved, even one that has since ended.
+pub fn Register.has_drawing(self, kind: Kind, number: Code) -> Bool {
+  @history(number).any(issue => {
+    issue.number == number and issue.kind() == kind and issue.content is not :withdrawal(_)
+  })
 }
 
 fn Register.has_ended(self, drawing: Issue) -> Bool {
