@@ -1,17 +1,25 @@
 // Plays a drawn job through the routes, with voids, two areas and two crews. After each step, it
-// compares every set, report and status with the clerk's.
+// compares every set, report, status and delivery with the clerk's.
 import json { Json }
 import random { Rng }
-import server/scenarios { TestClient, kill, start }
+import server/scenarios { Reply, TestClient, kill, start }
 import ./clerk { Act, Area, Listing, Number, Slip }
 
-data Filed { id: Text, slip: Slip, is_void: Bool = false }
+data Filed { id: Text, slip: Slip, is_void: Bool = false, is_direct: Bool = false }
 data Crew { name: Text, area: Area, held: Set<Text> = Set() }
+data Lists is Json { sheets: List<Text>, sketches: List<Text> }
+data Delivery { listed: Lists, ids: Set<Text> = Set(), is_released: Bool = false }
 
 // Fay is the foreman of both crews.
-type Job { office: TestClient, fay: TestClient, filed: List<Filed> = [], crews: List<Crew> }
+type Job {
+  office: TestClient,
+  fay: TestClient,
+  filed: List<Filed> = [],
+  crews: List<Crew>,
+  deliveries: Map<Text, Delivery> = Map(),
+}
 
-pub fn play(office: TestClient, fay: TestClient, seed: u64) {
+fn start_job(office: TestClient, fay: TestClient) -> Job {
   for area in Area.all {
     expect office.put("/areas/{area}", `{"name":"A level"}`).status() == 200
   }
@@ -20,8 +28,13 @@ pub fn play(office: TestClient, fay: TestClient, seed: u64) {
     Crew { name: "BLUE", area: :upstairs },
     Crew { name: "RED", area: :upstairs },
   ]
-  var job = Job { office, fay, crews }, rng = random.new(seed)
+  var job = Job { office, fay, crews }
   for at, area in Area.all { job.move(at, area) }
+  job
+}
+
+pub fn play(office: TestClient, fay: TestClient, seed: u64) {
+  var job = start_job(office, fay), rng = random.new(seed)
   for _ in 0..30 {
     crew = rng.below(2)
     match rng.below(20) {
@@ -36,9 +49,53 @@ pub fn play(office: TestClient, fay: TestClient, seed: u64) {
       }
     }
 
-    job.check_sets()
-    job.check_reports()
-    job.check_statuses()
+    job.check()
+  }
+}
+
+// Most issues come in overlapping deliveries, which are all released in the end.
+pub fn play_with_deliveries(office: TestClient, fay: TestClient, seed: u64) {
+  var job = start_job(office, fay), rng = random.new(seed)
+  for _ in 0..6 { job.deliver(draw_slip(edit rng)) }
+  for crew in 0..2 { job.try_every_download(crew, edit rng) }
+  for _ in 0..30 {
+    name = job.draw_name(edit rng)
+    if not job.deliveries.has(name) and rng.below(5) > 0 { job.list(name, draw_lists(edit rng)) }
+    repeat = job.filed[rng.below(job.filed.size)].slip
+    match rng.below(20) {
+      0..=7 => job.deliver(draw_slip(edit rng), name)
+      8..=10 => job.deliver(repeat, name)
+      11 => job.deliver(repeat)
+      12 | 13 => job.try_every_download(rng.below(2), edit rng)
+      14 => job.void(rng.below(job.filed.size))
+      15 => job.list(name, draw_lists(edit rng))
+      16 => job.cancel(name)
+      else => job.release(name)
+    }
+
+    job.check()
+  }
+
+  for name in job.deliveries.keys() {
+    job.list(name, Lists { sheets: [], sketches: [] })
+    job.release(name)
+  }
+
+  for edit filed in job.filed { filed.is_direct = true }
+  job.check()
+}
+
+// It's usually one of two that haven't been released.
+fn Job.draw_name(self, edit rng: Rng) -> Text {
+  names = List.filled_by(40, at => "D{at}")
+  unreleased = names.filter(name => @deliveries.get(name)?.is_released != true)
+  if rng.below(8) == 0 { names[rng.below(3)] } else { unreleased[rng.below(2)] }
+}
+
+fn draw_lists(edit rng: Rng) -> Lists {
+  Lists {
+    sheets: draw_numbers(edit rng, rng.below(2)).map(number => "{number}"),
+    sketches: draw_numbers(edit rng, rng.below(2)).map(number => "{number}"),
   }
 }
 
@@ -67,8 +124,13 @@ fn draw_slip(edit rng: Rng) -> Slip {
 
 // ## What the clerk expects
 
+fn Job.is_waiting(self, filed: Filed) -> Bool {
+  not filed.is_direct
+    and not @deliveries.any((_, delivery) => delivery.is_released and delivery.ids.has(filed.id))
+}
+
 fn Job.slips(self) -> List<Slip> {
-  @filed.filter(filed => not filed.is_void).map(filed => filed.slip)
+  @filed.filter(filed => not filed.is_void and not @is_waiting(filed)).map(filed => filed.slip)
 }
 
 fn Job.id_of(self, slip: Slip) -> Text {
@@ -98,7 +160,77 @@ fn Job.usable_by(self, crew: Crew) -> Set<Text> {
 }
 
 fn Job.status_of(self, filed: Filed) -> Text {
-  if filed.is_void { "void" } else { clerk.status_of(@slips(), filed.slip) }
+  if filed.is_void { return "void" }
+  if @is_waiting(filed) { "waiting" } else { clerk.status_of(@slips(), filed.slip) }
+}
+
+fn Job.filed_in(self, delivery: Delivery) -> List<Filed> {
+  @filed.filter(filed => delivery.ids.has(filed.id))
+}
+
+fn Job.missing_from(self, delivery: Delivery) -> Lists {
+  var missing = copy delivery.listed
+  for filed in @filed_in(delivery).filter(filed => not filed.is_void) {
+    edit numbers = if filed.slip.is_of_a_sheet() { missing.sheets } else { missing.sketches }
+    numbers.retain(number => number != "{filed.slip.number}")
+  }
+
+  missing
+}
+
+fn Job.once_released(self, name: Str) -> Job {
+  var job = copy self
+  if edit job.deliveries.get(name) is some(delivery) { delivery.is_released = true }
+  job
+}
+
+// The ids of a sheet and its sketches, or an empty list if it isn't in any set.
+fn Job.stack_of(self, number: Number) -> List<Text> {
+  clerk.set_of(@slips())
+    .filter(listing => listing.sheet.number == number)
+    .flat_map(listing => @ids_in(listing))
+}
+
+fn Job.troubles_of(self, crew: Crew) -> Set<Text> {
+  gaps = @sheets_in_hand(crew).flat_map(ids => {
+    ids.filter(id => not crew.held.has(id)).map(id => "{ids[0]} lacks {id}")
+  })
+
+  crew.held.difference(@usable_by(crew)).union(Set.of(gaps))
+}
+
+// For a job in which the delivery has been released.
+fn Job.warnings_about(self, filed: Filed, lists: Lists) -> List<Warning> {
+  (id, slip, number) = (filed.id, filed.slip, "{filed.slip.number}")
+  var found = List<Warning>()
+  if not (if slip.is_of_a_sheet() { lists.sheets } else { lists.sketches }).has(number) {
+    found.push(Warning { code: "not_listed", id, number })
+  }
+
+  for other in 1..=3 {
+    drawn =
+      @slips().filter(it => it.number == other and it.is_approved() and not it.is_withdrawal())
+    no_sheet = not drawn.any(it => it.is_of_a_sheet())
+    no_sketch = drawn.all(it => it.is_of_a_sheet())
+    is_unknown = match slip.act {
+      :draw_sheet(_, replaces, absorbs) => {
+        (no_sheet and replaces.has(other)) or (no_sketch and absorbs.has(other))
+      }
+      :draw_sketch(amends) => no_sheet and amends.has(other)
+      :withdraw_sheet => no_sheet and slip.number == other
+      :withdraw_sketch => no_sketch and slip.number == other
+    }
+
+    if slip.is_approved() and is_unknown {
+      found.push(Warning { code: "unknown_number", id, number: "{other}" })
+    }
+  }
+
+  if @status_of(filed) is not "current" | "notice" | "pricing_only" {
+    found.push(Warning { code: "not_current", id, number })
+  }
+
+  found
 }
 
 // ## Steps
@@ -107,10 +239,11 @@ fn file_of(slip: Slip) -> Text { "%PDF-1.7 {slip.name()} of day {slip.day}" }
 
 fn listed(name: Str, numbers: [Number]) -> Text { numbers.map(n => "&{name}={n}").join("") }
 
-fn Job.deliver(edit self, slip: Slip) {
+fn Job.deliver(edit self, slip: Slip, delivery: Str? = none) {
   kind = if slip.is_of_a_sheet() { "sheets" } else { "sketches" }
   (path, issued) = ("/{kind}/{slip.number}", "2027-01-0{slip.day}")
-  target = "{path}?revision={slip.label}&issued={issued}&approved={slip.is_approved()}"
+  named = delivery.map(name => "&delivery={name}") else ""
+  target = "{path}?revision={slip.label}&issued={issued}&approved={slip.is_approved()}{named}"
   reply = match slip.act {
     :draw_sheet(area, replaces, absorbs) => {
       more = "&area={area}{listed("replaces", replaces)}{listed("absorbs", absorbs)}"
@@ -121,16 +254,73 @@ fn Job.deliver(edit self, slip: Slip) {
     }
     :withdraw_sheet | :withdraw_sketch => {
       body = json.object().put("issued", issued).put("approved", slip.is_approved())
-      @office.post("{path}/withdrawals", body.finish())
+      @office.post("{path}/withdrawals", body.put("delivery", delivery).finish())
     }
   }
 
-  if @slips().first_where(other => is_same_issue(other, slip)) is some(earlier) {
-    expect reply.status() == if earlier.act == slip.act { 200 } else { 409 }
-    if earlier.act == slip.act { expect reply.text_at("id") == @id_of(earlier) }
+  if delivery is some(name) and @refuses(reply, name, if_unknown: 400) { return }
+  if @filed.first_where(other => not other.is_void and is_same_issue(other.slip, slip))
+      is some(earlier) {
+    expect reply.status() == if earlier.slip.act == slip.act { 200 } else { 409 }
+    if earlier.slip.act != slip.act { return }
+    expect reply.text_at("id") == earlier.id
   } else {
     expect reply.status() == 201
     @filed.push(Filed { id: reply.text_at("id"), slip })
+  }
+
+  id = reply.text_at("id")
+  if delivery is some(name) {
+    if edit @deliveries.get(name) is some(joined) { joined.ids.add(id) }
+  } else {
+    for edit filed in @filed {
+      if filed.id == id { filed.is_direct = true }
+    }
+  }
+}
+
+// Whether the delivery isn't open, in which case the reply has to say so.
+fn Job.refuses(self, reply: Reply, name: Str, if_unknown: Int = 404) -> Bool {
+  delivery = @deliveries.get(name) else {
+    expect reply.status() == if_unknown
+    return true
+  }
+
+  if delivery.is_released {
+    expect reply.status() == 409 and reply.text_at("error") == "released"
+  }
+
+  delivery.is_released
+}
+
+fn Job.list(edit self, name: Str, lists: Lists) {
+  reply = @office.put("/deliveries/{name}", json.encode(lists))
+  if @deliveries.has(name) and @refuses(reply, name) { return }
+  expect reply.status() == if @deliveries.has(name) { 200 } else { 201 }
+  @deliveries.get_or_insert(name, Delivery { listed: lists }).listed = lists
+}
+
+fn Job.release(edit self, name: Str) {
+  reply = @office.post("/deliveries/{name}/release", "")
+  if @refuses(reply, name) { return }
+  missing = @missing_from(@deliveries.get(name) else panic("it's open"))
+  if missing == (Lists { sheets: [], sketches: [] }) {
+    expect reply.status() == 200
+    self = @once_released(name)
+  } else {
+    expect reply.status() == 409 and reply.text_at("error") == "incomplete"
+  }
+}
+
+fn Job.cancel(edit self, name: Str) {
+  reply = @office.delete("/deliveries/{name}")
+  if @refuses(reply, name) { return }
+  expect reply.status() == 204
+  @deliveries.retain((other, _) => other != name)
+  for edit filed in @filed {
+    if not filed.is_direct and not @deliveries.any((_, other) => other.ids.has(filed.id)) {
+      filed.is_void = true
+    }
   }
 }
 
@@ -188,6 +378,20 @@ data Report is Json {
   holds: List<Drawing> = [],
 }
 
+data Change is Json { number: Text, before: Stack?, after: Stack? }
+data Warning is Json { code: Text, id: Text, number: Text }
+
+data DeliveryReply is Json {
+  released_at: Text?,
+  sheets: List<Text>,
+  sketches: List<Text>,
+  issues: List<Drawing>,
+  missing: Lists?,
+  changes: List<Change>?,
+  crews: List<Text>?,
+  warnings: List<Warning>?,
+}
+
 fn ids_of(drawings: [Drawing]) -> List<Text> { drawings.map(drawing => drawing.id) }
 
 fn stacked_ids(stacks: [Stack]) -> List<List<Text>> {
@@ -196,6 +400,14 @@ fn stacked_ids(stacks: [Stack]) -> List<List<Text>> {
 
 fn set_at(by: TestClient, path: Str) -> List<List<Text>> {
   stacked_ids(json.decode<SetReply>(by.get(path).body).sheets)
+}
+
+fn Job.check(self) {
+  @check_sets()
+  @check_reports()
+  @check_statuses()
+  expect @office.get("/deliveries").int_at("deliveries.size") == @deliveries.size
+  for name, delivery in @deliveries { @check_delivery(name, delivery) }
 }
 
 fn Job.check_sets(self) {
@@ -235,4 +447,39 @@ fn Job.check_reports(self) {
 fn Job.check_statuses(self) {
   expect json.decode<IssuesReply>(@office.get("/issues").body).issues
     == @filed.map(filed => Drawing { id: filed.id, status: @status_of(filed) })
+}
+
+fn side_ids(side: Stack?) -> List<Text> {
+  stack = side else return []
+  ids_of([stack.sheet] + stack.sketches)
+}
+
+fn Job.check_delivery(self, name: Str, delivery: Delivery) {
+  reply = json.decode<DeliveryReply>(@office.get("/deliveries/{name}").body)
+  issues = @filed_in(delivery)
+  expect (reply.released_at is not none) == delivery.is_released
+  expect (reply.sheets, reply.sketches) == (delivery.listed.sheets, delivery.listed.sketches)
+  expect reply.issues == issues.map(filed => Drawing { id: filed.id, status: @status_of(filed) })
+  if delivery.is_released {
+    expect (reply.missing, reply.changes, reply.crews, reply.warnings) is (none, none, none, none)
+    return
+  }
+
+  expect reply.missing == @missing_from(delivery)
+  after = @once_released(name)
+  numbers: List<Number> = [1, 2, 3]
+  changes = reply.changes else panic("an open delivery has `changes`")
+  expect changes.map(change => (change.number, side_ids(change.before), side_ids(change.after)))
+    == numbers
+      .filter(number => @stack_of(number) != after.stack_of(number))
+      .map(number => ("{number}", @stack_of(number), after.stack_of(number)))
+
+  expect reply.crews
+    == @crews
+      .filter(crew => not @troubles_of(crew).has_all(after.troubles_of(crew)))
+      .map(crew => crew.name)
+
+  expect reply.warnings == issues
+    .filter(filed => not filed.is_void)
+    .flat_map(filed => after.warnings_about(filed, delivery.listed))
 }

@@ -1060,6 +1060,13 @@ test "every reply in a drawn job agrees with the clerk" (seed: u64) with scenari
   })
 }
 
+test "every reply in a drawn job with deliveries agrees with the clerk" (seed: u64) with scenarios {
+  set_time_limit(5m)
+  with_server(() => {
+    job.play_with_deliveries(hire("olga", "office"), hire("fay", "foreman"), seed)
+  })
+}
+
 test "a foreman can't tell that another's crew exists, or what it holds" with scenarios {
   set_time_limit(5m)
   two_worlds.run(with_server, worlds => {
