@@ -1,6 +1,7 @@
 #!/usr/bin/env python3
 """Runs a large job through the built server: many issues in a shuffled order, the largest file,
-twenty crews downloading at once, and a kill. SHEETS sets the size, and the times are printed."""
+twenty crews downloading at once, a kill, and the longest transmittal. SHEETS sets the size, and the
+times are printed."""
 import hashlib
 import http.client
 import json
@@ -13,6 +14,7 @@ from concurrent.futures import ThreadPoolExecutor
 SHEETS = int(os.environ.get("SHEETS", "400"))
 AREAS = 20
 LARGEST_FILE = 256 << 20
+MOST_LISTED = 2000
 PDF = b"%PDF-1.7 "
 
 
@@ -79,6 +81,18 @@ def download_set(token, area):
         assert hashlib.sha256(file).hexdigest() == drawing["sha256"]
 
 
+def load_delivery(token, name, day):
+    """Revises or adds 2,000 sheets, and amends each with a new sketch."""
+    numbers = range(MOST_LISTED)
+    listed = {"sheets": [f"E-{n}A" for n in numbers], "sketches": [f"{n:040}" for n in numbers]}
+    call(token, "PUT", f"/deliveries/{name}", listed, 201)
+    dated = f"issued=2020-01-{day}&approved=true"
+    paths = [sheet(n, f"E-{n}A", 2, day) for n in numbers]
+    paths += [f"/sketches/{n:040}?{dated}&amends=E-{n}A" for n in numbers]
+    at_once(lambda path: call(token, "POST", f"{path}&delivery={name}", PDF, 201), paths)
+    return sorted(listed["sheets"])
+
+
 server = start()
 try:
     token = call("", "POST", "/login", {"name": "admin", "password": "a long password"})["token"]
@@ -131,6 +145,19 @@ try:
     call(token, "POST", f"/sheets/ALL?issued=2020-01-02&approved=true&area=WIDE{lists}", PDF, 201)
     [merged] = timed("its merger", lambda: call(token, "GET", "/crews/WIDE/set"))["sheets"]
     assert merged["sketches"] == []
+
+    load_delivery(token, "WRONG", 11)
+    timed("a cancellation", lambda: call(token, "DELETE", "/deliveries/WRONG", status=204))
+    numbers = load_delivery(token, "RIGHT", 10)
+    checked = timed("a check", lambda: call(token, "GET", "/deliveries/RIGHT"))
+    assert [change["number"] for change in checked["changes"]] == numbers
+    assert checked["crews"] == sorted(f"C{area}" for area in range(AREAS))
+    assert checked["warnings"] == []
+    released = timed("a release", lambda: call(token, "POST", "/deliveries/RIGHT/release"))
+    assert [issue["status"] for issue in released["issues"]] == ["current"] * 2 * MOST_LISTED
+    sets = [call(token, "GET", f"/areas/L{area}/set")["sheets"] for area in range(AREAS)]
+    by_number = {listed["sheet"]["number"]: listed for sheets in sets for listed in sheets}
+    assert all(by_number[change["number"]] == change["after"] for change in checked["changes"])
 
     server.terminate()
     assert server.wait(30) == 0
