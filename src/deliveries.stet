@@ -14,15 +14,23 @@ import ./warnings { Warning }
 // The longest transmittal takes 172 KB, before any white space.
 const max_transmittal_bytes = 1 << 20
 
+// A check works out the whole building twice, and can give 400 warnings for one sheet.
+const two_jobs = http.Options { ..views.whole_job, memory: 2 << 30 }
+
+// These can't be done in batches, and may take more than the second that a change usually gets.
+const whole_delivery = http.Options { cpu: 10s }
+
 pub fn add_routes(edit router: http.Router<Text>) {
   router.read("GET /deliveries", list)
-  router.with(views.whole_job, group => { group.read("GET /deliveries/:name", show) })
+  router.with(two_jobs, group => { group.read("GET /deliveries/:name", show) })
   router.with(http.Options { max_body: max_transmittal_bytes }, group => {
     group.write("PUT /deliveries/:name", save)
   })
 
-  router.write("POST /deliveries/:name/release", release)
-  router.write("DELETE /deliveries/:name", cancel)
+  router.with(whole_delivery, group => {
+    group.write("POST /deliveries/:name/release", release)
+    group.write("DELETE /deliveries/:name", cancel)
+  })
 }
 
 data Summary { name: Code, released_at: Moment? }
@@ -80,19 +88,23 @@ fn with_issues(state: State, name: Code, delivery: Delivery) -> DeliveryView {
   DeliveryView { ..view(name, delivery), issues }
 }
 
-fn show(_: Supervisor, request: Request, name: Code) -> DeliveryView {
+fn with_check(state: State, name: Code, delivery: Delivery) -> DeliveryView {
+  common = with_issues(state, name, delivery)
+  if delivery.released_at is not none { return common }
+  found = preview.of_release(state, name, delivery.listed)
+  DeliveryView {
+    ..common,
+    missing: loading.missing(state, name, delivery.listed),
+    changes: found.changes.map(change => of_change(state, change)),
+    crews: found.crews,
+    warnings: found.warnings,
+  }
+}
+
+// A long reply would pass the CPU limit if its JSON weren't written inside the read.
+fn show(_: Supervisor, request: Request, name: Code) -> Response {
   database.read(request, state => {
-    delivery = error.found(state.deliveries.get(name))
-    common = with_issues(state, name, delivery)
-    if delivery.released_at is not none { return common }
-    found = preview.of_release(state, name, delivery.listed)
-    DeliveryView {
-      ..common,
-      missing: loading.missing(state, name, delivery.listed),
-      changes: found.changes.map(change => of_change(state, change)),
-      crews: found.crews,
-      warnings: found.warnings,
-    }
+    http.json_of(200, with_check(state, name, error.found(state.deliveries.get(name))))
   })
 }
 

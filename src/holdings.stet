@@ -66,7 +66,7 @@ pub fn review(state: State, register: Register, crew: Code, area: Code) -> Revie
   review_against(state, set, crew, area)
 }
 
-pub fn review_against(state: State, set: [CurrentSheet], crew: Code, area: Code) -> Review {
+fn review_against(state: State, set: [CurrentSheet], crew: Code, area: Code) -> Review {
   proved require is_set_of(state.issues(), set)
   claim is_exact(result, state, crew, area)
 

@@ -1,10 +1,8 @@
 // What releasing a delivery would do. It compares the stored data with a copy in which the
 // delivery's issues count.
 import ./code { Code, as_set }
-import ./holdings
 import ./issue { Issue }
 import ./loading
-import ./paper { Review }
 import ./register { CurrentSheet }
 import ./state { State, Transmittal }
 import ./warnings { Warning }
@@ -21,16 +19,45 @@ pub fn of_release(state: State, name: Code, listed: Transmittal) -> Preview {
   loading.end_waits(edit released, name)
   register = released.register()
   (before, after) = (state.register().current_set(), register.current_set())
+  shift = Shift.between(before, after)
   Preview {
-    changes: changes(before, after),
-    crews: crews_set_back(state, before, released, after),
+    changes: shift.changes(before, after),
+    crews: shift.crews(state),
     warnings: warnings.about(state.issues_in(name), listed, register),
   }
 }
 
-fn changes(before: [CurrentSheet], after: [CurrentSheet]) -> List<Change> {
+// A current sheet, and either itself or one of its sketches.
+data Entry { sheet: Issue, drawing: Issue }
+
+fn entries_of(set: [CurrentSheet]) -> Set<Entry> {
+  var entries = Set<Entry>()
+  for current in set {
+    sheet = current.sheet
+    entries.extend(([sheet] + current.sketches).map(drawing => Entry { sheet, drawing }))
+  }
+
+  entries
+}
+
+// How two sets differ. `remaining` is where the later one still lists a drawing that's in `lost`.
+// That's all that a crew is compared with, so many crews cost little more than one.
+data Shift { lost: Set<Entry>, gained: Set<Entry>, remaining: Set<Entry> }
+
+fn Shift.between(before: [CurrentSheet], after: [CurrentSheet]) -> Shift {
+  (earlier, later) = (entries_of(before), entries_of(after))
+  lost = earlier.difference(later)
+  at_risk = Set.of(lost.map(entry => entry.drawing))
+  Shift {
+    lost,
+    gained: later.difference(earlier),
+    remaining: later.filter(entry => at_risk.has(entry.drawing)),
+  }
+}
+
+fn Shift.changes(self, before: [CurrentSheet], after: [CurrentSheet]) -> List<Change> {
+  numbers = as_set((@lost.keys() + @gained.keys()).map(entry => entry.sheet.number))
   (earlier, later) = (by_number(before), by_number(after))
-  numbers = as_set(unmatched(before, later) + unmatched(after, earlier))
   numbers.map(number => Change { number, before: earlier.get(number), after: later.get(number) })
 }
 
@@ -38,36 +65,24 @@ fn by_number(set: [CurrentSheet]) -> Map<Code, CurrentSheet> {
   Map.of(set, current => (current.sheet.number, current))
 }
 
-// The numbers of the sheets that `other` doesn't list in just the same way.
-fn unmatched(set: [CurrentSheet], other: Map<Code, CurrentSheet>) -> List<Code> {
-  set
-    .filter(current => other.get(current.sheet.number) != current)
-    .map(current => current.sheet.number)
+fn Shift.crews(self, state: State) -> List<Code> {
+  state.crews.all()
+    .to_list()
+    .filter(((name, crew)) => @sets_back(crew.area, state.held_by(name)))
+    .map(((name, _)) => name)
 }
 
-fn crews_set_back(
-  state: State,
-  before: [CurrentSheet],
-  released: State,
-  after: [CurrentSheet],
-) -> List<Code> {
-  var names = List<Code>()
-  for (name, crew) in state.crews.all().to_list() {
-    earlier = holdings.review_against(state, before, name, crew.area)
-    later = holdings.review_against(released, after, name, crew.area)
-    if gains(earlier, later) { names.push(name) }
-  }
-
-  names
+// Whether a crew would gain a missing sketch or an obsolete drawing.
+fn Shift.sets_back(self, area: Code, held: Set<Issue>) -> Bool {
+  @gained.any(entry => held.has(entry.sheet) and not held.has(entry.drawing))
+    or not in_use(@remaining, area, held).has_all(in_use(@lost, area, held))
 }
 
-// Whether `later` has an obsolete drawing or a missing sketch that `earlier` doesn't.
-fn gains(earlier: Review, later: Review) -> Bool {
-  not Set.of(earlier.obsolete).has_all(Set.of(later.obsolete))
-    or not lacking(earlier).has_all(lacking(later))
-}
+// The drawings in a crew's hands that these entries give it a use for.
+fn in_use(entries: Set<Entry>, area: Code, held: Set<Issue>) -> Set<Issue> {
+  useful = entries.filter(entry => {
+    held.has(entry.drawing) and (entry.sheet.is_in(area) or held.has(entry.sheet))
+  })
 
-// Each missing sketch, after the sheet that it's missing from.
-fn lacking(review: Review) -> Set<(Issue, Issue)> {
-  Set.of(review.missing_sketches.flat_map(gap => gap.sketches.map(sketch => (gap.sheet, sketch))))
+  Set.of(useful.map(entry => entry.drawing))
 }

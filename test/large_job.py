@@ -159,6 +159,15 @@ try:
     by_number = {listed["sheet"]["number"]: listed for sheets in sets for listed in sheets}
     assert all(by_number[change["number"]] == change["after"] for change in checked["changes"])
 
+    # The most warnings: each sheet is unlisted, and replaces and absorbs 200 unknown numbers.
+    call(token, "PUT", "/deliveries/MISTYPED", {}, 201)
+    lists = "".join(f"&replaces=R{n:039}&absorbs=A{n:039}" for n in range(200))
+    paths = [sheet(n, f"M-{n}", 0, 12, f"{lists}&delivery=MISTYPED") for n in range(MOST_LISTED)]
+    at_once(lambda path: call(token, "POST", path, PDF, 201), paths)
+    checked = timed("the most warnings", lambda: call(token, "GET", "/deliveries/MISTYPED"))
+    assert len(checked["warnings"]) == 401 * MOST_LISTED
+    timed("their cancellation", lambda: call(token, "DELETE", "/deliveries/MISTYPED", status=204))
+
     server.terminate()
     assert server.wait(30) == 0
 finally:
