@@ -7,7 +7,7 @@ import server/verbs { Verbs }
 import ./access { Office, Supervisor }
 import ./code { Code }
 import ./state { Area, AreaName, database }
-import ./views { SetView }
+import ./views
 
 pub fn add_routes(edit router: http.Router<Text>) {
   router.read("GET /areas", list)
@@ -34,9 +34,9 @@ fn save(office: Office, request: Request, area: Code, form: AreaForm) -> Respons
   })
 }
 
-fn show_set(_: Supervisor, request: Request, area: Code) -> SetView {
+fn show_set(_: Supervisor, request: Request, area: Code) -> Response {
   database.read(request, state => {
     _ = error.found(state.areas.get(area))
-    views.of_set(state, area)
+    http.json_of(200, views.of_set(state, area))
   })
 }

@@ -7,7 +7,7 @@ import server/verbs { Verbs }
 import ./access { Supervisor }
 import ./code { Code }
 import ./state { Crew, database }
-import ./views { SetView }
+import ./views
 
 pub fn add_routes(edit router: http.Router<Text>) {
   router.read("GET /crews", list)
@@ -62,6 +62,8 @@ fn remove(supervisor: Supervisor, request: Request, crew: Code) -> Response {
   })
 }
 
-fn show_set(caller: SignedIn<Text>, request: Request, crew: Code) -> SetView {
-  database.read(request, state => { views.of_set(state, access.crew(state, caller, crew).area) })
+fn show_set(caller: SignedIn<Text>, request: Request, crew: Code) -> Response {
+  database.read(request, state => {
+    http.json_of(200, views.of_set(state, access.crew(state, caller, crew).area))
+  })
 }

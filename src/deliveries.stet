@@ -101,7 +101,6 @@ fn with_check(state: State, name: Code, delivery: Delivery) -> DeliveryView {
   }
 }
 
-// A long reply would pass the CPU limit if its JSON weren't written inside the read.
 fn show(_: Supervisor, request: Request, name: Code) -> Response {
   database.read(request, state => {
     http.json_of(200, with_check(state, name, error.found(state.deliveries.get(name))))

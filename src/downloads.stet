@@ -66,23 +66,23 @@ data Report is Json {
   holds: List<IssueView>? = none,
 }
 
-fn show_crew(caller: SignedIn<Text>, request: Request, crew: Code) -> Report {
+fn show_crew(caller: SignedIn<Text>, request: Request, crew: Code) -> Response {
   people = database.members()
   database.read(request, state => {
     found = access.crew(state, caller, crew)
     register = state.register()
     review = holdings.review(state, register, crew, found.area)
-    Report {
+    http.json_of(200, Report {
       ..report(state, register, people, crew, found, review),
       to_download: views.of_issues(state, review.to_download),
       holds: views.of_issues(state, state.held_by(crew).keys()),
-    }
+    })
   })
 }
 
 data Reports is Json { crews: List<Report> }
 
-fn list_outdated(_: Supervisor, request: Request) -> Reports {
+fn list_outdated(_: Supervisor, request: Request) -> Response {
   people = database.members()
   database.read(request, state => {
     register = state.register()
@@ -90,7 +90,7 @@ fn list_outdated(_: Supervisor, request: Request) -> Reports {
       report(state, register, people, found.name, found.crew, found.review)
     })
 
-    Reports { crews }
+    http.json_of(200, Reports { crews })
   })
 }
 

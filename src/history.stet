@@ -26,26 +26,26 @@ data Wanted is http.Query { from: Text = "", limit: PageSize = 200 }
 data IssueList is Json { issues: List<IssueView>, next: Text? = none }
 
 // In upload order.
-fn list(_: Supervisor, request: Request, wanted: Wanted) -> IssueList {
+fn list(_: Supervisor, request: Request, wanted: Wanted) -> Response {
   database.read(request, state => {
     register = state.register()
     page = state.uploads.all()
       .page(wanted.from, wanted.limit, (_, upload) => views.with_status(state, register, upload))
 
-    IssueList { issues: page.items, next: page.next }
+    http.json_of(200, IssueList { issues: page.items, next: page.next })
   })
 }
 
-fn sheet_history(_: Supervisor, request: Request, number: Code) -> IssueList {
+fn sheet_history(_: Supervisor, request: Request, number: Code) -> Response {
   history(request, :sheet, number)
 }
 
-fn sketch_history(_: Supervisor, request: Request, number: Code) -> IssueList {
+fn sketch_history(_: Supervisor, request: Request, number: Code) -> Response {
   history(request, :sketch, number)
 }
 
 // In issue order.
-fn history(request: Request, kind: Kind, number: Code) -> IssueList {
+fn history(request: Request, kind: Kind, number: Code) -> Response {
   database.read(request, state => {
     var uploads = state.uploads.all_with_key(it => it.number, number).values()
     uploads.retain(upload => upload.issue.kind() == kind and upload.issue.number == number)
@@ -56,7 +56,8 @@ fn history(request: Request, kind: Kind, number: Code) -> IssueList {
     })
 
     register = state.register()
-    IssueList { issues: uploads.map(upload => views.with_status(state, register, upload)) }
+    issues = uploads.map(upload => views.with_status(state, register, upload))
+    http.json_of(200, IssueList { issues })
   })
 }
 

@@ -9,7 +9,8 @@ import ./register { CurrentSheet, Register, Status }
 import ./state { State, Upload }
 
 // For the routes that work out the whole building's set. On a job of some 50,000 issues, that can
-// pass the usual CPU limit.
+// pass the usual CPU limit. Only work inside `database.read` may, so they write their JSON there
+// too.
 pub const whole_job = http.Options { slow: :finish }
 
 pub data IssueView is Json {
