@@ -21,6 +21,8 @@ pub Code is FromText {
 
 // Sorted and without repeats, so that two lists of the same numbers compare equal.
 pub fn as_set(numbers: [Code]) -> List<Code> {
+  claim every number: Code { result.has(number) == numbers.has(number) }
+
   var sorted = numbers.sorted()
   sorted.dedup()
   sorted

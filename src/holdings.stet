@@ -145,8 +145,10 @@ pub fn record_download(
     state.uploads.row(id) == result and state.holds(name, result.issue)
   }
 
-  // Nobody is handed a mistake, or a sheet that's only for pricing.
-  claim if succeeds and (old state).is_valid() { not result.is_void and result.issue.is_approved }
+  // Nobody is handed a mistake, a sheet that's only for pricing, or one that's still waiting.
+  claim if succeeds and (old state).is_valid() {
+    not result.is_void and result.issue.is_approved and not state.waits(id)
+  }
 
   area = access.crew(state, caller, name).area
   wanted = error.found(state.uploads.get(id))

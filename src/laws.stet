@@ -126,3 +126,38 @@ pub proof fn no_sketch_is_lost_in_a_merger(
     prove not meaning.has_absorbed_since(approved, part, sketch)
   }
 }
+
+// Nothing is left waiting, so `direct` may have the uploads in any order, as if none had been in a
+// delivery.
+pub proof fn released_deliveries_are_as_direct_uploads(
+  state: State,
+  direct: [Issue],
+  area: Code,
+  sheet: Issue,
+  sketch: Issue,
+) {
+  require state.waits_for_open_deliveries(), every name: Code { not state.is_open(name) }
+  require every issue: Issue {
+    direct.has(issue) == any id: Text {
+      state.uploads.row(id) is some(upload) and not upload.is_void and upload.issue == issue
+    }
+  }
+
+  require meaning.is_in(sheet, area)
+  claim lists(state.set_of(area), sheet) == lists(set_from(direct), sheet)
+  claim lists_with(state.set_of(area), sheet, sketch) == lists_with(set_from(direct), sheet, sketch)
+
+  prove every id: Text { not state.waits(id) }
+
+  spec approved = Register.new(direct).approved
+  same_drawings(state.issues(), approved, :sheet, sheet)
+  same_sketches(state.issues(), approved, sketch, sheet.number)
+}
+
+pub proof fn nobody_builds_from_an_issue_that_waits(state: State, area: Code) {
+  require state.is_valid()
+  claim every current in state.set_of(area) {
+    not state.waits(current.sheet.id)
+      and every sketch in current.sketches { not state.waits(sketch.id) }
+  }
+}

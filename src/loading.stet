@@ -1,6 +1,7 @@
 // How an issue comes to wait for a delivery, and how its wait ends.
 import error
 import ./code { Code }
+import ./issue { Issue }
 import ./state { Delivery, Enclosure, State, Transmittal, Upload, Wait }
 
 fn check_is_open(delivery: Delivery) {
@@ -33,7 +34,14 @@ pub fn check_can_add(state: State, delivery: Code?) {
   check_is_open(state.deliveries.get(name) else fail unknown_delivery())
 }
 
+// Every set, report, download and status is worked out from the issues that count.
+spec fn same_issues_count(before: State, after: State) -> Bool {
+  every id: Text, issue: Issue { after.counts(id, issue) == before.counts(id, issue) }
+}
+
 pub fn add_new(edit state: State, upload: Upload, delivery: Code?) {
+  claim if delivery is not none { same_issues_count(old state, state) }
+
   id = upload.issue.id
   state.uploads.insert(id, upload)
   if delivery is some(name) {
@@ -44,6 +52,8 @@ pub fn add_new(edit state: State, upload: Upload, delivery: Code?) {
 
 // A repeat joins the delivery that it names. If it names none, the issue counts from now on.
 pub fn add_repeat(edit state: State, id: Str, delivery: Code?) {
+  claim if delivery is not none { same_issues_count(old state, state) }
+
   if delivery is some(name) {
     state.enclosures.put((name, id), Enclosure {})
   } else {
@@ -60,7 +70,19 @@ pub fn missing(state: State, name: Code, listed: Transmittal) -> Transmittal {
   }
 }
 
+// The delivery's issues have stopped waiting, and nothing else that a crew depends on has changed.
+pub spec fn is_release(before: State, after: State, name: Code) -> Bool {
+  identical(after.uploads, before.uploads)
+    and identical(after.crews, before.crews)
+    and identical(after.downloads, before.downloads)
+    and every id: Text {
+      after.waits(id) == (before.waits(id) and not before.encloses(name, id))
+    }
+}
+
 pub fn release(edit state: State, name: Code, now: Moment) -> Delivery {
+  claim if succeeds { is_release(old state, state, name) } else { identical(state, old state) }
+
   delivery = open_delivery(state, name)
   absent = missing(state, name, delivery.listed)
   if not absent.sheets.is_empty() or not absent.sketches.is_empty() {
@@ -75,17 +97,43 @@ pub fn release(edit state: State, name: Code, now: Moment) -> Delivery {
 
 // Makes all of the delivery's issues count.
 pub fn end_waits(edit state: State, name: Code) {
-  for (_, id) in state.enclosures.all().under(name).keys() { state.waiting.remove(id) }
+  claim is_release(old state, state, name)
+  claim identical(state, State { ..old state, waiting: state.waiting })
+
+  keys = state.enclosures.all().under(name).keys()
+  for at, (_, id) in keys {
+    invariant every other: Text {
+      state.waits(other) == ((old state).waits(other) and not keys[..at].has((name, other)))
+    }
+
+    state.waiting.remove(id)
+  }
 }
 
 // Voids the issues that wait for this delivery alone, and frees its name.
 pub fn cancel(edit state: State, name: Code) {
+  claim same_issues_count(old state, state)
+  claim succeeds == (old state).is_open(name)
+  claim if (old state).waits_for_open_deliveries() { state.waits_for_open_deliveries() }
+
   _ = open_delivery(state, name)
-  for (_, id) in state.enclosures.all().under(name).keys() { take_out(edit state, name, id) }
+  keys = state.enclosures.all().under(name).keys()
+  for at, (_, id) in keys {
+    invariant if (old state).waits_for_open_deliveries() { state.waits_for_open_deliveries() }
+    invariant every other: Text {
+      state.encloses(name, other)
+        == ((old state).encloses(name, other) and not keys[..at].has((name, other)))
+    }
+
+    take_out(edit state, name, id)
+  }
+
   state.deliveries.remove(name)
 }
 
 fn take_out(edit state: State, name: Code, id: Text) {
+  claim if (old state).waits_for_open_deliveries() { state.waits_for_open_deliveries() }
+
   state.enclosures.remove((name, id))
   is_in_another = not state.enclosures.all_with_key(it => it.upload, id).keys().is_empty()
   if is_in_another or not state.waiting.has(id) { return }

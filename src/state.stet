@@ -136,6 +136,14 @@ pub spec fn State.counts(self, id: Text, issue: Issue) -> Bool {
 
 pub spec fn State.waits(self, id: Text) -> Bool { @waiting.row(id) is not none }
 
+pub spec fn State.encloses(self, name: Code, id: Text) -> Bool {
+  @enclosures.row((name, id)) is not none
+}
+
+pub spec fn State.is_open(self, name: Code) -> Bool {
+  @deliveries.row(name) is some(delivery) and delivery.released_at is none
+}
+
 // `State.rules` proves that every change keeps this true.
 pub spec fn State.is_valid(self) -> Bool { @files_by_id() and @has_no_ties() }
 
@@ -153,7 +161,24 @@ pub spec fn State.has_no_ties(self) -> Bool {
   }
 }
 
-pub proof fn new_state_is_valid() { claim State {}.is_valid() }
+// An upload that's waiting is in some delivery, and every delivery that has it is open. So a
+// release is whole, and no upload is stranded. `State.rules` proves this of every change too.
+pub spec fn State.waits_for_open_deliveries(self) -> Bool {
+  (every id: Text {
+    if @waits(id) {
+      any name: Code { @encloses(name, id) }
+    }
+  })
+    and every name: Code, id: Text {
+      if @encloses(name, id) {
+        @uploads.row(id) is not none and (@is_open(name) or not @waits(id))
+      }
+    }
+}
+
+pub proof fn new_state_is_valid() {
+  claim State {}.is_valid() and State {}.waits_for_open_deliveries()
+}
 
 // The set is worked out from the uploads each time that it's wanted, so it can't be stale.
 pub fn State.register(self) -> Register {
@@ -368,6 +393,10 @@ pub State is saved_state.Stored {
     if not tx.skips_proof {
       proved require if before.files_by_id() { after.files_by_id() }
       proved require if before.has_no_ties() { after.has_no_ties() }
+      proved require if before.files_by_id() and before.waits_for_open_deliveries() {
+        after.waits_for_open_deliveries()
+      }
+
       proved require holdings.adds_only_current_paper(before, after)
     }
   }
