@@ -127,8 +127,7 @@ pub proof fn no_sketch_is_lost_in_a_merger(
   }
 }
 
-// Nothing is left waiting, so `direct` may have the uploads in any order, as if none had been in a
-// delivery.
+// `direct` has the uploads in any order, as if none had been in a delivery.
 pub proof fn released_deliveries_are_as_direct_uploads(
   state: State,
   direct: [Issue],
@@ -147,6 +146,7 @@ pub proof fn released_deliveries_are_as_direct_uploads(
   claim lists(state.set_of(area), sheet) == lists(set_from(direct), sheet)
   claim lists_with(state.set_of(area), sheet, sketch) == lists_with(set_from(direct), sheet, sketch)
 
+  // An issue only waits for an open delivery, and there's none.
   prove every id: Text { not state.waits(id) }
 
   spec approved = Register.new(direct).approved

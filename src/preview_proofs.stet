@@ -142,7 +142,6 @@ proof fn changes_are_real(
   claim are_changes(changes, earlier, later)
 
   entries_go_with(earlier, before)
-  entries_go_with(later, after)
 }
 
 proof fn crews_are_real(
