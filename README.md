@@ -37,6 +37,13 @@ api /outdated        # RED, which holds revision A
 # The crew throws revision A away.
 api /crews/RED/paper/$id -X DELETE
 api /outdated        # nobody
+
+# Load a delivery, see what it will do, and release it.
+api /deliveries/D1 -X PUT --json '{"sheets": ["E-101"], "sketches": []}'
+api '/sheets/E-101?revision=C&issued=2026-11-23&area=L1&approved=true&delivery=D1' \
+  --data-binary @drawing.pdf
+api /deliveries/D1   # E-101 would go from revision B to C
+api /deliveries/D1/release -X POST
 ```
 
 ## Routes
@@ -61,10 +68,15 @@ ones may. A foreman reaches only their own crews.
 | `GET /people` | supervisor | Lists the accounts |
 | `POST /people`, `DELETE /people/:id` | office | Adds someone, with `{name, password, role}`, or removes them |
 | `PUT /areas/:area` | office | Adds or renames an area: `{name}` |
-| `POST /sheets/:number?issued=&approved=&area=` | office | Uploads a sheet. It may also have `revision`, `title`, `replaces` and `absorbs` |
-| `POST /sketches/:number?issued=&approved=&amends=` | office | Uploads a sketch. It may also have `revision` and `title` |
-| `POST /sheets/:number/withdrawals`, `POST /sketches/:number/withdrawals` | office | Withdraws one: `{issued, approved}` |
+| `POST /sheets/:number?issued=&approved=&area=` | office | Uploads a sheet. It may also have `revision`, `title`, `replaces`, `absorbs` and `delivery` |
+| `POST /sketches/:number?issued=&approved=&amends=` | office | Uploads a sketch. It may also have `revision`, `title` and `delivery` |
+| `POST /sheets/:number/withdrawals`, `POST /sketches/:number/withdrawals` | office | Withdraws one: `{issued, approved}`, and perhaps a `delivery` |
 | `DELETE /issues/:id` | office | Voids an upload or a withdrawal that was a mistake |
+| `GET /deliveries` | supervisor | Each one's `name` and `released_at`, which is null while it's open |
+| `GET /deliveries/:name` | supervisor | Its `sheets`, `sketches` and `issues`, and an open one's check |
+| `PUT /deliveries/:name` | office | Opens one, or corrects its lists: `{sheets, sketches}`, with up to 2,000 numbers in each |
+| `POST /deliveries/:name/release` | office | Makes all of its issues count, unless something is missing |
+| `DELETE /deliveries/:name` | office | Cancels an open one, and voids the issues that wait for it alone |
 
 An upload's body is a PDF, PNG or JPEG of up to 256 MiB. `issued` is the date on the drawing, and
 `approved=false` means for pricing only. To split a sheet, upload each part with `replaces=E-101`.
@@ -72,6 +84,21 @@ Repeat `replaces`, `absorbs` or `amends` for each number, up to 200.
 
 A part that keeps the old number takes no `replaces`. It mustn't be dated before the other parts, and
 their later revisions mustn't say `replaces` again, or they'd replace it too.
+
+## Checking a delivery
+An issue that names a `delivery` is `waiting`, and has no effect, until a delivery that has it is
+released or it's sent again without one. Reading an open delivery says what releasing it alone would
+do now:
+- `missing`: the listed `sheets` and `sketches` for which it has no issue. These stop a release.
+- `changes`: `{number, before, after}` for each sheet whose current revision or sketches would
+  differ. Each side is the sheet as a set lists it, or null.
+- `crews`: each crew that would gain an obsolete drawing or a missing sketch.
+- `warnings`: `{code, id, number}` for an issue that isn't on the transmittal (`not_listed`), names a
+  number that would have no approved drawing (`unknown_number`), or is an approved drawing that
+  wouldn't be current (`not_current`). These don't stop a release.
+
+Data from before there were deliveries opens as it is, and all of it counts. An older build refuses
+data that has a delivery.
 
 ## What's proved, and what's tested
 src/meaning.stet defines the words below, such as "later" and "still amends", and calls none of the
@@ -81,7 +108,7 @@ indexes work, and cover only the calls that return.
 ### Proved
 The set, from the stored uploads to the ids in the reply:
 - An area's set has exactly its approved sheets that no later approved issue has revised, replaced or
-  withdrawn. A voided upload counts as never issued.
+  withdrawn. An upload that's void or waiting counts as never issued.
 - Each sheet has exactly the sketches that still amend it, including those that came down to it
   through splits and mergers, and none that it has absorbed since it got them.
 - Within a day, revisions go by their labels: first by the value of any number that they start with,
@@ -95,32 +122,51 @@ A crew's paper, from the stored uploads and downloads to the lists that a report
   sketch. What's obsolete, which sketches are missing from which sheets, and what's left to download
   are all exact.
 - The check on a download passes exactly when the caller may act for the crew, and the drawing is a
-  current sheet in its area or its hands, or a sketch of one. So it's never void or for pricing.
+  current sheet in its area or its hands, or a sketch of one. So it's never void, waiting or for
+  pricing.
 - That route sends a file only after the change that records it has succeeded. The only other route
   that calls the library's function for sending a file is `GET /issues/:id/file`.
 - The check of who may act for a crew refuses another foreman just as if the crew didn't exist.
 
+Deliveries, from the stored rows to the lists that a check is written from:
+- Adding an issue to a delivery, new or repeated, or cancelling a delivery, never changes which issues
+  count. So it changes no set, report or download.
+- A release that succeeds ends the wait of all of its issues and no others. One that's refused changes
+  nothing.
+- A check's `changes` and `crews` are exactly what releasing the delivery would then bring about.
+- Once no delivery is open, each set has the sheets and sketches that it would have if every upload
+  that isn't void had been sent directly, in any order.
+
 For every route, including any that's added later:
+- None leaves an issue waiting in a released delivery, or waiting in no delivery at all. The proof
+  about direct uploads relies on this.
 - None alters or removes an upload, apart from voiding it, or removes a crew that holds paper.
 - None adds a drawing to a crew's record unless it's current for that crew.
 - None stores two uploads that issue order can't tell apart, unless one is void, or stores an upload
-  under another's id. The proofs about the reply's ids, two revisions and void downloads rely on
-  this. It's proved of a store that starts empty, and isn't checked when saved data is opened.
+  under another's id. The proofs about the reply's ids, two revisions, and void or waiting downloads
+  rely on this.
+
+The first and last of those are proved of a store that starts empty, and aren't checked when saved
+data is opened.
 
 ### Checked on every change, as the server runs
-Only the office changes drawings and areas, no area is removed, a foreman can't change a crew, and a
-foreman changes only their own crew's paper.
+Only the office changes drawings, areas and deliveries, no area is removed, a foreman can't change a
+crew, and a foreman changes only their own crew's paper. A released delivery never changes, and an
+issue that counts never waits again.
 
 ### Only tested
 - Turning a request into an upload, and which uploads are accepted, repeated or refused.
-- That each handler passes the right caller, crew, area and drawing to the proved functions, and that
-  a download has that drawing's file.
+- That each handler passes the right caller, crew, area, delivery and drawing to the proved
+  functions, and that a download has that drawing's file.
+- Which delivery an issue joins, that one sent directly counts at once, when a release is refused,
+  which issues a cancellation voids, and a check's `missing` and `warnings`.
 - The rest of each reply: a drawing's details, the order of a list and that it has no repeats, the
-  step from a report's lists to its JSON, and each `status` and `reason`.
+  step from a report's or a check's lists to its JSON, and each `status` and `reason`.
 - Discarding paper, accounts, who may read what, and that no reply tells a foreman of another's crew.
 - That files are kept, and surviving races and crashes.
 
-src/job.tests plays drawn jobs through the routes, with voids, two areas and two crews. After each
-step it compares every set, report, status and download with a separate model, src/clerk.tests.
-test/large_job.py runs the built server. With 50,000 issues, a set takes about 0.2 s and the list of
-outdated crews 0.4 s.
+src/job.tests plays drawn jobs through the routes, with voids, deliveries, two areas and two crews.
+After each step it compares every set, report, status, download and check with a separate model,
+there and in src/clerk.tests. test/large_job.py runs the built server. With 50,000 issues, a set takes
+about 0.2 s and the list of outdated crews 0.4 s. A delivery of 2,000 sheets and 2,000 sketches then
+takes under a second to check, and 0.2 s to release.
