@@ -169,4 +169,4 @@ src/job.tests plays drawn jobs through the routes, with voids, deliveries, two a
 After each step it compares every set, report, status, download and check with a separate model,
 there and in src/clerk.tests. test/large_job.py runs the built server. With 50,000 issues, a set takes
 about 0.2 s and the list of outdated crews 0.4 s. A delivery of 2,000 sheets and 2,000 sketches then
-takes under a second to check, and 0.2 s to release.
+takes about a second to check, and 0.2 s to release.
