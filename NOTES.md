@@ -3,10 +3,11 @@
 ## Open questions for the owner
 Each says what the program does today.
 
-1. **Should a retry of an upload succeed once its delivery has been released?** It gets 409
-   `released`, even if the delivery already has that issue.
-2. **Should a release be refused if the job has changed since the office checked it?** It isn't. A
-   check says what releasing would do at that moment, and another upload or void can change that.
+1. **Should a handover pass on paper that the second crew couldn't download?** It doesn't, because
+   of rule 6, though the ticket passes on all of the paper. That means an obsolete drawing, or a
+   current one for another area. It stays on the first crew's record, the reply lists it as
+   `left_behind`, and the rest changes hands. If those prints stay in the gang box anyway, no report
+   shows that the second crew has them, so someone has to take them out.
 
 ## Rules that must always hold
 1. The current set is the same whatever order the uploads arrived in.
@@ -23,6 +24,8 @@ Each says what the program does today.
 9. A delivery's `changes` and `crews` are exactly what releasing it at that moment would bring about.
 10. Once every delivery is released, the sets are just as if each issue had been uploaded directly,
     in any order.
+11. A handover loses no paper: each drawing that either crew held is still held by one of them.
+12. A handover changes no other crew's record, and one that's refused changes nothing.
 
 ## Other rules
 - A server holds one building project, and a sheet's number means the same sheet in all of its areas.
@@ -63,14 +66,17 @@ Each says what the program does today.
   be undone, but the drawing can be uploaded again.
 - A set is downloaded a drawing at a time. A download is recorded before its file is sent, so one
   that breaks off still counts as held.
-- A crew holds a drawing until its foreman or a supervisor says that it's been discarded, even once
-  it has downloaded a new revision.
+- A crew holds a drawing until its foreman or a supervisor says that it's been discarded, or it's
+  handed over, even once the crew has downloaded a new revision.
+- A drawing that both crews hold is handed over even if it's obsolete, as the second gains nothing.
+- A handover from an unknown crew gets 404, even if `to` is unknown too or is the same name. A `to`
+  that couldn't be a crew's name gets the 400 of any malformed field, and not `unknown_crew`.
 - A foreman who asks for another's crew gets 404, as if it didn't exist.
 - A drawing's status, and the reason that it's obsolete, is the last thing that ended it. Within one
   day, `withdrawn` wins over `replaced`, and that over `superseded`.
 - A sheet that a crew never downloaded doesn't make it outdated.
 - A crew keeps its paper when its area or foreman changes, and may still download the sketches for a
-  current sheet that it holds. It can't be removed until all of its paper is discarded.
+  current sheet that it holds. It can't be removed while it holds any paper.
 - A sketch is obsolete for a crew once it amends no current sheet that's in their area or in their
   hands, even if another area still needs it. The reason is then `for_other_sheets`.
 - The office chooses each person's first password, and may give roles up to its own and remove those
@@ -82,7 +88,9 @@ Each says what the program does today.
 - An empty `delivery` is refused as unknown, so that a blank field can't send a drawing to the crews.
 - A transmittal's list that's left out is empty. Its order and repeats don't matter.
 - A delivery can't be released while a listed number has no issue in it, leaving void ones aside.
-  Warnings don't stop it. Once it's released it never changes, though its issues can be voided.
+  Warnings don't stop it, and nor does a change to the job since it was checked.
+- A released delivery never changes, though its issues can be voided. An upload into it gets 409
+  `released`, even as a retry of one that it already has.
 - Cancelling a delivery voids the issues that wait for it alone, and frees its name.
 - A delivery's `crews` has a crew that's already outdated only if it would gain something: another
   obsolete drawing, or a sketch that's missing from a sheet that it wasn't missing from.
