@@ -1,4 +1,5 @@
-// The paper that each crew holds: downloading it, discarding it, and reporting what's outdated.
+// The paper that each crew holds: downloading it, discarding it, handing it over, and reporting
+// what's outdated.
 import error
 import json { Json }
 import server/http { Request, Response, SignedIn }
@@ -7,6 +8,7 @@ import server/saved_state
 import server/verbs { Verbs }
 import ./access { Supervisor }
 import ./code { Code }
+import ./handover
 import ./history
 import ./holdings
 import ./paper { Review }
@@ -14,9 +16,14 @@ import ./register { Register, Status }
 import ./state { Crew, State, Upload, database }
 import ./views { IssueView }
 
+// A handover works out the whole building's set, and may take more than the second that a change
+// usually gets.
+const whole_crew = http.Options { cpu: 10s }
+
 pub fn add_routes(edit router: http.Router<Text>) {
   router.write_stream("POST /crews/:crew/paper/:id", download)
   router.write("DELETE /crews/:crew/paper/:id", discard)
+  router.with(whole_crew, group => { group.write("POST /crews/:crew/handover", hand_over) })
   router.with(views.whole_job, group => {
     group.read("GET /crews/:crew/paper", show_crew)
     group.read("GET /outdated", list_outdated)
@@ -49,6 +56,20 @@ fn discard(caller: SignedIn<Text>, request: Request, crew: Code, id: Str) -> Res
     if not state.downloads.has((crew, id)) { fail error.not_found() }
     state.downloads.remove((crew, id))
     http.empty(204)
+  })
+}
+
+data HandoverForm is Json { to: Code }
+data HandoverView is Json { handed_over: List<IssueView>, left_behind: List<IssueView>? }
+
+fn hand_over(supervisor: Supervisor, request: Request, crew: Code, form: HandoverForm) -> Response {
+  database.write(request, supervisor.caller, (state, _) => {
+    done = handover.hand_over(edit state, crew, form.to)
+    left_behind = views.of_issues(state, done.left_behind)
+    http.json_of(200, HandoverView {
+      handed_over: views.of_issues(state, done.handed_over),
+      left_behind: if left_behind.is_empty() { none } else { left_behind },
+    })
   })
 }
 

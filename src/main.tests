@@ -936,6 +936,125 @@ test "the office loads, checks, releases and cancels a month of deliveries" with
   })
 }
 
+// ## Handovers
+
+fn hand_over(by: TestClient, giver: Str, taker: Str) -> Reply {
+  by.post("/crews/{giver}/handover", json.object().put("to", taker).finish())
+}
+
+fn held_by(by: TestClient, crew: Str) -> List<Text> {
+  names_at(by.get("/crews/{crew}/paper"), "holds")
+}
+
+test "a handover lists paper as a report does, and a crew keeps its own time for what it held"
+    with scenarios {
+  with_server(() => {
+    office = open_job()
+    fay = add_crew(office, "RED", "L1", "fay")
+    expect put_crew(office, "BLUE", "L1", "fay").status() == 200
+    ids = [
+      add_sketch(office, "SK-1", 3, "E-1"),
+      add_sheet(office, "E-2", "A", 2),
+      add_sheet(office, "E-1", "A", 2),
+    ]
+    expect download(fay, "BLUE", ids[0]).status() == 200
+    wait(1h)
+    for id in ids.reversed() { expect download(fay, "RED", id).status() == 200 }
+    wait(1h)
+    expect download(fay, "BLUE", ids[1]).status() == 200
+    wait(1h)
+
+    holds = fay.get("/crews/RED/paper").json_at("holds")
+    reply = hand_over(office, "RED", "BLUE")
+    expect reply.status() == 200 and reply.body == "\{\"handed_over\":{holds}}"
+    expect names_at(reply, "handed_over") == ["SK-1/0", "E-2/A", "E-1/A"]
+    expect fay.get("/crews/BLUE/paper").json_at("holds") == holds and held_by(fay, "RED").is_empty()
+    expect download(fay, "RED", ids[0]).status() == 200
+
+    for id in ids { expect office.delete("/issues/{id}").status() == 204 }
+    report = fay.get("/crews/BLUE/paper")
+    for at, hour in ["09", "11", "10"] {
+      expect report.text_at("obsolete.{at}.downloaded_at").starts_with("2027-03-01T{hour}:")
+    }
+  })
+}
+
+test "obsolete paper stays with the first crew, unless the second holds it too" with scenarios {
+  with_server(() => {
+    office = open_job()
+    fay = add_crew(office, "RED", "L1", "fay")
+    expect put_crew(office, "BLUE", "L1", "fay").status() == 200
+    ids = ["E-1", "E-2", "E-3", "E-4"].map(number => add_sheet(office, number, "A", 2))
+    for id in ids { expect download(fay, "RED", id).status() == 200 }
+    expect download(fay, "BLUE", ids[1]).status() == 200
+    for number in ["E-1", "E-2"] { _ = add_sheet(office, number, "B", 5) }
+    expect office.delete("/issues/{ids[2]}").status() == 204
+
+    // A revision that's waiting makes nothing obsolete.
+    expect put_delivery(office, "D1", []).status() == 201
+    _ = add_sheet(office, "E-4", "B", 5, "&delivery=D1")
+
+    reply = hand_over(office, "RED", "BLUE")
+    expect names_at(reply, "handed_over") == ["E-2/A", "E-4/A"]
+    expect names_at(reply, "left_behind") == ["E-1/A", "E-3/A"]
+    expect held_by(fay, "BLUE") == ["E-2/A", "E-4/A"]
+    expect reasons_at(office.get("/outdated"), "crews.1.obsolete")
+      == ["E-1/A superseded", "E-3/A void"]
+    expect is_refusal(office.delete("/crews/RED"), 409, "holds_paper")
+  })
+}
+
+test "a crew is handed another area's paper only for a sheet that it holds, or once it moves there"
+    with scenarios {
+  with_server(() => {
+    office = open_job()
+    fay = add_crew(office, "RED", "L1", "fay")
+    kept = add_sheet(office, "E-1", "A", 2)
+    expect put_crew(office, "BLUE", "L1", "fay").status() == 200
+    expect download(fay, "BLUE", kept).status() == 200
+    expect put_crew(office, "BLUE", "L2", "fay").status() == 200
+    for id in [
+      add_sketch(office, "SK-1", 3, "E-1"),
+      add_sheet(office, "E-2", "A", 2),
+      add_sketch(office, "SK-2", 3, "E-2"),
+    ] {
+      expect download(fay, "RED", id).status() == 200
+    }
+
+    reply = hand_over(office, "RED", "BLUE")
+    expect names_at(reply, "handed_over") == ["SK-1/0"]
+    expect names_at(reply, "left_behind") == ["E-2/A", "SK-2/0"]
+
+    expect put_crew(office, "BLUE", "L1", "fay").status() == 200
+    expect names_at(hand_over(office, "RED", "BLUE"), "handed_over") == ["E-2/A", "SK-2/0"]
+  })
+}
+
+test "a handover that's refused changes nothing" with scenarios {
+  with_server(() => {
+    office = open_job()
+    fay = add_crew(office, "RED", "L1", "fay")
+    expect put_crew(office, "BLUE", "L1", "fay").status() == 200
+    expect download(fay, "RED", add_sheet(office, "E-1", "A", 2)).status() == 200
+
+    for giver in ["RED", "GOLD"] { expect hand_over(fay, giver, "BLUE").status() == 403 }
+    for taker in ["BLUE", "GOLD", "PINK"] {
+      expect hand_over(office, "GOLD", taker).status() == 404
+    }
+
+    for giver in ["RED", "BLUE"] {
+      expect is_refusal(hand_over(office, giver, "GOLD"), 400, "unknown_crew")
+      expect is_refusal(hand_over(office, giver, giver.lower_ascii()), 400, "same_crew")
+    }
+
+    for body in ["\{}", `{"to":""}`, `{"to":"BLUE","only":"E-2"}`] {
+      expect office.post("/crews/RED/handover", body).status() == 400
+    }
+
+    expect held_by(fay, "RED") == ["E-1/A"] and held_by(fay, "BLUE").is_empty()
+  })
+}
+
 // ## Races, failures and generated requests
 
 const first_revision = "/sheets/E-1?revision=A&issued=2027-01-02&area=L1&approved=true"
@@ -1100,6 +1219,8 @@ fn set_up_people(name: Str) -> Customer {
   first = add_sheet(office, "E-{name}", "A", 2)
   note = add_sketch(office, "SK-{name}", 3, "E-{name}")
   for id in [first, note] { expect download(foreman, name, id).status() == 200 }
+  expect hand_over(supervisor, name, "{name}-idle").status() == 200
+  expect hand_over(supervisor, "{name}-idle", name).status() == 200
   _ = add_sheet(office, "E-{name}", "B", 4)
   expect foreman.delete("/crews/{name}/paper/{note}").status() == 204
 
@@ -1117,6 +1238,7 @@ fn set_up_people(name: Str) -> Customer {
       (supervisor, "POST PUT DELETE /* except /crews/* /login /logout /password"),
       (foreman, "/* except /areas /crews/* /healthz /login /logout /password"),
       (foreman, "PUT DELETE /crews/:crew"),
+      (foreman, "POST /crews/:crew/handover"),
       (gone, "/* except /healthz /login"),
     ],
     leavers: [(spare, spare.new_request("POST", "/logout", ""))],
