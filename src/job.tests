@@ -35,14 +35,15 @@ fn start_job(office: TestClient, fay: TestClient) -> Job {
 
 pub fn play(office: TestClient, fay: TestClient, seed: u64) {
   var job = start_job(office, fay), rng = random.new(seed)
-  for _ in 0..30 {
+  for _ in 0..36 {
     crew = rng.below(2)
-    match rng.below(20) {
+    match rng.below(24) {
       0..=10 => job.deliver(draw_slip(edit rng))
       11..=14 => job.try_every_download(crew, edit rng)
       15 | 16 => if not job.filed.is_empty() { job.void(rng.below(job.filed.size)) }
       17 => if rng.choice(job.filed) is some(filed) { job.discard(crew, filed.id) }
       18 => job.move(crew, Area.all[rng.below(2)])
+      19..=22 => job.hand_over(crew, 1 - crew)
       else => {
         kill()
         start([])
@@ -58,11 +59,11 @@ pub fn play_with_deliveries(office: TestClient, fay: TestClient, seed: u64) {
   var job = start_job(office, fay), rng = random.new(seed)
   for _ in 0..6 { job.deliver(draw_slip(edit rng)) }
   for crew in 0..2 { job.try_every_download(crew, edit rng) }
-  for _ in 0..30 {
+  for _ in 0..33 {
     name = job.draw_name(edit rng)
     if not job.deliveries.has(name) and rng.below(5) > 0 { job.list(name, draw_lists(edit rng)) }
     repeat = job.filed[rng.below(job.filed.size)].slip
-    match rng.below(20) {
+    match rng.below(22) {
       0..=7 => job.deliver(draw_slip(edit rng), name)
       8..=10 => job.deliver(repeat, name)
       11 => job.deliver(repeat)
@@ -70,6 +71,8 @@ pub fn play_with_deliveries(office: TestClient, fay: TestClient, seed: u64) {
       14 => job.void(rng.below(job.filed.size))
       15 => job.list(name, draw_lists(edit rng))
       16 => job.cancel(name)
+      17 => job.hand_over(0, 1)
+      18 => job.hand_over(1, 0)
       else => job.release(name)
     }
 
@@ -354,6 +357,19 @@ fn Job.discard(edit self, crew: Int, id: Str) {
   @crews[crew].held.retain(held => held != id)
 }
 
+fn Job.hand_over(edit self, giver: Int, taker: Int) {
+  body = json.object().put("to", @crews[taker].name)
+  reply = @office.post("/crews/{@crews[giver].name}/handover", body.finish())
+  box = @filed.map(filed => filed.id).filter(id => @crews[giver].held.has(id))
+  passed = box.filter(id => @crews[taker].held.has(id) or @usable_by(@crews[taker]).has(id))
+  left = box.filter(id => not passed.has(id))
+  expect reply.status() == 200
+  done = json.decode<HandoverReply>(reply.body)
+  expect ids_of(done.handed_over) == passed and ids_of(done.left_behind) == left
+  @crews[taker].held.extend(passed)
+  @crews[giver].held = Set.of(left)
+}
+
 fn Job.move(edit self, crew: Int, area: Area) {
   body = json.object().put("area", area.name).put("foreman", "fay")
   expect @office.put("/crews/{@crews[crew].name}", body.finish()).status() == 200
@@ -368,6 +384,7 @@ data Obsolete is Json { drawing: Drawing, reason: Text }
 data SetReply is Json { sheets: List<Stack> }
 data IssuesReply is Json { issues: List<Drawing> }
 data OutdatedReply is Json { crews: List<Report> }
+data HandoverReply is Json { handed_over: List<Drawing>, left_behind: List<Drawing> = [] }
 
 data Report is Json {
   crew: Text,
