@@ -1271,6 +1271,58 @@ test "whatever fails, a release takes effect whole or not at all" with scenarios
   })
 }
 
+// RED holds E-1 and E-2, and BLUE and GREEN hold nothing. Returns the ids of the two sheets.
+fn fill_gang_box(office: TestClient) -> List<Text> {
+  for crew in ["RED", "BLUE", "GREEN"] {
+    expect put_crew(office, crew, "L1", "olga").status() == 200
+  }
+
+  ids: List<Text> = [add_sheet(office, "E-1", "A", 2), add_sheet(office, "E-2", "A", 2)]
+  for id in ids { expect download(office, "RED", id).status() == 200 }
+  ids
+}
+
+test "of two handovers of one crew's paper that race, one gets it all" with scenarios {
+  with_server(() => {
+    office = open_job()
+    _ = fill_gang_box(office)
+    takers = ["BLUE", "GREEN"]
+    lists = simulate(only: [], () => tasks.map_index(2, i => handed_over(office, "RED", takers[i])))
+    expect lists.map(names => names.join(" ")).sorted() == ["", "E-1/A E-2/A"]
+    expect takers.map(crew => held_by(office, crew)) == lists and held_by(office, "RED").is_empty()
+  })
+}
+
+test "a handover that races with a discard and its taker's removal loses no paper" with scenarios {
+  with_server(() => {
+    office = open_job()
+    ids = fill_gang_box(office)
+    statuses = simulate(only: [], () => tasks.map_index(3, i => match i {
+      0 => hand_over(office, "RED", "BLUE").status()
+      1 => office.delete("/crews/BLUE").status()
+      else => office.delete("/crews/RED/paper/{ids[0]}").status()
+    }))
+
+    (is_handed_over, is_discarded) = (statuses[0] == 200, statuses[2] == 204)
+    expect statuses[..2] == if is_handed_over { [200, 409] } else { [400, 204] }
+    expect is_discarded or (is_handed_over and statuses[2] == 404)
+    expect held_by(office, if is_handed_over { "BLUE" } else { "RED" }).join(" ")
+      == if is_discarded { "E-2/A" } else { "E-1/A E-2/A" }
+  })
+}
+
+test "whatever fails, a handover takes effect whole or not at all" with scenarios {
+  set_time_limit(5m)
+  with_server(() => {
+    office = open_job()
+    _ = fill_gang_box(office)
+    reply = simulate(() => hand_over(office, "RED", "BLUE"))
+    (red, blue) = (held_by(office, "RED"), held_by(office, "BLUE"))
+    if reply.end is :status(200) { expect red.is_empty() }
+    expect red + blue == ["E-1/A", "E-2/A"] and (red.is_empty() or blue.is_empty())
+  })
+}
+
 test "every reply in a drawn job agrees with the clerk" (seed: u64) with scenarios {
   set_time_limit(5m)
   with_server(() => {
@@ -1299,6 +1351,7 @@ test "a foreman can't tell that another's crew exists, or what it holds" with sc
     })
 
     _ = download(gus, "RED", first)
+    _ = (hand_over(gus, "RED", "BLUE"), hand_over(gus, "BLUE", "RED"))
     for path in ["/crews/RED/paper/{first}", "/crews/RED", "/issues/{first}", "/people/{fay_id}"] {
       _ = gus.delete(path)
     }
