@@ -16,12 +16,18 @@ import ./register { Register, Status }
 import ./state { Crew, State, Upload, database }
 import ./views { IssueView }
 
+// The check on a sketch that amends 200 sheets can take more than the usual 250 ms.
+const widest_sketch = http.Options { cpu: 2s }
+
 // A handover works out the whole building's set, and may take more than the second that a change
 // usually gets.
 const whole_crew = http.Options { cpu: 10s }
 
 pub fn add_routes(edit router: http.Router<Text>) {
-  router.write_stream("POST /crews/:crew/paper/:id", download)
+  router.with(widest_sketch, group => {
+    group.write_stream("POST /crews/:crew/paper/:id", download)
+  })
+
   router.write("DELETE /crews/:crew/paper/:id", discard)
   router.with(whole_crew, group => { group.write("POST /crews/:crew/handover", hand_over) })
   router.with(views.whole_job, group => {

@@ -1,7 +1,7 @@
 #!/usr/bin/env python3
 """Runs a large job through the built server: many issues in a shuffled order, the largest file,
-twenty crews downloading at once, a kill, and the longest transmittal. SHEETS sets the size, and the
-times are printed."""
+twenty crews downloading at once, a kill, the longest transmittal and a large handover. SHEETS sets
+the size, and the times are printed."""
 import hashlib
 import http.client
 import json
@@ -15,6 +15,7 @@ SHEETS = int(os.environ.get("SHEETS", "400"))
 AREAS = 20
 LARGEST_FILE = 256 << 20
 MOST_LISTED = 2000
+HANDED_OVER = 2000
 PDF = b"%PDF-1.7 "
 
 
@@ -93,6 +94,25 @@ def load_delivery(token, name, day):
     return sorted(listed["sheets"])
 
 
+def fill_gang_box(token):
+    """Twenty crews download 2,000 sheets, a tenth with the longest lists, and hand them to OLD."""
+    call(token, "PUT", "/areas/BOX", {"name": "One gang box"})
+    parts = [f"PART{n}" for n in range(AREAS)]
+    for crew in ["OLD", "NEW", *parts]:
+        call(token, "PUT", f"/crews/{crew}", {"area": "BOX", "foreman": "admin"})
+    lists = "".join(f"&replaces=R{n:039}&absorbs=A{n:039}" for n in range(200))
+
+    def add(n):
+        path = f"/sheets/B-{n}?issued=2020-01-01&approved=true&area=BOX{'' if n % 10 else lists}"
+        drawing = call(token, "POST", path, PDF, 201)
+        call(token, "POST", f"/crews/{parts[n % AREAS]}/paper/{drawing['id']}")
+        return drawing["id"]
+
+    ids = at_once(add, range(HANDED_OVER))
+    at_once(lambda crew: call(token, "POST", f"/crews/{crew}/handover", {"to": "OLD"}), parts)
+    return sorted(ids)
+
+
 server = start()
 try:
     token = call("", "POST", "/login", {"name": "admin", "password": "a long password"})["token"]
@@ -167,6 +187,12 @@ try:
     checked = timed("the most warnings", lambda: call(token, "GET", "/deliveries/MISTYPED"))
     assert len(checked["warnings"]) == 401 * MOST_LISTED
     timed("their cancellation", lambda: call(token, "DELETE", "/deliveries/MISTYPED", status=204))
+
+    ids = fill_gang_box(token)
+    handed = timed("a handover", lambda: call(token, "POST", "/crews/OLD/handover", {"to": "NEW"}))
+    assert [drawing["id"] for drawing in handed["handed_over"]] == ids
+    assert handed == {"handed_over": call(token, "GET", "/crews/NEW/paper")["holds"]}
+    call(token, "DELETE", "/crews/OLD", status=204)
 
     server.terminate()
     assert server.wait(30) == 0
