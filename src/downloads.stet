@@ -71,9 +71,9 @@ data HandoverView is Json { handed_over: List<IssueView>, left_behind: List<Issu
 fn hand_over(supervisor: Supervisor, request: Request, crew: Code, form: HandoverForm) -> Response {
   database.write(request, supervisor.caller, (state, _) => {
     done = handover.hand_over(edit state, crew, form.to)
-    left_behind = views.of_issues(state, done.left_behind)
+    left_behind = done.left_behind.map(id => views.of_upload(state.upload(id)))
     http.json_of(200, HandoverView {
-      handed_over: views.of_issues(state, done.handed_over),
+      handed_over: done.handed_over.map(id => views.of_upload(state.upload(id))),
       left_behind: if left_behind.is_empty() { none } else { left_behind },
     })
   })
