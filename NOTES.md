@@ -68,7 +68,6 @@ Each says what the program does today.
   that breaks off still counts as held.
 - A crew holds a drawing until its foreman or a supervisor says that it's been discarded, or it's
   handed over, even once the crew has downloaded a new revision.
-- A drawing that both crews hold is handed over even if it's obsolete, as the second gains nothing.
 - A handover from an unknown crew gets 404, even if `to` is unknown too or is the same name. A `to`
   that couldn't be a crew's name gets the 400 of any malformed field, and not `unknown_crew`.
 - A foreman who asks for another's crew gets 404, as if it didn't exist.

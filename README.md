@@ -59,6 +59,7 @@ ones may. A foreman reaches only their own crews.
 | `POST /crews/:crew/paper/:id` | foreman | Downloads a current drawing's file, and records that the crew holds it |
 | `DELETE /crews/:crew/paper/:id` | foreman | Records that the crew has discarded it |
 | `GET /crews/:crew/paper` | foreman | What the crew `holds`, what's `obsolete` and why, its `missing_sketches`, and what's left `to_download` |
+| `POST /crews/:crew/handover` | supervisor | Passes its paper to another crew: `{to}` |
 | `GET /outdated` | supervisor | Each crew that holds outdated paper, and which paper |
 | `GET /areas/:area/set` | supervisor | Any area's current set |
 | `GET /sheets/:number`, `GET /sketches/:number` | supervisor | Its history in issue order, each issue with a `status` |
@@ -84,6 +85,16 @@ Repeat `replaces`, `absorbs` or `amends` for each number, up to 200.
 
 A part that keeps the old number takes no `replaces`. It mustn't be dated before the other parts, and
 their later revisions mustn't say `replaces` again, or they'd replace it too.
+
+## Handing over a crew's paper
+A handover's reply lists the drawings that were `handed_over`, in upload order, and sends no file.
+Each keeps its `downloaded_at`, unless the second crew already held it and so has its own. An unknown
+`to` gets 400 `unknown_crew`, and the first crew's own name gets 400 `same_crew`.
+
+The second crew gains only what it could download. So a drawing that's obsolete, or is for another
+area, stays with the first crew unless both hold it. The reply then also has `left_behind`: take
+those prints out of the gang box, and discard them. If the second crew is taking over the area, move
+it there before the handover.
 
 ## Checking a delivery
 An issue that names a `delivery` is `waiting`, and has no effect, until a delivery that has it is
@@ -128,6 +139,12 @@ A crew's paper, from the stored uploads and downloads to the lists that a report
   that calls the library's function for sending a file is `GET /issues/:id/file`.
 - The check of who may act for a crew refuses another foreman just as if the crew didn't exist.
 
+A handover, from the stored rows to the ids that its reply is written from:
+- It succeeds exactly when both crews exist and aren't the same. One that's refused changes nothing.
+- It loses no paper and makes none up, and changes nothing but those two crews' paper.
+- It moves exactly the first crew's drawings that the second holds or could download, each with its
+  `downloaded_at` unless the second has its own. The two lists are what moved and what stayed.
+
 Deliveries, from the stored rows to the lists that a check is written from:
 - Adding an issue to a delivery, new or repeated, or cancelling a delivery, never changes which issues
   count. So it changes no set, report or download.
@@ -162,11 +179,13 @@ issue that counts never waits again.
   which issues a cancellation voids, and a check's `missing` and `warnings`.
 - The rest of each reply: a drawing's details, the order of a list and that it has no repeats, the
   step from a report's or a check's lists to its JSON, and each `status` and `reason`.
-- Discarding paper, accounts, who may read what, and that no reply tells a foreman of another's crew.
+- Discarding paper, accounts, who may read what or hand paper over, and that no reply tells a foreman
+  of another's crew.
 - That files are kept, and surviving races and crashes.
 
-src/job.tests plays drawn jobs through the routes, with voids, deliveries, two areas and two crews.
-After each step it compares every set, report, status, download and check with a separate model,
-there and in src/clerk.tests. test/large_job.py runs the built server. With 50,000 issues, a set takes
-about 0.2 s and the list of outdated crews 0.4 s. A delivery of 2,000 sheets and 2,000 sketches then
-takes about a second to check, and 0.2 s to release.
+src/job.tests plays drawn jobs through the routes, with voids, deliveries, handovers, two areas and
+two crews. After each step it compares every set, report, status, download and check with a separate
+model, there and in src/clerk.tests. test/large_job.py runs the built server. With 50,000 issues, a
+set takes about 0.2 s and the list of outdated crews 0.4 s. A delivery of 2,000 sheets and 2,000
+sketches then takes about a second to check, and 0.2 s to release. Handing over 2,000 drawings takes
+under a second.
