@@ -112,9 +112,12 @@ Data from before there were deliveries opens as it is, and all of it counts. An 
 data that has a delivery.
 
 ## What's proved, and what's tested
-src/meaning.stet defines the words below, such as "later" and "still amends", and calls none of the
-code that's proved against it. The proofs take the store library's word for how its tables and
-indexes work, and cover only the calls that return.
+src/meaning.stet defines words such as "later" and "still amends", and calls none of the code that's
+proved against it. The proofs take the store library's word for how its tables and indexes work. They
+don't rule out a request being stopped, as by its limit on memory or time.
+
+A crew "holds" what's on its record, and that may not be what's in its gang box. A download that
+breaks off counts as held, and paper that a handover leaves behind still counts as the first crew's.
 
 ### Proved
 The set, from the stored uploads to the ids in the reply:
@@ -140,10 +143,12 @@ A crew's paper, from the stored uploads and downloads to the lists that a report
 - The check of who may act for a crew refuses another foreman just as if the crew didn't exist.
 
 A handover, from the stored rows to the ids that its reply is written from:
-- It succeeds exactly when both crews exist and aren't the same. One that's refused changes nothing.
-- It loses no paper and makes none up, and changes nothing but those two crews' paper.
-- It moves exactly the first crew's drawings that the second holds or could download, each with its
-  `downloaded_at` unless the second has its own. The two lists are what moved and what stayed.
+- Once the caller's role has been checked, it succeeds exactly when both crews exist and aren't the
+  same. One that's refused changes nothing.
+- It moves exactly those of the first crew's drawings that the second already holds or could
+  download, which may be none. Those are `handed_over`, and the rest are `left_behind`.
+- Each drawing that moves keeps its `downloaded_at`, unless the second crew has its own.
+- Between them, the two crews hold the same drawings as before. Nothing changes but their paper.
 
 Deliveries, from the stored rows to the lists that a check is written from:
 - Adding an issue to a delivery, new or repeated, or cancelling a delivery, never changes which issues
@@ -155,16 +160,14 @@ Deliveries, from the stored rows to the lists that a check is written from:
   that isn't void had been sent directly, in any order.
 
 For every route, including any that's added later:
-- None leaves an issue waiting in a released delivery, or waiting in no delivery at all. The proof
-  about direct uploads relies on this.
 - None alters or removes an upload, apart from voiding it, or removes a crew that holds paper.
-- None adds a drawing to a crew's record unless it's current for that crew.
-- None stores two uploads that issue order can't tell apart, unless one is void, or stores an upload
-  under another's id. The proofs about the reply's ids, two revisions, and void or waiting downloads
-  rely on this.
+- None adds a drawing to a crew's record unless the crew could download it.
+- None leaves an issue waiting in a released delivery, or waiting in no delivery at all.
+- None stores two uploads of a sheet or a sketch with the same date, revision and approval, unless
+  one is void. None stores an upload under another's id.
 
-The first and last of those are proved of a store that starts empty, and aren't checked when saved
-data is opened.
+Several of the other proofs rely on those last two. They're proved of a store that starts empty, and
+aren't checked when saved data is opened.
 
 ### Checked on every change, as the server runs
 Only the office changes drawings, areas and deliveries, no area is removed, a foreman can't change a
@@ -174,11 +177,12 @@ issue that counts never waits again.
 ### Only tested
 - Turning a request into an upload, and which uploads are accepted, repeated or refused.
 - That each handler passes the right caller, crew, area, delivery and drawing to the proved
-  functions, and that a download has that drawing's file.
+  functions, and that a download has that drawing's file and leaves other paper on the record.
 - Which delivery an issue joins, that one sent directly counts at once, when a release is refused,
-  which issues a cancellation voids, and a check's `missing` and `warnings`.
+  that a release closes its delivery, which issues a cancellation voids, and a check's `missing` and
+  `warnings`.
 - The rest of each reply: a drawing's details, the order of a list and that it has no repeats, the
-  step from a report's or a check's lists to its JSON, and each `status` and `reason`.
+  step from a report's, a handover's or a check's lists to its JSON, and each `status` and `reason`.
 - Discarding paper, accounts, who may read what or hand paper over, and that no reply tells a foreman
   of another's crew.
 - That files are kept, and surviving races and crashes.
