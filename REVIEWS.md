@@ -42,3 +42,47 @@ These were settled earlier, and still work as NOTES.md says. Each can drop a dra
 - After that split, a new revision of a sketch that names only E-1 leaves E-2 with neither revision.
 - A sketch that's revised on the day that it's absorbed is absorbed too.
 - Of revisions A1 and B with one date, A1 is current. The owner has asked for B, in a later ticket.
+
+## 2027-01-07, a second review, at 33fdeff
+**No bug was found.** This looked where the review above didn't, again on the built server:
+- Saved data that's cut short, altered, missing, reached through a link, replaced while in use or
+  opened by a second server, and writes that fail for lack of room. The server refused to start,
+  answered with an error or logged a warning, and never sent a wrong file.
+- A kill and a SIGTERM during an upload. That, and repeated or refused uploads, left no stray file.
+- Chunked, compressed and partial uploads, one idempotency key with two files, downloads with ranges
+  and conditions, and an upload and a download that each took two minutes.
+- Accented and look-alike names, 300 people, a removed foreman's name used again, and sessions after a
+  new password, a logout and a restart.
+- One delivery of 45,000 issues: checking, releasing and cancelling each took under 2 s. Handing over
+  9,000 drawings took 0.2 s. With 200 sheets split into 8 parts, and 25 revisions of each that repeat
+  `replaces`, a set took 1.5 s.
+- With 50,000 issues: every page of `/issues`, 60 crews downloading at once, 40 handovers at once,
+  and a memory limit of 512 MiB. 100 crews asking for their sets at once all got them in about 3 s.
+  Of 300 such requests, a tenth got 503.
+
+### For the owner to decide
+The questions above still stand. These are new, and the worst is first. Every issue is approved.
+
+1. **Should an old drawing that's sent again under a new date become current?** E-1 B (2026-11-16)
+   absorbed SK-1. A later delivery repeats E-1 A, with the same label and the very same file, and the
+   office enters the transmittal's date, 2026-11-23. The check shows the change, but has no warning.
+   Once it's released, the set has revision A without SK-1, and the crew is told that B is
+   `superseded`.
+2. **Should an admin be removable?** An admin gets 403 `outranked` for removing another admin or
+   themselves, and so does one who's added later by `ADMIN_NAME`. A new `ADMIN_PASSWORD` doesn't reset
+   the password. So an admin who leaves, or whose password is stolen and changed, keeps full access.
+   NOTES.md's cure for a forgotten password doesn't work for one either.
+3. **Should a correction that leaves out a list empty it?** D3 lists the sheets P-2A and P-2B, and
+   only P-2A has arrived, so its release gets 409. The office corrects its sketches by sending
+   `{"sketches": []}`. That empties `sheets`, and half of the split is then released. NOTES.md says
+   that a list that's left out is empty.
+4. **Should a withdrawal with `"delivery": null` count at once?** It gets 201, and the sheet leaves
+   the set. A client that sends a blank field as null gets around the rule in NOTES.md that a blank
+   `delivery` is refused. With `""` a withdrawal is refused, though as `bad_request`, where an upload
+   gets `unknown_delivery`.
+5. **Should a sketch stay with a number that has passed to another sheet?** SK-2 amends P-2. On one
+   day, P-2 is renumbered P-3, which absorbs SK-2, and P-1 is renumbered P-2. The new P-2 is listed
+   with SK-2, which was never drawn for it. The office has to say that the new P-2 absorbs it
+   too.
+6. **Should a foreman be able to resume a download?** Its reply has `accept-ranges: bytes`, but a
+   request with `Range` and `If-Range` gets the whole file again, which may be 256 MiB.
