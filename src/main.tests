@@ -772,6 +772,21 @@ test "a delivery names a crew that's already outdated only if it would gain some
   })
 }
 
+test "a check warns of an old revision that's sent again under a new date" with scenarios {
+  with_server(() => {
+    office = open_job()
+    _ = add_sheet(office, "E-1", "A", 2)
+    _ = add_sheet(office, "E-1", "B", 16)
+    expect put_delivery(office, "D1", ["E-1"]).status() == 201
+    repeat = add_sheet(office, "E-1", "A", 23, "&delivery=D1")
+    expect warnings_of(office.get("/deliveries/D1")) == ["redated {repeat} E-1"]
+
+    // It may be a real return to A, so the dates still decide.
+    expect release(office, "D1").status() == 200
+    expect describe_set(office.get("/areas/L1/set")) == "E-1/A"
+  })
+}
+
 // ## A month of deliveries
 // These are the owner's cases. Each starts from what the one before it left.
 
