@@ -4,9 +4,12 @@
 // There are few values, so that the issues often tie and refer to each other.
 pub type Number = Int where 1 <= it <= 3
 pub type Day = Int where 1 <= it <= 5
-pub type Label = Int where 9 <= it <= 10
+pub type Label = Int where 0 <= it <= 2    // A position in `labels`.
 pub type Purpose = Int where 0 <= it <= 4  // Only 4 is for pricing.
 pub type Area = upstairs | downstairs
+
+// From the earliest to the latest. The first is for a drawing that has none.
+pub const labels: List<Text> = ["", "9", "10"]
 
 pub type Act =
   | draw_sheet(area: Area, replaces: List<Number>, absorbs: List<Number>)
@@ -16,7 +19,11 @@ pub type Act =
 
 pub data Slip { number: Number, day: Day, label: Label, purpose: Purpose, act: Act }
 
-pub fn Slip.name(self) -> Text { "{@number}/{@label}" }
+pub fn Slip.revision(self) -> Text { labels[@label] }
+
+pub fn Slip.name(self) -> Text {
+  if @label == 0 { "{@number}" } else { "{@number}/{@revision()}" }
+}
 
 pub fn Slip.is_approved(self) -> Bool { @purpose != 4 }
 

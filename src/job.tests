@@ -3,23 +3,24 @@
 import json { Json }
 import random { Rng }
 import server/scenarios { Reply, TestClient, kill, start }
-import ./clerk { Act, Area, Listing, Number, Slip }
+import ./clerk { Act, Area, Label, Listing, Number, Slip }
 
 data Filed { id: Text, slip: Slip, is_void: Bool = false, is_direct: Bool = false }
 data Crew { name: Text, area: Area, held: Set<Text> = Set() }
 data Lists is Json { sheets: List<Text>, sketches: List<Text> }
 data Delivery { listed: Lists, ids: Set<Text> = Set(), is_released: Bool = false }
 
-// Fay is the foreman of both crews.
+// Fay is the foreman of both crews. A job uses only two labels, so that its issues often repeat.
 type Job {
   office: TestClient,
   fay: TestClient,
+  labels: List<Label>,
   filed: List<Filed> = [],
   crews: List<Crew>,
   deliveries: Map<Text, Delivery> = Map(),
 }
 
-fn start_job(office: TestClient, fay: TestClient) -> Job {
+fn start_job(office: TestClient, fay: TestClient, edit rng: Rng) -> Job {
   for area in Area.all {
     expect office.put("/areas/{area}", `{"name":"A level"}`).status() == 200
   }
@@ -28,17 +29,18 @@ fn start_job(office: TestClient, fay: TestClient) -> Job {
     Crew { name: "BLUE", area: :upstairs },
     Crew { name: "RED", area: :upstairs },
   ]
-  var job = Job { office, fay, crews }
+  labels = rng.sample(List.filled_by(clerk.labels.size, at => Label(at)), 2)
+  var job = Job { office, fay, labels, crews }
   for at, area in Area.all { job.move(at, area) }
   job
 }
 
 pub fn play(office: TestClient, fay: TestClient, seed: u64) {
-  var job = start_job(office, fay), rng = random.new(seed)
+  var rng = random.new(seed), job = start_job(office, fay, edit rng)
   for _ in 0..36 {
     crew = rng.below(2)
     match rng.below(24) {
-      0..=10 => job.deliver(draw_slip(edit rng))
+      0..=10 => job.deliver(job.draw_slip(edit rng))
       11..=14 => job.try_every_download(crew, edit rng)
       15 | 16 => if not job.filed.is_empty() { job.void(rng.below(job.filed.size)) }
       17 => if rng.choice(job.filed) is some(filed) { job.discard(crew, filed.id) }
@@ -56,15 +58,15 @@ pub fn play(office: TestClient, fay: TestClient, seed: u64) {
 
 // Most issues come in overlapping deliveries, which are all released in the end.
 pub fn play_with_deliveries(office: TestClient, fay: TestClient, seed: u64) {
-  var job = start_job(office, fay), rng = random.new(seed)
-  for _ in 0..6 { job.deliver(draw_slip(edit rng)) }
+  var rng = random.new(seed), job = start_job(office, fay, edit rng)
+  for _ in 0..6 { job.deliver(job.draw_slip(edit rng)) }
   for crew in 0..2 { job.try_every_download(crew, edit rng) }
   for _ in 0..33 {
     name = job.draw_name(edit rng)
     if not job.deliveries.has(name) and rng.below(5) > 0 { job.list(name, draw_lists(edit rng)) }
     repeat = job.filed[rng.below(job.filed.size)].slip
     match rng.below(22) {
-      0..=7 => job.deliver(draw_slip(edit rng), name)
+      0..=7 => job.deliver(job.draw_slip(edit rng), name)
       8..=10 => job.deliver(repeat, name)
       11 => job.deliver(repeat)
       12 | 13 => job.try_every_download(rng.below(2), edit rng)
@@ -107,7 +109,7 @@ fn draw_numbers(edit rng: Rng, count: Size) -> List<Number> {
   rng.sample(numbers, count).sorted()
 }
 
-fn draw_slip(edit rng: Rng) -> Slip {
+fn Job.draw_slip(self, edit rng: Rng) -> Slip {
   number = rng.between(1, 3)
   act: Act = match rng.below(12) {
     0..=6 => :draw_sheet(
@@ -120,8 +122,8 @@ fn draw_slip(edit rng: Rng) -> Slip {
     else => :withdraw_sketch
   }
 
-  // A withdrawal has no label, so they all get the same one.
-  label = if act is :withdraw_sheet | :withdraw_sketch { 9 } else { rng.between(9, 10) }
+  // A withdrawal has no label.
+  label: Label = if act is :withdraw_sheet | :withdraw_sketch { 0 } else { @labels[rng.below(2)] }
   Slip { number, day: rng.between(1, 5), label, purpose: rng.below(5), act }
 }
 
@@ -233,12 +235,26 @@ fn Job.warnings_about(self, filed: Filed, lists: Lists) -> List<Warning> {
     found.push(Warning { code: "not_current", id, number })
   }
 
+  if @slips().any(other => other.day != slip.day and is_same_drawing(other, slip)) {
+    found.push(Warning { code: "redated", id, number })
+  }
+
   found
+}
+
+fn is_same_drawing(a: Slip, b: Slip) -> Bool {
+  [a, b].all(slip => slip.is_approved() and not slip.is_withdrawal())
+    and (a.is_of_a_sheet(), a.number, a.label) == (b.is_of_a_sheet(), b.number, b.label)
+    and (a.revision() != "" or file_of(a) == file_of(b))
 }
 
 // ## Steps
 
-fn file_of(slip: Slip) -> Text { "%PDF-1.7 {slip.name()} of day {slip.day}" }
+// A drawing with no label has the same file on day 4 or 5 as on day 1 or 2.
+fn file_of(slip: Slip) -> Text {
+  day = if slip.revision() == "" { slip.day % 3 } else { slip.day }
+  "%PDF-1.7 {slip.name()} of day {day}"
+}
 
 fn listed(name: Str, numbers: [Number]) -> Text { numbers.map(n => "&{name}={n}").join("") }
 
@@ -246,7 +262,7 @@ fn Job.deliver(edit self, slip: Slip, delivery: Str? = none) {
   kind = if slip.is_of_a_sheet() { "sheets" } else { "sketches" }
   (path, issued) = ("/{kind}/{slip.number}", "2027-01-0{slip.day}")
   named = delivery.map(name => "&delivery={name}") else ""
-  target = "{path}?revision={slip.label}&issued={issued}&approved={slip.is_approved()}{named}"
+  target = "{path}?revision={slip.revision()}&issued={issued}&approved={slip.is_approved()}{named}"
   reply = match slip.act {
     :draw_sheet(area, replaces, absorbs) => {
       more = "&area={area}{listed("replaces", replaces)}{listed("absorbs", absorbs)}"
