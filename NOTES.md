@@ -94,5 +94,5 @@ Each says what the program does today.
 - A delivery's `crews` has a crew that's already outdated only if it would gain something: another
   obsolete drawing, or a sketch that's missing from a sheet that it wasn't missing from.
 - Warnings cover a delivery's issues that already count, too. One issue's go `not_listed`, then
-  `unknown_number` by number, then `not_current`. A number that's unknown both as a sheet and as a
-  sketch gets one.
+  `unknown_number` by number, then `not_current`, then `redated`. A number that's unknown both as a
+  sheet and as a sketch gets one, and so does a drawing that has several other dates.

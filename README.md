@@ -105,8 +105,17 @@ do now:
   differ. Each side is the sheet as a set lists it, or null.
 - `crews`: each crew that would gain an obsolete drawing or a missing sketch.
 - `warnings`: `{code, id, number}` for an issue that isn't on the transmittal (`not_listed`), names a
-  number that would have no approved drawing (`unknown_number`), or is an approved drawing that
-  wouldn't be current (`not_current`). These don't stop a release.
+  number that would have no approved drawing (`unknown_number`), is an approved drawing that
+  wouldn't be current (`not_current`), or is one that also has another date (`redated`). These don't
+  stop a release.
+
+`redated` means that another approved drawing of the same kind, number and revision label has a
+different date, and would count after the release. If neither has a label, their files have to be the
+same too. Dates still decide which is current, so if an old revision was entered under the
+transmittal's date, void that upload and send it with its own.
+
+A direct upload gets no warnings, so a mistyped date or number gets a plain 201. To have a drawing
+checked, send it in a delivery.
 
 Data from before there were deliveries opens as it is, and all of it counts. An older build refuses
 data that has a delivery.

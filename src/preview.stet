@@ -37,7 +37,9 @@ pub fn of_release(state: State, name: Code, listed: Transmittal) -> Preview {
   found = Preview {
     changes: shift.changes(before, after),
     crews: shift.crews(state),
-    warnings: warnings.about(state.issues_in(name), listed, later),
+    warnings: warnings.about(state.issues_in(name), listed, later, drawing => {
+      state.upload(drawing.id).document?.file.sha256
+    }),
   }
 
   prove every real: State {
