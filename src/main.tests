@@ -11,10 +11,11 @@ fn with_server(scene: fn()) {
   scenarios.run(main, settings: ["ADMIN_NAME=admin", "ADMIN_PASSWORD=admin password"], scene)
 }
 
-fn log_in(name: Str) -> TestClient {
-  as_user(name)
-    .with_login(anonymous().post("/login", "name={name}&password={name}+password", :form))
+fn try_log_in(name: Str) -> Reply {
+  anonymous().post("/login", "name={name}&password={name}+password", :form)
 }
+
+fn log_in(name: Str) -> TestClient { as_user(name).with_login(try_log_in(name)) }
 
 test "an area has one spelling, and outlasts a crash" with scenarios {
   with_server(() => {
@@ -54,6 +55,31 @@ test "the office adds and removes people, but can't reach above itself" with sce
 
     expect office.delete("/people/{id}").status() == 204
     expect fay.get("/areas").status() == 401
+  })
+}
+
+// Each person's name and id, in the order that they joined.
+fn people_of(by: TestClient) -> Map<Text, Text> {
+  reply = by.get("/people")
+  Map.of_pairs(List.filled_by(reply.int_at("people.size"), at => {
+    (reply.text_at("people.{at}.name"), reply.text_at("people.{at}.id"))
+  }))
+}
+
+fn path_of(by: TestClient, name: Str) -> Text {
+  "/people/{people_of(by).get(name) else panic("nobody has that name")}"
+}
+
+test "the admin in the server's settings can be removed, and a restart doesn't bring them back"
+    with scenarios {
+  with_server(() => {
+    (first, al) = (log_in("admin"), hire("al", "admin"))
+    expect al.delete(path_of(al, "admin")).status() == 204
+
+    kill()
+    start([])
+    expect first.get("/areas").status() == 401 and try_log_in("admin").status() == 401
+    expect people_of(al).keys() == ["al"]
   })
 }
 
