@@ -83,6 +83,39 @@ test "the admin in the server's settings can be removed, and a restart doesn't b
   })
 }
 
+// The roles that each role may remove.
+table removable_by(role: Role) -> List<Role> {
+  :foreman or :supervisor => []
+  :office                 => [:foreman, :supervisor]
+  :admin                  => [:foreman, :supervisor, :office, :admin]
+}
+
+test "whoever leaves can be locked out, by just the roles that may, and nobody removes themselves"
+    with scenarios {
+  (role, leavers_role) = (each(Role.all), each(Role.all))
+  with_server(() => {
+    (admin, by) = (log_in("admin"), hire("al", role.name))
+    leaver = hire("bo", leavers_role.name)
+    expect put_crew(open_job(), "RED", "L1", "bo").status() == 200
+    refusal = if role is :office | :admin { "outranked" } else { "forbidden" }
+    expect is_refusal(by.delete(path_of(admin, "al")), 403, refusal)
+
+    path = path_of(admin, "bo")
+    if removable_by(role).has(leavers_role) {
+      expect by.delete(path).status() == 204
+      expect leaver.get("/areas").status() == 401 and try_log_in("bo").status() == 401
+      expect admin.get("/crews").json_at("crews.0.foreman") == "null"
+      expect by.delete(path).status() == 404
+      expect add_person(admin, "bo", leavers_role.name).status() == 201
+    } else {
+      expect is_refusal(by.delete(path), 403, refusal)
+      expect leaver.get("/areas").status() == 200
+    }
+
+    expect by.get("/areas").status() == 200
+  })
+}
+
 test "changing a password ends the old session" with scenarios {
   with_server(() => {
     fay = hire("fay", "foreman")
@@ -1208,6 +1241,22 @@ test "when clerks upload one revision at once, it's recorded once" with scenario
 
     expect statuses.sorted() == [200, 200, 201]
     expect office.get("/issues").int_at("issues.size") == 1
+  })
+}
+
+test "when the admins all remove each other at once, just one remains" with scenarios {
+  names = ["admin", "al", "bo"].first_items(each(2, 3))
+  with_server(() => {
+    sam = hire("sam", "supervisor")
+    admins = names.map(name => if name == "admin" { log_in(name) } else { hire(name, "admin") })
+    paths = names.map(name => path_of(sam, name))
+    statuses = simulate(only: [], () => tasks.map_index(names.size * names.size, i => {
+      admins[i / names.size].delete(paths[i % names.size]).status()
+    }))
+
+    expect statuses.count(status => status == 204) == names.size - 1
+    expect people_of(sam).size == 2
+    expect admins.count(admin => admin.get("/people").status() == 200) == 1
   })
 }
 
