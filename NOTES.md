@@ -26,6 +26,7 @@ Each says what the program does today.
     in any order.
 11. A handover loses no paper: each drawing that either crew held is still held by one of them.
 12. A handover changes no other crew's record, and one that's refused changes nothing.
+13. An admin always remains, even if two remove each other at the same moment.
 
 ## Other rules
 - A server holds one building project, and a sheet's number means the same sheet in all of its areas.
@@ -79,7 +80,8 @@ Each says what the program does today.
 - A sketch is obsolete for a crew once it amends no current sheet that's in their area or in their
   hands, even if another area still needs it. The reason is then `for_other_sheets`.
 - The office chooses each person's first password, and may give roles up to its own and remove those
-  below it. Someone who forgets their password is removed, added again and given back their crews.
+  below it. An admin may also remove any other admin. Someone who forgets their password is removed,
+  added again and given back their crews.
 - An issue counts once any delivery that has it is released, or once it's sent without a delivery.
   Until then it's `waiting`, even if it's a withdrawal or for pricing, and so says its upload's reply.
 - An exact repeat joins the delivery that it names. A differing one gets 409 even against an issue

@@ -86,6 +86,17 @@ Repeat `replaces`, `absorbs` or `amends` for each number, up to 200.
 A part that keeps the old number takes no `replaces`. It mustn't be dated before the other parts, and
 their later revisions mustn't say `replaces` again, or they'd replace it too.
 
+## Replacing an admin
+An admin may remove any other admin, and gets 403 `outranked` for removing themselves. So add the new
+one with `POST /people` and the role `admin`, and have them remove the old one with
+`DELETE /people/:id`. That ends the old one's sessions and frees their name. Their uploads stay, and
+any crew of theirs needs a new foreman.
+
+The same goes for the admin that `ADMIN_NAME` names. The server uses each such name only once, so a
+restart doesn't bring them back, and a new `ADMIN_PASSWORD` doesn't reset their password. Take both
+out of the settings afterward. If no admin can log in, restart with a new password and an
+`ADMIN_NAME` that has never been used, and have that admin remove the others.
+
 ## Handing over a crew's paper
 A handover's reply lists the drawings that were `handed_over`, in upload order, and sends no file.
 Each keeps its `downloaded_at`, unless the second crew already held it and so has its own. An unknown

@@ -1,6 +1,8 @@
 // Who may do what. Each role may also do all that the roles before it may.
 import error
 import server/http
+import server/members
+import server/saved_state { Tx }
 import server/verbs
 import ./code { Code }
 import ./state { Crew, State }
@@ -19,6 +21,14 @@ pub type Office = http.Staff<Text>
 
 pub fn Role.of_rank(rank: Int) -> Role {
   Role.all.first_where(role => role.rank == rank) else panic("every account is given a Role's rank")
+}
+
+// The office may remove someone of a lower role, and an admin anyone but themselves. The caller is
+// looked up inside the change, so an admin remains even if two remove each other at once.
+pub fn permission_to_remove(tx: Tx, office: Office, person_id: Str) -> members.Permission {
+  is_admin = tx.members.get(tx.user_id)?.role == Role.admin.rank
+  if is_admin and person_id != tx.user_id { return members.allowed_by_app() }
+  members.as_staff(office)
 }
 
 pub fn may_act_for(person_id: Str, rank: Int, crew: Crew) -> Bool {

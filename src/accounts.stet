@@ -59,10 +59,9 @@ fn add(office: Office, request: Request, new: NewPerson) -> Response {
   })
 }
 
-// The library only lets the caller remove someone of a lower role, so an admin always remains.
 fn remove(office: Office, request: Request, id: Str) -> Response {
   database.write(request, office, (_, tx) => {
-    members.remove_account(edit tx, id, members.as_staff(office), database)
+    members.remove_account(edit tx, id, access.permission_to_remove(tx, office, id), database)
     http.empty(204)
   })
 }

@@ -80,6 +80,11 @@ test "the admin in the server's settings can be removed, and a restart doesn't b
     start([])
     expect first.get("/areas").status() == 401 and try_log_in("admin").status() == 401
     expect people_of(al).keys() == ["al"]
+
+    // If al is lost too, a new name in the settings adds an admin who can remove them.
+    start(["ADMIN_NAME=bo", "ADMIN_PASSWORD=bo password"])
+    bo = log_in("bo")
+    expect bo.delete(path_of(bo, "al")).status() == 204
   })
 }
 
