@@ -738,6 +738,21 @@ test "a delivery is released only once each listed number has an issue of its ki
   })
 }
 
+test "correcting a delivery's sketches doesn't let half of a split be released" with scenarios {
+  with_server(() => {
+    office = open_job()
+    _ = add_sheet(office, "P-2", "A", 2)
+    expect put_delivery(office, "D1", ["P-2A", "P-2B"], ["SK-9"]).status() == 201
+    _ = add_sheet(office, "P-2A", "0", 16, "&replaces=P-2&delivery=D1")
+    expect office.put("/deliveries/D1", `{"sketches":[]}`).status() == 200
+
+    // A null isn't taken for an empty list, or for one that's left out.
+    expect office.put("/deliveries/D1", `{"sheets":null}`).status() == 400
+    expect is_refusal(release(office, "D1"), 409, "incomplete")
+    expect describe_set(office.get("/areas/L1/set")) == "P-2/A"
+  })
+}
+
 test "a released delivery can't be changed, but its issues can be voided" with scenarios {
   with_server(() => {
     office = open_job()
