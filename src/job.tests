@@ -8,6 +8,7 @@ import ./clerk { Act, Area, Label, Listing, Number, Slip }
 data Filed { id: Text, slip: Slip, is_void: Bool = false, is_direct: Bool = false }
 data Crew { name: Text, area: Area, held: Set<Text> = Set() }
 data Lists is Json { sheets: List<Text>, sketches: List<Text> }
+data GivenLists is Json { sheets: List<Text>?, sketches: List<Text>? }
 data Delivery { listed: Lists, ids: Set<Text> = Set(), is_released: Bool = false }
 
 // Fay is the foreman of both crews. A job uses only two labels, so that its issues often repeat.
@@ -82,7 +83,7 @@ pub fn play_with_deliveries(office: TestClient, fay: TestClient, seed: u64) {
   }
 
   for name in job.deliveries.keys() {
-    job.list(name, Lists { sheets: [], sketches: [] })
+    job.list(name, GivenLists { sheets: some([]), sketches: some([]) })
     job.release(name)
   }
 
@@ -97,11 +98,13 @@ fn Job.draw_name(self, edit rng: Rng) -> Text {
   if rng.below(8) == 0 { names[rng.below(3)] } else { unreleased[rng.below(2)] }
 }
 
-fn draw_lists(edit rng: Rng) -> Lists {
-  Lists {
-    sheets: draw_numbers(edit rng, rng.below(2)).map(number => "{number}"),
-    sketches: draw_numbers(edit rng, rng.below(2)).map(number => "{number}"),
-  }
+fn draw_lists(edit rng: Rng) -> GivenLists {
+  GivenLists { sheets: draw_list(edit rng), sketches: draw_list(edit rng) }
+}
+
+fn draw_list(edit rng: Rng) -> List<Text>? {
+  if rng.below(3) == 0 { return none }
+  draw_numbers(edit rng, rng.below(2)).map(number => "{number}")
 }
 
 fn draw_numbers(edit rng: Rng, count: Size) -> List<Number> {
@@ -312,11 +315,15 @@ fn Job.refuses(self, reply: Reply, name: Str, if_unknown: Int = 404) -> Bool {
   delivery.is_released
 }
 
-fn Job.list(edit self, name: Str, lists: Lists) {
-  reply = @office.put("/deliveries/{name}", json.encode(lists))
+fn Job.list(edit self, name: Str, given: GivenLists) {
+  reply = @office.put("/deliveries/{name}", json.encode(given))
   if @deliveries.has(name) and @refuses(reply, name) { return }
   expect reply.status() == if @deliveries.has(name) { 200 } else { 201 }
-  @deliveries.get_or_insert(name, Delivery { listed: lists }).listed = lists
+  edit delivery =
+    @deliveries.get_or_insert(name, Delivery { listed: Lists { sheets: [], sketches: [] } })
+  if given.sheets is some(sheets) { delivery.listed.sheets = sheets }
+  if given.sketches is some(sketches) { delivery.listed.sketches = sketches }
+  expect json.decode<Lists>(reply.body) == delivery.listed
 }
 
 fn Job.release(edit self, name: Str) {

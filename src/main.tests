@@ -1353,6 +1353,21 @@ test "a release is whole to a reader, and an upload that races with it is in it 
   })
 }
 
+test "when clerks correct a delivery's two lists at once, both corrections stand" with scenarios {
+  with_server(() => {
+    office = open_job()
+    expect put_delivery(office, "D1", ["E-1"], ["SK-1"]).status() == 201
+    bodies = [`{"sheets":["E-2"]}`, `{"sketches":["SK-2"]}`]
+    statuses = simulate(only: [], () => {
+      tasks.map_index(2, i => office.put("/deliveries/D1", bodies[i]).status())
+    })
+
+    expect statuses == [200, 200]
+    expect office.get("/deliveries/D1").json_at("missing")
+      == `{"sheets":["E-2"],"sketches":["SK-2"]}`
+  })
+}
+
 test "of a release and a cancellation that race, just one takes effect" with scenarios {
   with_server(() => {
     office = open_job()
