@@ -27,6 +27,7 @@ Each says what the program does today.
 11. A handover loses no paper: each drawing that either crew held is still held by one of them.
 12. A handover changes no other crew's record, and one that's refused changes nothing.
 13. An admin always remains, even if two remove each other at the same moment.
+14. A correction to a delivery changes only the lists that it gives.
 
 ## Other rules
 - A server holds one building project, and a sheet's number means the same sheet in all of its areas.
@@ -87,7 +88,8 @@ Each says what the program does today.
 - An exact repeat joins the delivery that it names. A differing one gets 409 even against an issue
   that's waiting. An issue that counts never waits again.
 - An empty `delivery` is refused as unknown, so that a blank field can't send a drawing to the crews.
-- A transmittal's list that's left out is empty. Its order and repeats don't matter.
+- A new delivery's list that's left out is empty, and a null list gets 400. A list's order and
+  repeats don't matter.
 - A delivery can't be released while a listed number has no issue in it, leaving void ones aside.
   Warnings don't stop it, and nor does a change to the job since it was checked.
 - A released delivery never changes, though its issues can be voided. An upload into it gets 409

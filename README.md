@@ -75,7 +75,7 @@ ones may. A foreman reaches only their own crews.
 | `DELETE /issues/:id` | office | Voids an upload or a withdrawal that was a mistake |
 | `GET /deliveries` | supervisor | Each one's `name` and `released_at`, which is null while it's open |
 | `GET /deliveries/:name` | supervisor | Its `sheets`, `sketches` and `issues`, and an open one's check |
-| `PUT /deliveries/:name` | office | Opens one, or corrects its lists: `{sheets, sketches}`, with up to 2,000 numbers in each |
+| `PUT /deliveries/:name` | office | Opens one, or corrects its lists: `{sheets, sketches}`, with up to 2,000 numbers in each. A list that a correction leaves out stays as it was, and the reply has both |
 | `POST /deliveries/:name/release` | office | Makes all of its issues count, unless something is missing |
 | `DELETE /deliveries/:name` | office | Cancels an open one, and voids the issues that wait for it alone |
 
@@ -173,6 +173,7 @@ A handover, from the stored rows to the ids that its reply is written from:
 Deliveries, from the stored rows to the lists that a check is written from:
 - Adding an issue to a delivery, new or repeated, or cancelling a delivery, never changes which issues
   count. So it changes no set, report or download.
+- A correction to an open delivery sets the lists that it gives, and changes nothing else.
 - A release that succeeds ends the wait of all of its issues and no others. One that's refused changes
   nothing.
 - A check's `changes` and `crews` are exactly what releasing the delivery would then bring about.

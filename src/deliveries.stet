@@ -108,14 +108,18 @@ fn show(_: Supervisor, request: Request, name: Code) -> Response {
 }
 
 type Listed = List<Code> where it.size <= 2_000
-data TransmittalForm is Json { sheets: Listed = [], sketches: Listed = [] }
+data TransmittalForm { sheets: Listed?, sketches: Listed? }
+
+// A null is refused, since it could mean either an empty list or no change.
+TransmittalForm is Json { null_is_none = false }
 
 // Opens a delivery, or corrects its lists.
 fn save(office: Office, request: Request, name: Code, form: TransmittalForm) -> Response {
-  listed = Transmittal { sheets: as_set(form.sheets), sketches: as_set(form.sketches) }
+  sheets = form.sheets.map(numbers => as_set(numbers))
+  sketches = form.sketches.map(numbers => as_set(numbers))
   database.write(request, office, (state, _) => {
-    status: u16 = if loading.list(edit state, name, listed) { 201 } else { 200 }
-    http.json_of(status, view(name, Delivery { listed }))
+    status: u16 = if state.deliveries.has(name) { 200 } else { 201 }
+    http.json_of(status, view(name, loading.list(edit state, name, sheets, sketches)))
   })
 }
 

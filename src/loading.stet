@@ -16,12 +16,28 @@ fn open_delivery(state: State, name: Code) -> Delivery {
   delivery
 }
 
-// Opens a delivery, or corrects an open one's lists. Returns true if it's new.
-pub fn list(edit state: State, name: Code, listed: Transmittal) -> Bool {
-  earlier = state.deliveries.get(name)
-  if earlier is some(delivery) { check_is_open(delivery) }
-  state.deliveries.put(name, Delivery { listed })
-  earlier is none
+// Opens a delivery, or corrects an open one's lists. A list that's none stays as it was.
+pub fn list(edit state: State, name: Code, sheets: List<Code>?, sketches: List<Code>?) -> Delivery {
+  claim succeeds == ((old state).deliveries.row(name) is none or (old state).is_open(name))
+  claim if succeeds { state.deliveries.row(name) == result } else { identical(state, old state) }
+  claim if succeeds and (old state).deliveries.row(name) is some(earlier) {
+    result.listed.sheets == (sheets else earlier.listed.sheets)
+      and result.listed.sketches == (sketches else earlier.listed.sketches)
+      and result.released_at == earlier.released_at
+  }
+
+  claim identical(state, State { ..old state, deliveries: state.deliveries })
+  claim every other: Code {
+    other == name or state.deliveries.row(other) == (old state).deliveries.row(other)
+  }
+
+  var delivery = state.deliveries.get(name)
+    else Delivery { listed: Transmittal { sheets: [], sketches: [] } }
+  check_is_open(delivery)
+  if sheets is some(given) { delivery.listed.sheets = given }
+  if sketches is some(given) { delivery.listed.sketches = given }
+  state.deliveries.put(name, delivery)
+  delivery
 }
 
 pub fn unknown_delivery() -> error.Error {
