@@ -634,9 +634,13 @@ fn is_refusal(reply: Reply, status: Int, code: Str) -> Bool {
   reply.status() == status and reply.text_at("error") == code
 }
 
+fn withdraw_with(office: TestClient, delivery_json: Str, target: Str, issued: Str) -> Reply {
+  body = "\{\"issued\":\"{issued}\",\"approved\":true,\"delivery\":{delivery_json}}"
+  office.post("{target}/withdrawals", body)
+}
+
 fn withdraw_in(office: TestClient, delivery: Str, target: Str, issued: Str) -> Reply {
-  body = json.object().put("issued", issued).put("approved", true).put("delivery", delivery)
-  office.post("{target}/withdrawals", body.finish())
+  withdraw_with(office, json.quote(delivery), target, issued)
 }
 
 test "an issue that's waiting reaches no crew, and changes no other issue's status" with scenarios {
@@ -675,12 +679,14 @@ test "an issue that names an unknown or a blank delivery isn't recorded" with sc
       }
     }
 
-    expect is_refusal(
-      withdraw_in(office, "D1", "/sheets/E-1", "2027-01-02"),
-      400,
-      "unknown_delivery",
-    )
-    expect withdraw_in(office, "", "/sheets/E-1", "2027-01-02").status() == 400
+    for named in [`"D1"`, "null", `""`] {
+      expect is_refusal(
+        withdraw_with(office, named, "/sheets/E-1", "2027-01-02"),
+        400,
+        "unknown_delivery",
+      )
+    }
+
     expect office.get("/issues").int_at("issues.size") == 0
   })
 }
