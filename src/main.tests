@@ -5,6 +5,7 @@ import server/access_test { Customer }
 import server/request_search
 import server/scenarios { Reply, TestClient, anonymous, as_user, kill, power_loss, start, wait }
 import server/two_worlds
+import ./code { Code }
 import ./job
 
 fn with_server(scene: fn()) {
@@ -688,6 +689,36 @@ test "an issue that names an unknown or a blank delivery isn't recorded" with sc
     }
 
     expect office.get("/issues").int_at("issues.size") == 0
+  })
+}
+
+test "whatever is in an issue's `delivery`, every route has it wait or refuses it alike" (
+  drawn: List<Text?>,
+) with scenarios {
+  with_server(() => {
+    office = open_job()
+    expect put_delivery(office, "D1", []).status() == 201
+    likely: List<Text?> = [none, "", " ", "null", "d1", "D1 "]
+    for at, named in likely + drawn {
+      name = named else ""
+      query = "issued=2027-01-02&approved=true&delivery={name.percent_encode()}"
+      for reply in [
+        upload(office, "/sheets/N{at}?{query}&area=L1"),
+        upload(office, "/sketches/N{at}?{query}&amends=E-1"),
+        withdraw_with(office, json.encode(named), "/sheets/N{at}", "2027-01-02"),
+        withdraw_with(office, json.encode(named), "/sketches/N{at}", "2027-01-02"),
+      ] {
+        if name is "D1" | "d1" {
+          expect reply.status() == 201
+        } else if name.is_empty() or Code.read(name) is not none {
+          expect is_refusal(reply, 400, "unknown_delivery")
+        } else {
+          expect is_refusal(reply, 400, "bad_request") and reply.text_at("field") == "delivery"
+        }
+      }
+    }
+
+    expect statuses_at(office, "/issues").all(status => status == "waiting")
   })
 }
 
