@@ -87,7 +87,8 @@ Each says what the program does today.
   Until then it's `waiting`, even if it's a withdrawal or for pricing, and so says its upload's reply.
 - An exact repeat joins the delivery that it names. A differing one gets 409 even against an issue
   that's waiting. An issue that counts never waits again.
-- An empty `delivery` is refused as unknown, so that a blank field can't send a drawing to the crews.
+- An empty or null `delivery` is refused as unknown, so that a blank field can't send a drawing or a
+  withdrawal to the crews. One that couldn't be a delivery's name gets the 400 of any malformed field.
 - A new delivery's list that's left out is empty, and a null list gets 400. A list's order and
   repeats don't matter.
 - A delivery can't be released while a listed number has no issue in it, leaving void ones aside.

@@ -261,6 +261,8 @@ fn file_of(slip: Slip) -> Text {
 
 fn listed(name: Str, numbers: [Number]) -> Text { numbers.map(n => "&{name}={n}").join("") }
 
+data Withdrawal is Json { issued: Text, approved: Bool, delivery: Text? }
+
 fn Job.deliver(edit self, slip: Slip, delivery: Str? = none) {
   kind = if slip.is_of_a_sheet() { "sheets" } else { "sketches" }
   (path, issued) = ("/{kind}/{slip.number}", "2027-01-0{slip.day}")
@@ -275,8 +277,8 @@ fn Job.deliver(edit self, slip: Slip, delivery: Str? = none) {
       @office.call_with_bytes("POST", target + listed("amends", amends), file_of(slip))
     }
     :withdraw_sheet | :withdraw_sketch => {
-      body = json.object().put("issued", issued).put("approved", slip.is_approved())
-      @office.post("{path}/withdrawals", body.put("delivery", delivery).finish())
+      body = Withdrawal { issued, approved: slip.is_approved(), delivery }
+      @office.post("{path}/withdrawals", json.encode(body))
     }
   }
 

@@ -30,6 +30,20 @@ pub fn add_routes(edit router: http.Router<Text>) {
 
 type Numbers = List<Code> where it.size <= 200
 
+// A code, or else empty. A query reads an empty value as a null, but JSON doesn't.
+data DeliveryName { code: Code? }
+
+DeliveryName is Shown {
+  fn text(self) -> Text { Text(@code else return "") }
+}
+
+DeliveryName is FromText {
+  misfit = Code.misfit
+  fn read(text: Str) -> DeliveryName? {
+    DeliveryName { code: if text.is_empty() { none } else { try Code.read(text) } }
+  }
+}
+
 data SheetQuery is http.Query {
   issued: Date,
   approved: Bool,
@@ -38,7 +52,7 @@ data SheetQuery is http.Query {
   area: Code,
   replaces: Numbers = [],
   absorbs: Numbers = [],
-  delivery: Code??,
+  delivery: DeliveryName??,
 }
 
 fn upload_sheet(
@@ -78,7 +92,7 @@ data SketchQuery is http.Query {
   revision: Code?,
   title: Title = "",
   amends: Numbers = [],
-  delivery: Code??,
+  delivery: DeliveryName??,
 }
 
 fn upload_sketch(
@@ -104,13 +118,13 @@ fn upload_sketch(
 }
 
 // A blank `delivery` is refused, since taking it for none would send the drawing to the crews.
-fn named_delivery(sent: Code??) -> Code? {
-  name = try sent
+fn named_delivery(sent: DeliveryName??) -> Code? {
+  name = (try sent)?.code
   if name is none { fail loading.unknown_delivery() }
   name
 }
 
-data Withdrawal is Json { issued: Date, approved: Bool, delivery: Code? }
+data Withdrawal is Json { issued: Date, approved: Bool, delivery: DeliveryName?? }
 
 fn withdraw_sheet(office: Office, request: Request, number: Code, form: Withdrawal) -> Response {
   withdraw(office, request, :sheet, number, form)
@@ -133,7 +147,7 @@ fn withdraw(
     issued: form.issued,
     is_approved: form.approved,
     content: :withdrawal(kind),
-    delivery: form.delivery,
+    delivery: named_delivery(form.delivery),
   }
 
   database.write(request, office, (state, tx) => {
