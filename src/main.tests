@@ -366,6 +366,15 @@ test "a day's history goes by label, and ends with its withdrawal" with scenario
   })
 }
 
+test "of revisions A, A1 and B with one date, B is current" with scenarios {
+  with_server(() => {
+    office = open_job()
+    for label in ["A", "B", "A1"] { _ = add_sheet(office, "E-1", label, 2) }
+    expect describe_set(office.get("/areas/L1/set")) == "E-1/B"
+    expect names_at(office.get("/sheets/E-1"), "issues") == ["E-1/A", "E-1/A1", "E-1/B"]
+  })
+}
+
 fn put_crew(by: TestClient, crew: Str, area: Str, foreman: Str) -> Reply {
   by.put("/crews/{crew}", json.object().put("area", area).put("foreman", foreman).finish())
 }
