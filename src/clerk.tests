@@ -4,12 +4,12 @@
 // There are few values, so that the issues often tie and refer to each other.
 pub type Number = Int where 1 <= it <= 3
 pub type Day = Int where 1 <= it <= 5
-pub type Label = Int where 0 <= it <= 2    // A position in `labels`.
+pub type Label = Int where 0 <= it <= 5    // A position in `labels`.
 pub type Purpose = Int where 0 <= it <= 4  // Only 4 is for pricing.
 pub type Area = upstairs | downstairs
 
 // From the earliest to the latest. The first is for a drawing that has none.
-pub const labels: List<Text> = ["", "9", "10"]
+pub const labels: List<Text> = ["", "A10", "B", "AA", "9", "10"]
 
 pub type Act =
   | draw_sheet(area: Area, replaces: List<Number>, absorbs: List<Number>)

@@ -1,7 +1,10 @@
 import ./samples { code }
 
 test "revision labels go in a drawing office's order" {
-  labels = ["A", "B", "Z", "AA", "C2", "C10", "0", "1", "01", "1A", "1.9", "1.10", "2", "09", "10"]
+  labels = [
+    "A", "A1", "A2", "A-1", "A10", "A1B", "B", "C2", "C10", "Z", "Z9", "AA", "AA1", "AB", "0", "1",
+    "01", "1A", "1B", "1.9", "1A1", "1.10", "2", "09", "10",
+  ]
   expect label_order(none) < label_order(code("A"))
   for at in 1..labels.size {
     expect label_order(code(labels[at - 1])) < label_order(code(labels[at]))

@@ -28,8 +28,17 @@ pub spec fn leading_number(label: [u8]) -> Int {
   if digits.size == 0 { -1 } else { value_of_digits(digits, 10) }
 }
 
-// No label comes first, then letters, and then numbers by their value. After that, the longer label
-// is the later, and the alphabet decides between two of one length.
+pub spec fn leading_letters(label: [u8]) -> [u8] {
+  label[..label.find_where(byte => byte is not 'A'..='Z') else label.size]
+}
+
+// The longer is the later, and the alphabet decides between two of one length.
+spec fn is_spelled_later(text: [u8], earlier: [u8]) -> Bool {
+  if text.size != earlier.size { text.size > earlier.size } else { earlier.less(text) }
+}
+
+// No label comes first, then those that start with letters, by those letters, and then those that
+// start with a number, by its value. Two that start alike go by the whole label.
 pub spec fn label_comes_after(revision: Code?, other: Code?) -> Bool {
   code = revision else return false
   other_code = other else return true
@@ -38,7 +47,11 @@ pub spec fn label_comes_after(revision: Code?, other: Code?) -> Bool {
     return leading_number(label) > leading_number(earlier)
   }
 
-  if label.size != earlier.size { label.size > earlier.size } else { label > earlier }
+  if leading_letters(label) != leading_letters(earlier) {
+    return is_spelled_later(leading_letters(label), leading_letters(earlier))
+  }
+
+  is_spelled_later(label, earlier)
 }
 
 // Within a day, revisions go by their labels, and a withdrawal comes last.
