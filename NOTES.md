@@ -34,9 +34,9 @@ Each says what the program does today.
 - Numbers, revision labels, areas, crews and deliveries are 1 to 40 letters, digits, hyphens, dots or
   underscores, and case doesn't matter. E101 and E-101 are different sheets. Sheets and sketches are
   numbered apart.
-- Of two revisions with one date, the later has the later label: none, then A, B … Z, AA, and then
-  0, 1, 1A, 2 … 10. Among labels that start with a letter the longer is the later, so A1 comes after
-  B. The owner wants A1 before B, in a later ticket.
+- Of two revisions with one date, the later has the later label: none, then A, A1, A2, A10, B … Z,
+  AA, and then 0, 1, 1A, 2 … 10. Labels with the same leading letters or number go by length and then
+  the alphabet. This holds for sketches too, whenever they were uploaded.
 - Crews don't see a sheet that has only been issued for pricing.
 - An upload is refused if its date is after tomorrow in UTC, its area hasn't been declared, or its
   query has an unknown name. A withdrawal has the same limit on its date, and takes no query.

@@ -145,8 +145,9 @@ The set, from the stored uploads to the ids in the reply:
   withdrawn. An upload that's void or waiting counts as never issued.
 - Each sheet has exactly the sketches that still amend it, including those that came down to it
   through splits and mergers, and none that it has absorbed since it got them.
-- Within a day, revisions go by their labels: first by the value of any number that they start with,
-  and then by length and the alphabet.
+- Within a day, revisions go by their labels: none, then by the letters that they start with, and
+  then by the value of the number that they start with. Two that start alike go by length and the
+  alphabet.
 - Neither the order of the issues nor any pricing issue changes which sheets and sketches are listed.
 - Two revisions of a sheet are never both current, even in different areas, and no sheet is listed
   with two revisions of a sketch.

@@ -83,14 +83,19 @@ fn is_later_label(revision: Code?, other: Code?) -> Bool {
   label_order(revision) > label_order(other)
 }
 
-// Orders revision labels as drawing offices do: none, A, Z, AA, 0, 1, 1A, 2, 10. The key ends with
-// the label itself, so two labels never tie.
-pub fn label_order(revision: Code?) -> (Int, Text, Int, Text) {
-  label = Text(revision else return (0, "", 0, ""))
+// Orders revision labels as drawing offices do: none, A, A1, B, Z, AA, 0, 1, 1A, 2, 10. The key
+// ends with the label itself, so two labels never tie.
+pub fn label_order(revision: Code?) -> (Int, Int, Text, Int, Text) {
+  label = Text(revision else return (0, 0, "", 0, ""))
   digits = label[..label.skip(0, digit_bytes)]
-  if digits.is_empty() { return (1, "", label.size, label) }
+  if digits.is_empty() {
+    letters = label[..label.skip(0, letter_bytes)]
+    return (1, letters.size, letters, label.size, label)
+  }
+
   number = digits[digits.skip(0, "0")..]
-  (2 + number.size, number, label.size, label)
+  (2, number.size, number, label.size, label)
 }
 
 const digit_bytes = ascii_set("0123456789")
+const letter_bytes = ascii_set("ABCDEFGHIJKLMNOPQRSTUVWXYZ")
