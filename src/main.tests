@@ -332,6 +332,16 @@ test "the office sees each sheet's history, and can take back a mistake" with sc
   })
 }
 
+test "a bad place in the list of issues is refused, even while the list is empty" with scenarios {
+  with_server(() => {
+    office = open_job()
+    expect office.get("/issues?from=zzz").status() == 400
+    expect office.get("/issues?from=").status() == 200
+    _ = add_sheet(office, "E-1", "A", 2)
+    expect office.get("/issues?from=zzz").status() == 400
+  })
+}
+
 test "a file outlasts its void, its repeat, its uploader and the store's upkeep" with scenarios {
   with_server(() => {
     office = open_job()
