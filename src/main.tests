@@ -165,6 +165,10 @@ fn names_at(reply: Reply, path: Str) -> List<Text> {
   List.filled_by(reply.int_at("{path}.size"), at => name_at(reply, "{path}.{at}"))
 }
 
+fn ids_at(reply: Reply, path: Str) -> List<Text> {
+  List.filled_by(reply.int_at("{path}.size"), at => reply.text_at("{path}.{at}.id"))
+}
+
 fn describe_sheet(reply: Reply, path: Str) -> Text {
   if reply.json_at(path) == "null" { return "null" }
   ([name_at(reply, "{path}.sheet")] + names_at(reply, "{path}.sketches")).join(" + ")
@@ -339,6 +343,53 @@ test "a bad place in the list of issues is refused, even while the list is empty
     expect office.get("/issues?from=").status() == 200
     _ = add_sheet(office, "E-1", "A", 2)
     expect office.get("/issues?from=zzz").status() == 400
+  })
+}
+
+fn start_in(folder: Str) {
+  start(["DATA={folder}", "ADMIN_NAME=admin", "ADMIN_PASSWORD=admin password"])
+}
+
+// Uploads three sheets, and returns their ids and the `next` of the first two.
+fn fill_pages(office: TestClient) -> (List<Text>, List<Text>) {
+  ids: List<Text> = ["E-3", "E-1", "E-2"].map(number => add_sheet(office, number, "A", 2))
+  (ids, [1, 2].map(limit => office.get("/issues?limit={limit}").text_at("next")))
+}
+
+test "a `from` goes on from the page that gave it, and any other is refused" (
+  drawn: List<(u8, Text)>,
+) with scenarios {
+  with_server(() => {
+    start_in("ours")
+    office = open_job()
+    (ids, nexts) = fill_pages(office)
+
+    // Another job's pages have a `next` of the right form.
+    start_in("theirs")
+    (_, foreign) = fill_pages(open_job())
+    start_in("ours")
+
+    var tried = ids + foreign
+    for next in nexts {
+      tried.extend([next, next + "=", next + " ", next.lower_ascii()])
+      for at in 1..next.size {
+        tried.extend([next[..at], next[..at] + "A" + next[at + 1..]])
+      }
+
+      for (at, text) in drawn {
+        cut = Int(at) % next.size
+        tried.extend([text, next[..cut] + text + next[cut..]])
+      }
+    }
+
+    for from in tried.filter(from => not from.is_empty()) {
+      reply = office.get("/issues?from={from.percent_encode()}")
+      if nexts.find(from) is some(at) {
+        expect ids_at(reply, "issues") == ids[at + 1..]
+      } else {
+        expect is_refusal(reply, 400, "bad_request")
+      }
+    }
   })
 }
 
