@@ -63,7 +63,7 @@ ones may. A foreman reaches only their own crews.
 | `GET /outdated` | supervisor | Each crew that holds outdated paper, and which paper |
 | `GET /areas/:area/set` | supervisor | Any area's current set |
 | `GET /sheets/:number`, `GET /sketches/:number` | supervisor | Its history in issue order, each issue with a `status` |
-| `GET /issues?from=&limit=` | supervisor | Every upload, in pages. Pass a page's `next` as `from` |
+| `GET /issues?from=&limit=` | supervisor | Every upload, in pages. Pass a page's `next` as `from`, or leave that out or empty for the first. Any other `from` gets 400 |
 | `GET /issues/:id/file` | supervisor | Any upload's file, which isn't recorded against a crew |
 | `PUT /crews/:crew`, `DELETE /crews/:crew` | supervisor | Adds or changes a crew, with `{area, foreman}`, or removes it |
 | `GET /people` | supervisor | Lists the accounts |

@@ -7,7 +7,7 @@ import server/verbs { Verbs }
 import ./access { Office, Supervisor }
 import ./code { Code }
 import ./issue { Kind, label_order }
-import ./state { Upload, database }
+import ./state { State, Upload, database }
 import ./views { IssueView }
 
 pub fn add_routes(edit router: http.Router<Text>) {
@@ -32,8 +32,21 @@ fn list(_: Supervisor, request: Request, wanted: Wanted) -> Response {
     page = state.uploads.all()
       .page(wanted.from, wanted.limit, (_, upload) => views.with_status(state, register, upload))
 
+    // The library starts again from a cursor that it can't read, and doesn't say so.
+    error.check(
+      wanted.from.is_empty()
+        or (page.items.first() is some(first) and next_before(state, first.id) == wanted.from),
+      "`from` has to be a page's `next`",
+    )
     http.json_of(200, IssueList { issues: page.items, next: page.next })
   })
+}
+
+// The `next` of a page that ends just before this upload. That never changes, since uploads are
+// only added, and only at the end.
+fn next_before(state: State, id: Str) -> Text? {
+  [previous] = state.uploads.all().before(id).reversed().limit(1).keys() else return none
+  state.uploads.all().from(previous).page("", 1, (key, _) => key).next
 }
 
 fn sheet_history(_: Supervisor, request: Request, number: Code) -> Response {
