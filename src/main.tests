@@ -1137,6 +1137,163 @@ test "the office loads, checks, releases and cancels a month of deliveries" with
   })
 }
 
+// ## Slips in the office
+// These are the owner's cases. Each starts from what the one before it left.
+
+// In these two, `name` is a number, or a number and a revision. They return the upload's id.
+fn file_sketch(office: TestClient, name: Str, issued: Str, amends: Str) -> Text {
+  (number, revision) = name.cut('/')
+  query = "revision={revision else ""}&issued={issued}&approved=true&amends={amends}"
+  new_id(upload(office, "/sketches/{number}?{query}", "{name} of {issued}"))
+}
+
+fn file_sheet(office: TestClient, name: Str, issued: Str, file: Str, more: Str = "") -> Text {
+  (number, revision) = name.cut('/')
+  query = "revision={revision else ""}&issued={issued}&area=L1&approved=true{more}"
+  new_id(upload(office, "/sheets/{number}?{query}", file))
+}
+
+// The ids of a sheet and its sketches in L1's set, or an empty list if it isn't there.
+fn stack_of(office: TestClient, number: Str) -> List<Text> {
+  set = office.get("/areas/L1/set")
+  for at in 0..set.int_at("sheets.size") {
+    if set.text_at("sheets.{at}.sheet.number") == number {
+      return [set.text_at("sheets.{at}.sheet.id")] + ids_at(set, "sheets.{at}.sketches")
+    }
+  }
+
+  []
+}
+
+// Returns the ids of the first two uploads.
+fn repeat_an_old_revision(office: TestClient, fay: TestClient) -> List<Text> {
+  first = new_id(send_sheet(office, "E-1/A", "2026-11-02"))
+  note = file_sketch(office, "SK-1", "2026-11-09", "E-1")
+  revised = new_id(send_sheet(office, "E-1/B", "2026-11-16", "&absorbs=SK-1"))
+  expect download(fay, "RED", revised).status() == 200
+
+  expect put_delivery(office, "D1", ["E-1"]).status() == 201
+  slip = file_sheet(office, "E-1/A", "2026-11-23", "scanned again", "&delivery=D1")
+  checked = office.get("/deliveries/D1")
+  expect checked.json_at("crews") == `["RED"]` and warnings_of(checked) == ["redated {slip} E-1"]
+
+  expect office.delete("/issues/{slip}").status() == 204
+  expect send_sheet(office, "E-1/A", "2026-11-02", "&delivery=D1").status() == 200
+  expect warnings_of(office.get("/deliveries/D1")) == ["not_current {first} E-1"]
+  [first, note]
+}
+
+fn repeat_a_sheet_with_no_label(office: TestClient) {
+  _ = file_sheet(office, "E-2", "2026-11-02", "the first E-2")
+  note = file_sketch(office, "SK-2/A", "2026-11-09", "E-2")
+  expect put_delivery(office, "D2", ["E-2"]).status() == 201
+  second = file_sheet(office, "E-2", "2026-11-16", "the second E-2", "&delivery=D2")
+  early = file_sketch(office, "SK-2/A", "2026-11-05", "E-2&delivery=D2")
+  of_sketch = ["not_listed", "not_current", "redated"].map(code => "{code} {early} SK-2")
+  expect warnings_of(office.get("/deliveries/D2")) == of_sketch
+
+  third = file_sheet(office, "E-2", "2026-11-23", "the first E-2", "&delivery=D2")
+  expect warnings_of(office.get("/deliveries/D2"))
+    == ["not_current {second} E-2"] + of_sketch + ["redated {third} E-2"]
+  expect release(office, "D2").status() == 200
+  expect stack_of(office, "E-2") == [third, note]
+}
+
+fn approve_a_priced_sheet(office: TestClient) {
+  pricing = "/sheets/E-3?revision=A&issued=2026-11-02&area=L1&approved=false"
+  _ = new_id(upload(office, pricing, "E-3"))
+  expect put_delivery(office, "D3", ["E-3"]).status() == 201
+  _ = file_sheet(office, "E-3/A", "2026-11-16", "E-3", "&delivery=D3")
+  expect warnings_of(office.get("/deliveries/D3")).is_empty()
+}
+
+fn remove_an_admin() {
+  (al, bo, olive) = (hire("al", "admin"), hire("bo", "admin"), hire("olive", "office"))
+  path = path_of(bo, "al")
+  expect olive.delete(path).status() == 403 and is_refusal(al.delete(path), 403, "outranked")
+  expect bo.delete(path).status() == 204
+  for _ in 0..2 {
+    expect al.get("/areas").status() == 401 and try_log_in("al").status() == 401
+    start([])
+  }
+
+  expect add_person(log_in("admin"), "al", "admin").status() == 201
+}
+
+fn has_lists(reply: Reply, status: Int, sheets: Str, sketches: Str) -> Bool {
+  reply.status() == status
+    and reply.json_at("sheets") == sheets
+    and reply.json_at("sketches") == sketches
+}
+
+fn correct_one_list(office: TestClient) {
+  whole = file_sheet(office, "P-2", "2026-11-02", "P-2")
+  expect put_delivery(office, "D4", ["P-2A", "P-2B"], ["SK-9"]).status() == 201
+  _ = file_sheet(office, "P-2A", "2026-11-16", "P-2A", "&replaces=P-2&delivery=D4")
+  for body in [`{"sketches":[]}`, `{}`] {
+    expect has_lists(office.put("/deliveries/D4", body), 200, `["P-2A","P-2B"]`, "[]")
+  }
+
+  expect is_refusal(release(office, "D4"), 409, "incomplete") and stack_of(office, "P-2") == [whole]
+  expect has_lists(office.put("/deliveries/D4", `{"sheets":[]}`), 200, "[]", "[]")
+  expect has_lists(office.put("/deliveries/D5", `{"sketches":["SK-9"]}`), 201, "[]", `["SK-9"]`)
+}
+
+fn withdraw_with_a_blank_delivery(office: TestClient) {
+  earlier = office.get("/issues").body
+  for (named, target) in [
+    ("null", "/sheets/P-2"),
+    (`""`, "/sheets/P-2"),
+    ("null", "/sketches/SK-2"),
+  ] {
+    expect is_refusal(withdraw_with(office, named, target, "2026-11-23"), 400, "unknown_delivery")
+  }
+
+  expect office.get("/issues").body == earlier
+  _ = new_id(office.post("/sheets/P-2/withdrawals", `{"issued":"2026-11-23","approved":true}`))
+  expect stack_of(office, "P-2").is_empty()
+}
+
+fn order_a_days_labels(office: TestClient, fay: TestClient) {
+  ids = ["B", "A10", "AA", "A", "Z9", "A2", "A1"].map(label => {
+    new_id(send_sheet(office, "E-4/{label}", "2026-11-02"))
+  })
+
+  expect names_at(office.get("/sheets/E-4"), "issues")
+    == ["A", "A1", "A2", "A10", "B", "Z9", "AA"].map(label => "E-4/{label}")
+  notes = ["SK-4/B", "SK-4/A1"].map(name => file_sketch(office, name, "2026-11-09", "E-4"))
+  expect stack_of(office, "E-4") == [ids[2], notes[0]]
+  expect is_refusal(download(fay, "RED", notes[1]), 409, "not_current")
+}
+
+fn read_every_page(office: TestClient, first_two: [Text]) {
+  for from in ["zzz", "1.5"] { expect office.get("/issues?from={from}").status() == 400 }
+  var page = office.get("/issues?from=&limit=2"), read = ids_at(page, "issues")
+  expect page.status() == 200 and read == first_two
+  while page.contains(`"next"`) {
+    start([])
+    page = office.get("/issues?from={page.text_at("next")}&limit=2")
+    read.append(ids_at(page, "issues"))
+  }
+
+  expect read.size == 23 and read == ids_at(office.get("/issues"), "issues")
+}
+
+test "the office makes a month of slips, and each is caught" with scenarios {
+  with_server(() => {
+    office = open_job()
+    fay = add_crew(office, "RED", "L1", "fay")
+    first_two = repeat_an_old_revision(office, fay)
+    repeat_a_sheet_with_no_label(office)
+    approve_a_priced_sheet(office)
+    remove_an_admin()
+    correct_one_list(office)
+    withdraw_with_a_blank_delivery(office)
+    order_a_days_labels(office, fay)
+    read_every_page(office, first_two)
+  })
+}
+
 // ## Handovers
 
 fn hand_over(by: TestClient, giver: Str, taker: Str) -> Reply {
