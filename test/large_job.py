@@ -94,6 +94,14 @@ def load_delivery(token, name, day):
     return sorted(listed["sheets"])
 
 
+def read_every_page(token):
+    ids, page = [], {"next": ""}
+    while "next" in page:
+        page = call(token, "GET", f"/issues?limit=1000&from={page['next']}")
+        ids += [issue["id"] for issue in page["issues"]]
+    return ids
+
+
 def fill_gang_box(token):
     """Twenty crews download 2,000 sheets, a tenth with the longest lists, and hand them to OLD."""
     call(token, "PUT", "/areas/BOX", {"name": "One gang box"})
@@ -166,8 +174,6 @@ try:
     [merged] = timed("its merger", lambda: call(token, "GET", "/crews/WIDE/set"))["sheets"]
     assert merged["sketches"] == []
 
-    load_delivery(token, "WRONG", 11)
-    timed("a cancellation", lambda: call(token, "DELETE", "/deliveries/WRONG", status=204))
     numbers = load_delivery(token, "RIGHT", 10)
     checked = timed("a check", lambda: call(token, "GET", "/deliveries/RIGHT"))
     assert [change["number"] for change in checked["changes"]] == numbers
@@ -178,6 +184,17 @@ try:
     sets = [call(token, "GET", f"/areas/L{area}/set")["sheets"] for area in range(AREAS)]
     by_number = {listed["sheet"]["number"]: listed for sheets in sets for listed in sheets}
     assert all(by_number[change["number"]] == change["after"] for change in checked["changes"])
+
+    # The same drawings again, under a new date.
+    load_delivery(token, "WRONG", 11)
+    checked = timed("a check of repeats", lambda: call(token, "GET", "/deliveries/WRONG"))
+    assert [warning["code"] for warning in checked["warnings"]] == ["redated"] * 2 * MOST_LISTED
+    corrected = call(token, "PUT", "/deliveries/WRONG", {"sketches": []})
+    assert (corrected["sheets"], corrected["sketches"]) == (numbers, [])
+    timed("a cancellation", lambda: call(token, "DELETE", "/deliveries/WRONG", status=204))
+
+    ids = timed("every page", lambda: read_every_page(token))
+    assert len(ids) == len(targets) + 402 + 4 * MOST_LISTED and ids == sorted(set(ids))
 
     # The most warnings: each sheet is unlisted, and replaces and absorbs 200 unknown numbers.
     call(token, "PUT", "/deliveries/MISTYPED", {}, 201)
