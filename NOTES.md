@@ -1,13 +1,7 @@
 # Notes
 
 ## Open questions for the owner
-Each says what the program does today.
-
-1. **Should a handover pass on paper that the second crew couldn't download?** It doesn't, because
-   of rule 6, though the ticket passes on all of the paper. That means an obsolete drawing, or a
-   current one for another area. It stays on the first crew's record, the reply lists it as
-   `left_behind`, and the rest changes hands. If those prints stay in the gang box anyway, no report
-   shows that the second crew has them, so someone has to take them out.
+There are none. README.md gives the limits that the owner has accepted.
 
 ## Rules that must always hold
 1. The current set is the same whatever order the uploads arrived in.

@@ -131,6 +131,24 @@ checked, send it in a delivery.
 Data from before there were deliveries opens as it is, and all of it counts. An older build refuses
 data that has a delivery.
 
+## Limits
+- Paper that the second crew couldn't download stays with the first in a handover. If those prints
+  stay in the gang box anyway, no report shows that the second crew has them.
+- A handover can separate a sheet from a sketch that also amends a sheet in the second crew's area.
+  The first crew keeps the sheet, and is then outdated for lacking the sketch.
+- A download that breaks off or fails still counts as held, so the drawing leaves `to_download`.
+  Download it again, or discard it.
+- A foreman's download can't be resumed. Its reply says `accept-ranges: bytes`, but asking for a range
+  gets the whole file again.
+- If a stored file is damaged, uploading it again gets 200 and doesn't mend it.
+- `GET /outdated` doesn't come in pages, so it can get 507 `over_memory`, as when twenty crews each
+  lack 100 sketches on each of 200 sheets. Each crew's own report still works then.
+- When sheets are renumbered in a chain, a sketch also stays on the sheet that takes its sheet's old
+  number. The office has to say that this one absorbs it too.
+- If E-1 is split into E-1 and E-2, a later revision of E-2 that repeats `replaces=E-1` takes E-1 out
+  of the set. A new revision of a sketch that names only E-1 leaves E-2 with neither revision.
+- A sketch that's revised on the day that it's absorbed is absorbed too.
+
 ## What's proved, and what's tested
 src/meaning.stet defines words such as "later" and "still amends", and calls none of the code that's
 proved against it. The proofs take the store library's word for how its tables and indexes work. They
@@ -205,8 +223,10 @@ issue that counts never waits again.
   `warnings`.
 - The rest of each reply: a drawing's details, the order of a list and that it has no repeats, the
   step from a report's, a handover's or a check's lists to its JSON, and each `status` and `reason`.
-- Discarding paper, accounts, who may read what or hand paper over, and that no reply tells a foreman
-  of another's crew.
+- Discarding paper, who may read what or hand paper over, and that no reply tells a foreman of
+  another's crew.
+- Accounts, including who may remove whom and that an admin always remains.
+- Which `from` the list of issues takes, and which of a correction's lists a request gives.
 - That files are kept, and surviving races and crashes.
 
 src/job.tests plays drawn jobs through the routes, with voids, deliveries, handovers, two areas and

@@ -1,4 +1,5 @@
 # Reviews
+The owner has since settled every question below. README.md and NOTES.md say what holds today.
 
 ## 2027-01-07, at 4e4196d
 **No bug was found.** All of this was tried on the built server:
