@@ -145,14 +145,44 @@ fn open_job() -> TestClient {
 
 fn pdf(contents: Str) -> Text { "%PDF-1.7 {contents}" }
 
+// For a query that's written by hand, because the test is about its form.
 fn upload(by: TestClient, target: Str, contents: Str = "a drawing") -> Reply {
   by.call_with_bytes("POST", target, pdf(contents))
 }
 
-// Uploads an approved sheet of L1 that's dated in January, and returns its id.
-fn add_sheet(office: TestClient, number: Str, revision: Str, day: Int, more: Str = "") -> Text {
-  query = "revision={revision}&issued=2027-01-{day.zero_pad(2)}&area=L1&approved=true{more}"
-  reply = upload(office, "/sheets/{number}?{query}", "{number}/{revision}")
+// The owner's cases are dated in November, and the other tests in January.
+fn nov(day: Int) -> Text { "2026-11-{day.zero_pad(2)}" }
+fn jan(day: Int) -> Text { "2027-01-{day.zero_pad(2)}" }
+
+fn query_pairs(name: Str, values: [Str]) -> Text {
+  values.map(value => "&{name}={value.percent_encode()}").join("")
+}
+
+fn query_pair(name: Str, value: Str?) -> Text { query_pairs(name, [value else return ""]) }
+
+// `name` is a number, or a number and a revision, as in "E-1/B". Its file is `pdf(name)` unless
+// another is given.
+fn send_sheet(
+  by: TestClient,
+  name: Str,
+  issued: Str = "2027-01-02",
+  area: Str = "L1",
+  replaces: [Str] = [],
+  absorbs: [Str] = [],
+  approved: Bool = true,
+  delivery: Str? = none,
+  file: [u8]? = none,
+) -> Reply {
+  (number, revision) = name.cut('/')
+  query = "issued={issued}&approved={approved}&area={area}"
+    + query_pair("revision", revision)
+    + query_pairs("replaces", replaces)
+    + query_pairs("absorbs", absorbs)
+    + query_pair("delivery", delivery)
+  by.call_with_bytes("POST", "/sheets/{number}?{query}", file else pdf(name).bytes)
+}
+
+fn new_id(reply: Reply) -> Text {
   expect reply.status() == 201
   reply.text_at("id")
 }
@@ -184,17 +214,17 @@ test "an area's set follows issue order, and not upload order" with scenarios {
     expect office.post("/sheets/E-3/withdrawals", `{"issued":"2027-01-09","approved":true}`)
         .status()
       == 201
-    _ = add_sheet(office, "e-1", "B", 9)
-    _ = add_sheet(office, "E-2A", "A", 9, "&replaces=e-2")
-    for number in ["E-1", "E-2", "E-3", "E-4"] { _ = add_sheet(office, number, "A", 2) }
-    expect upload(office, "/sheets/E-1?revision=C&issued=2027-01-20&area=L1&approved=false")
-        .status()
-      == 201
+    _ = new_id(send_sheet(office, "e-1/B", jan(9)))
+    _ = new_id(send_sheet(office, "E-2A/A", jan(9), replaces: ["e-2"]))
+    for number in ["E-1", "E-2", "E-3", "E-4"] {
+      _ = new_id(send_sheet(office, "{number}/A", jan(2)))
+    }
+
+    expect send_sheet(office, "E-1/C", jan(20), approved: false).status() == 201
     expect describe_set(office.get("/areas/L1/set")) == "E-1/B, E-2A/A, E-4/A"
 
     // A revision may move a sheet to another area.
-    expect upload(office, "/sheets/E-4?revision=B&issued=2027-01-20&area=L2&approved=true").status()
-      == 201
+    expect send_sheet(office, "E-4/B", jan(20), area: "L2").status() == 201
     expect describe_set(office.get("/areas/L1/set")) == "E-1/B, E-2A/A"
     expect describe_set(office.get("/areas/L2/set")) == "E-4/B"
     expect office.get("/areas/L3/set").status() == 404
@@ -205,12 +235,12 @@ test "a sheet that's delivered twice is recorded once, and a different one can't
     with scenarios {
   with_server(() => {
     office = open_job()
-    id = add_sheet(office, "E-1", "A", 2, "&replaces=X&replaces=Y")
-    target = "/sheets/E-1?revision=A&issued=2027-01-02&area=L1&approved=true"
-    again = upload(office, "{target}&replaces=Y&replaces=X", "E-1/A")
+    id = new_id(send_sheet(office, "E-1/A", replaces: ["X", "Y"]))
+    again = send_sheet(office, "E-1/A", replaces: ["Y", "X"])
     expect again.status() == 200 and again.text_at("id") == id
-    expect upload(office, "{target}&replaces=Y&replaces=X", "other lines").status() == 409
-    expect upload(office, target, "E-1/A").status() == 409
+    differing = send_sheet(office, "E-1/A", replaces: ["Y", "X"], file: pdf("other lines"))
+    expect differing.status() == 409
+    expect send_sheet(office, "E-1/A").status() == 409
   })
 }
 
@@ -230,21 +260,21 @@ test "an upload that looks mistyped is refused" with scenarios {
       expect upload(office, "/sheets/E-1?{query}").status() == 400
     }
 
-    tomorrow = "/sheets/E-1?issued=2027-03-02&area=L1&approved=true"
-    expect office.call_with_bytes("POST", tomorrow, "not a drawing").status() == 415
-    expect upload(hire("sam", "supervisor"), tomorrow).status() == 403
-    expect upload(hire("fay", "foreman"), tomorrow).status() == 403
-    expect upload(anonymous(), tomorrow).status() == 401
+    tomorrow = "2027-03-02"
+    expect send_sheet(office, "E-1", tomorrow, file: "not a drawing").status() == 415
+    expect send_sheet(hire("sam", "supervisor"), "E-1", tomorrow).status() == 403
+    expect send_sheet(hire("fay", "foreman"), "E-1", tomorrow).status() == 403
+    expect send_sheet(anonymous(), "E-1", tomorrow).status() == 401
     expect office.get("/areas/L1/set").int_at("sheets.size") == 0
-    expect upload(office, tomorrow).status() == 201
+    expect send_sheet(office, "E-1", tomorrow).status() == 201
   })
 }
 
 test "asking to withdraw one old revision doesn't withdraw the whole sheet" with scenarios {
   with_server(() => {
     office = open_job()
-    _ = add_sheet(office, "E-1", "A", 2)
-    _ = add_sheet(office, "E-1", "B", 5)
+    _ = new_id(send_sheet(office, "E-1/A", jan(2)))
+    _ = new_id(send_sheet(office, "E-1/B", jan(5)))
     body = `{"issued":"2027-01-09","approved":true}`
     reply = office.post("/sheets/E-1/withdrawals?revision=A", body)
     expect describe_set(office.get("/areas/L1/set")) == "E-1/B"
@@ -296,10 +326,10 @@ test "a sheet is listed with the sketches that it hasn't absorbed" with scenario
     office = open_job()
     _ = add_sketch(office, "SK-1", 3, "E-1&amends=E-2")
     _ = add_sketch(office, "SK-2", 4, "E-1")
-    for number in ["E-1", "E-2"] { _ = add_sheet(office, number, "A", 2) }
+    for number in ["E-1", "E-2"] { _ = new_id(send_sheet(office, "{number}/A", jan(2))) }
     expect describe_set(office.get("/areas/L1/set")) == "E-1/A + SK-1/0 + SK-2/0, E-2/A + SK-1/0"
 
-    _ = add_sheet(office, "E-1", "B", 5, "&absorbs=sk-1")
+    _ = new_id(send_sheet(office, "E-1/B", jan(5), absorbs: ["sk-1"]))
     expect describe_set(office.get("/areas/L1/set")) == "E-1/B + SK-2/0, E-2/A + SK-1/0"
 
     expect office.post("/sketches/SK-2/withdrawals", `{"issued":"2027-01-09","approved":true}`)
@@ -313,8 +343,8 @@ test "a sheet is listed with the sketches that it hasn't absorbed" with scenario
 test "the office sees each sheet's history, and can take back a mistake" with scenarios {
   with_server(() => {
     office = open_job()
-    mistake = add_sheet(office, "E-1", "B", 9, "&replaces=E-2")
-    for number in ["E-1", "E-2"] { _ = add_sheet(office, number, "A", 2) }
+    mistake = new_id(send_sheet(office, "E-1/B", jan(9), replaces: ["E-2"]))
+    for number in ["E-1", "E-2"] { _ = new_id(send_sheet(office, "{number}/A", jan(2))) }
     history = office.get("/sheets/e-1")
     expect names_at(history, "issues") == ["E-1/A", "E-1/B"]
     expect history.text_at("issues.0.status") == "superseded"
@@ -322,7 +352,7 @@ test "the office sees each sheet's history, and can take back a mistake" with sc
 
     expect office.delete("/issues/{mistake}").status() == 204
     expect describe_set(office.get("/areas/L1/set")) == "E-1/A, E-2/A"
-    _ = add_sheet(office, "E-1", "B", 9)
+    _ = new_id(send_sheet(office, "E-1/B", jan(9)))
     expect describe_set(office.get("/areas/L1/set")) == "E-1/B, E-2/A"
 
     page = office.get("/issues?limit=3")
@@ -341,7 +371,7 @@ test "a bad place in the list of issues is refused, even while the list is empty
     office = open_job()
     expect office.get("/issues?from=zzz").status() == 400
     expect office.get("/issues?from=").status() == 200
-    _ = add_sheet(office, "E-1", "A", 2)
+    _ = new_id(send_sheet(office, "E-1/A"))
     expect office.get("/issues?from=zzz").status() == 400
   })
 }
@@ -352,7 +382,7 @@ fn start_in(folder: Str) {
 
 // Uploads three sheets, and returns their ids and the `next` of the first two.
 fn fill_pages(office: TestClient) -> (List<Text>, List<Text>) {
-  ids: List<Text> = ["E-3", "E-1", "E-2"].map(number => add_sheet(office, number, "A", 2))
+  ids: List<Text> = ["E-3", "E-1", "E-2"].map(number => new_id(send_sheet(office, "{number}/A")))
   (ids, [1, 2].map(limit => office.get("/issues?limit={limit}").text_at("next")))
 }
 
@@ -396,9 +426,9 @@ test "a `from` goes on from the page that gave it, and any other is refused" (
 test "a file outlasts its void, its repeat, its uploader and the store's upkeep" with scenarios {
   with_server(() => {
     office = open_job()
-    (kept, mistake) = (add_sheet(office, "E-1", "A", 2), add_sheet(office, "E-2", "A", 2))
-    expect upload(office, first_revision, "E-1/A").status() == 200
-    expect upload(office, first_revision, "other lines").status() == 409
+    (kept, mistake) = (new_id(send_sheet(office, "E-1/A")), new_id(send_sheet(office, "E-2/A")))
+    expect send_sheet(office, "E-1/A").status() == 200
+    expect send_sheet(office, "E-1/A", file: pdf("other lines")).status() == 409
     for _ in 0..2 { expect office.delete("/issues/{mistake}").status() == 204 }
     olga = office.get("/people").text_at("people.1.id")
     expect log_in("admin").delete("/people/{olga}").status() == 204
@@ -417,7 +447,7 @@ test "a day's history goes by label, and ends with its withdrawal" with scenario
   with_server(() => {
     office = open_job()
     withdraw(office, "/sheets/E-1", 2)
-    for label in ["10", "AA", "9", "B"] { _ = add_sheet(office, "E-1", label, 2) }
+    for label in ["10", "AA", "9", "B"] { _ = new_id(send_sheet(office, "E-1/{label}", jan(2))) }
     history = office.get("/sheets/E-1")
     for at, label in ["B", "AA", "9", "10"] {
       expect history.text_at("issues.{at}.revision") == label
@@ -430,7 +460,7 @@ test "a day's history goes by label, and ends with its withdrawal" with scenario
 test "of revisions A, A1 and B with one date, B is current" with scenarios {
   with_server(() => {
     office = open_job()
-    for label in ["A", "B", "A1"] { _ = add_sheet(office, "E-1", label, 2) }
+    for label in ["A", "B", "A1"] { _ = new_id(send_sheet(office, "E-1/{label}")) }
     expect describe_set(office.get("/areas/L1/set")) == "E-1/B"
     expect names_at(office.get("/sheets/E-1"), "issues") == ["E-1/A", "E-1/A1", "E-1/B"]
   })
@@ -452,7 +482,7 @@ test "a foreman sees their own crew and its area's set" with scenarios {
     office = open_job()
     (fay, gus) =
       (add_crew(office, "RED", "L1", "fay"), add_crew(office, "BLUE", "L2", "gus@example.com"))
-    _ = add_sheet(office, "E-1", "A", 2)
+    _ = new_id(send_sheet(office, "E-1/A"))
     expect fay.get("/crews").json_at("crews") == `[{"crew":"RED","area":"L1","foreman":"fay"}]`
     expect office.get("/crews").int_at("crews.size") == 2
     expect describe_set(fay.get("/crews/red/set")) == "E-1/A"
@@ -478,11 +508,11 @@ test "a crew is outdated from a new revision until it discards the old one" with
   with_server(() => {
     (office, sam) = (open_job(), hire("sam", "supervisor"))
     (fay, gus) = (add_crew(office, "RED", "L1", "fay"), add_crew(office, "BLUE", "L1", "gus"))
-    first = add_sheet(office, "E-1", "A", 2)
+    first = new_id(send_sheet(office, "E-1/A", jan(2)))
     expect download(fay, "RED", first).body == pdf("E-1/A")
     expect outdated_crews(sam).is_empty()
 
-    second = add_sheet(office, "E-1", "B", 5)
+    second = new_id(send_sheet(office, "E-1/B", jan(5)))
     expect download(gus, "BLUE", second).body == pdf("E-1/B")
     expect outdated_crews(sam) == ["RED"]
     report = fay.get("/crews/RED/paper")
@@ -497,7 +527,7 @@ test "a crew is outdated from a new revision until it discards the old one" with
     expect outdated_crews(sam).is_empty()
 
     // An older revision that arrives late changes nothing.
-    _ = add_sheet(office, "E-1", "A1", 3)
+    _ = new_id(send_sheet(office, "E-1/A1", jan(3)))
     expect outdated_crews(sam).is_empty()
   })
 }
@@ -506,13 +536,13 @@ test "a crew is outdated while it lacks a sketch, and again once that's absorbed
   with_server(() => {
     office = open_job()
     fay = add_crew(office, "RED", "L1", "fay")
-    expect download(fay, "RED", add_sheet(office, "E-1", "A", 2)).status() == 200
+    expect download(fay, "RED", new_id(send_sheet(office, "E-1/A", jan(2)))).status() == 200
     note = add_sketch(office, "SK-1", 3, "E-1")
     expect names_at(office.get("/outdated"), "crews.0.missing_sketches.0.sketches") == ["SK-1/0"]
     expect download(fay, "RED", note).body == pdf("SK-1")
     expect outdated_crews(office).is_empty()
 
-    _ = add_sheet(office, "E-1", "B", 5, "&absorbs=SK-1")
+    _ = new_id(send_sheet(office, "E-1/B", jan(5), absorbs: ["SK-1"]))
     expect office.get("/outdated").text_at("crews.0.obsolete.1.reason") == "absorbed"
   })
 }
@@ -522,10 +552,10 @@ test "a voided upload is obsolete paper, even once it's been uploaded again corr
   with_server(() => {
     office = open_job()
     fay = add_crew(office, "RED", "L1", "fay")
-    mistake = add_sheet(office, "E-1", "A", 2)
+    mistake = new_id(send_sheet(office, "E-1/A"))
     expect download(fay, "RED", mistake).status() == 200
     expect office.delete("/issues/{mistake}").status() == 204
-    _ = add_sheet(office, "E-1", "A", 2)
+    _ = new_id(send_sheet(office, "E-1/A"))
     expect fay.get("/crews/RED/paper").text_at("obsolete.0.reason") == "void"
     expect download(fay, "RED", mistake).status() == 409
   })
@@ -535,8 +565,9 @@ test "a foreman gets only current drawings, and only for their own crew" with sc
   with_server(() => {
     office = open_job()
     (fay, gus) = (add_crew(office, "RED", "L1", "fay"), add_crew(office, "BLUE", "L2", "gus"))
-    (first, second) = (add_sheet(office, "E-1", "A", 2), add_sheet(office, "E-1", "B", 5))
-    pricing = upload(office, "/sheets/E-2?issued=2027-01-20&area=L1&approved=false").text_at("id")
+    (first, second) =
+      (new_id(send_sheet(office, "E-1/A", jan(2))), new_id(send_sheet(office, "E-1/B", jan(5))))
+    pricing = send_sheet(office, "E-2", jan(20), approved: false).text_at("id")
     expect download(fay, "RED", first).status() == 409
     expect download(fay, "RED", pricing).status() == 409
     expect download(fay, "RED", "nothing").status() == 404
@@ -566,12 +597,12 @@ test "a report says why each drawing is obsolete" with scenarios {
   with_server(() => {
     office = open_job()
     fay = add_crew(office, "RED", "L1", "fay")
-    expect upload(office, "/sheets/E-9?issued=2027-01-02&area=L2&approved=true").status() == 201
+    expect send_sheet(office, "E-9", jan(2), area: "L2").status() == 201
     for id in [
-      add_sheet(office, "E-1", "A", 2),
-      add_sheet(office, "E-2", "A", 2),
-      add_sheet(office, "E-3", "A", 2),
-      add_sheet(office, "E-4", "A", 2),
+      new_id(send_sheet(office, "E-1/A", jan(2))),
+      new_id(send_sheet(office, "E-2/A", jan(2))),
+      new_id(send_sheet(office, "E-3/A", jan(2))),
+      new_id(send_sheet(office, "E-4/A", jan(2))),
       add_sketch(office, "SK-1", 3, "E-2"),
       add_sketch(office, "SK-2", 3, "E-3&amends=E-9"),
       add_sketch(office, "SK-3", 3, "E-4"),
@@ -580,8 +611,8 @@ test "a report says why each drawing is obsolete" with scenarios {
       expect download(fay, "RED", id).status() == 200
     }
 
-    _ = add_sheet(office, "E-1A", "A", 5, "&replaces=E-1")
-    _ = add_sheet(office, "E-3", "B", 5, "&absorbs=SK-2")
+    _ = new_id(send_sheet(office, "E-1A/A", jan(5), replaces: ["E-1"]))
+    _ = new_id(send_sheet(office, "E-3/B", jan(5), absorbs: ["SK-2"]))
     withdraw(office, "/sheets/E-2", 5)
     withdraw(office, "/sketches/SK-3", 5)
 
@@ -604,13 +635,10 @@ test "a sketch that came down through splits can be downloaded, until a void bre
   with_server(() => {
     office = open_job()
     (fay, gus) = (add_crew(office, "RED", "L1", "fay"), add_crew(office, "BLUE", "L2", "gus"))
-    _ = add_sheet(office, "E-1", "A", 2)
+    _ = new_id(send_sheet(office, "E-1/A", jan(2)))
     note = add_sketch(office, "SK-1", 3, "E-1")
-    link = add_sheet(office, "E-2", "A", 4, "&replaces=E-1")
-    expect upload(
-      office,
-      "/sheets/E-3?revision=A&issued=2027-01-05&area=L2&approved=true&replaces=E-2",
-    ).status() == 201
+    link = new_id(send_sheet(office, "E-2/A", jan(4), replaces: ["E-1"]))
+    expect send_sheet(office, "E-3/A", jan(5), area: "L2", replaces: ["E-2"]).status() == 201
     expect describe_set(gus.get("/crews/BLUE/set")) == "E-3/A + SK-1/0"
     expect download(gus, "BLUE", note).body == pdf("SK-1")
     expect download(fay, "RED", note).status() == 409
@@ -627,14 +655,14 @@ test "a crew keeps a sketch when its sheet is renumbered to one that had absorbe
   with_server(() => {
     office = open_job()
     fay = add_crew(office, "RED", "L1", "fay")
-    _ = add_sheet(office, "E-1", "A", 2)
+    _ = new_id(send_sheet(office, "E-1/A", jan(2)))
     note = add_sketch(office, "SK-1", 3, "E-1&amends=E-2")
-    _ = add_sheet(office, "E-2", "B", 4, "&absorbs=SK-1")
+    _ = new_id(send_sheet(office, "E-2/B", jan(4), absorbs: ["SK-1"]))
     expect download(fay, "RED", note).status() == 200
 
     // Both sheets move up by one.
-    _ = add_sheet(office, "E-2", "C", 5, "&replaces=E-1")
-    _ = add_sheet(office, "E-3", "C", 5, "&replaces=E-2")
+    _ = new_id(send_sheet(office, "E-2/C", jan(5), replaces: ["E-1"]))
+    _ = new_id(send_sheet(office, "E-3/C", jan(5), replaces: ["E-2"]))
     expect describe_set(fay.get("/crews/RED/set")) == "E-2/C + SK-1/0, E-3/C"
     expect outdated_crews(office).is_empty()
     expect office.get("/sketches/SK-1").text_at("issues.0.status") == "current"
@@ -646,14 +674,14 @@ test "paper stays with a crew that moves or loses its foreman" with scenarios {
   with_server(() => {
     office = open_job()
     fay = add_crew(office, "RED", "L1", "fay")
-    first = add_sheet(office, "E-1", "A", 2)
+    first = new_id(send_sheet(office, "E-1/A", jan(2)))
     expect download(fay, "RED", first).status() == 200
     expect put_crew(office, "RED", "L2", "fay").status() == 200
     expect office.delete("/people/{office.get("/people").text_at("people.2.id")}").status() == 204
     expect office.get("/crews").json_at("crews.0.foreman") == "null"
     expect outdated_crews(office).is_empty()
 
-    _ = add_sheet(office, "E-1", "B", 5)
+    _ = new_id(send_sheet(office, "E-1/B", jan(5)))
     expect outdated_crews(office) == ["RED"]
     expect office.delete("/crews/RED").status() == 409
     expect office.delete("/crews/RED/paper/{first}").status() == 204
@@ -718,10 +746,13 @@ test "an issue that's waiting reaches no crew, and changes no other issue's stat
   with_server(() => {
     office = open_job()
     fay = add_crew(office, "RED", "L1", "fay")
-    held = [add_sheet(office, "E-1", "A", 2), add_sheet(office, "E-2", "A", 2)]
+    held = [
+      new_id(send_sheet(office, "E-1/A", jan(2))),
+      new_id(send_sheet(office, "E-2/A", jan(2))),
+    ]
     expect put_delivery(office, "D1", []).status() == 201
     waiting = [
-      add_sheet(office, "E-1", "B", 5, "&delivery=d1"),
+      new_id(send_sheet(office, "E-1/B", jan(5), delivery: "d1")),
       add_sketch(office, "SK-1", 5, "E-2&delivery=D1"),
       withdraw_in(office, "D1", "/sheets/E-2", "2027-01-06").text_at("id"),
     ]
@@ -743,8 +774,9 @@ test "an issue that's waiting reaches no crew, and changes no other issue's stat
 test "an issue that names an unknown or a blank delivery isn't recorded" with scenarios {
   with_server(() => {
     office = open_job()
+    sheet = "/sheets/E-1?revision=A&issued=2027-01-02&area=L1&approved=true"
     sketch = "/sketches/SK-1?issued=2027-01-02&approved=true&amends=E-1"
-    for target in [first_revision, sketch] {
+    for target in [sheet, sketch] {
       for named in ["delivery=D1", "delivery=", "delivery"] {
         expect is_refusal(upload(office, "{target}&{named}"), 400, "unknown_delivery")
       }
@@ -773,7 +805,7 @@ test "whatever is in an issue's `delivery`, every route has it wait or refuses i
       name = named else ""
       query = "issued=2027-01-02&approved=true&delivery={name.percent_encode()}"
       for reply in [
-        upload(office, "/sheets/N{at}?{query}&area=L1"),
+        send_sheet(office, "N{at}", delivery: name),
         upload(office, "/sketches/N{at}?{query}&amends=E-1"),
         withdraw_with(office, json.encode(named), "/sheets/N{at}", "2027-01-02"),
         withdraw_with(office, json.encode(named), "/sketches/N{at}", "2027-01-02"),
@@ -796,21 +828,22 @@ test "a repeat joins its delivery, or counts at once if it names none" with scen
   with_server(() => {
     office = open_job()
     for name in ["D1", "D2", "D3"] { expect put_delivery(office, name, []).status() == 201 }
-    first = upload(office, "{first_revision}&delivery=D1")
+    first = send_sheet(office, "E-1/A", delivery: "D1")
     expect first.status() == 201 and first.text_at("status") == "waiting"
-    again = upload(office, "{first_revision}&delivery=D2")
+    again = send_sheet(office, "E-1/A", delivery: "D2")
     expect again.status() == 200 and again.body == first.body
     expect statuses_at(office, "/deliveries/D2") == ["waiting"]
 
-    for target in [first_revision, "{first_revision}&delivery=D3"] {
-      expect is_refusal(upload(office, target, "other lines"), 409, "revision_taken")
+    for delivery in [none, some("D3")] {
+      differing = send_sheet(office, "E-1/A", delivery: delivery, file: pdf("other lines"))
+      expect is_refusal(differing, 409, "revision_taken")
     }
 
     expect statuses_at(office, "/issues") == ["waiting"]
     expect statuses_at(office, "/deliveries/D3").is_empty()
 
-    expect upload(office, first_revision).status() == 200
-    expect upload(office, "{first_revision}&delivery=D3").status() == 200
+    expect send_sheet(office, "E-1/A").status() == 200
+    expect send_sheet(office, "E-1/A", delivery: "D3").status() == 200
     expect statuses_at(office, "/deliveries/D3") == ["current"]
   })
 }
@@ -821,10 +854,10 @@ test "a delivery is released only once each listed number has an issue of its ki
   with_server(() => {
     office = open_job()
     expect put_delivery(office, "D1", ["E-1", "E-2"], ["E-1"]).status() == 201
-    _ = add_sheet(office, "E-2", "A", 2)
-    expect office.delete("/issues/{add_sheet(office, "E-2", "B", 3, "&delivery=D1")}").status()
-      == 204
-    _ = add_sheet(office, "E-1", "A", 2, "&delivery=D1")
+    _ = new_id(send_sheet(office, "E-2/A", jan(2)))
+    mistake = new_id(send_sheet(office, "E-2/B", jan(3), delivery: "D1"))
+    expect office.delete("/issues/{mistake}").status() == 204
+    _ = new_id(send_sheet(office, "E-1/A", jan(2), delivery: "D1"))
     expect office.get("/deliveries/D1").json_at("missing")
       == `{"sheets":["E-2"],"sketches":["E-1"]}`
     expect is_refusal(release(office, "D1"), 409, "incomplete")
@@ -848,9 +881,9 @@ test "a delivery is released only once each listed number has an issue of its ki
 test "correcting a delivery's sketches doesn't let half of a split be released" with scenarios {
   with_server(() => {
     office = open_job()
-    _ = add_sheet(office, "P-2", "A", 2)
+    _ = new_id(send_sheet(office, "P-2/A", jan(2)))
     expect put_delivery(office, "D1", ["P-2A", "P-2B"], ["SK-9"]).status() == 201
-    _ = add_sheet(office, "P-2A", "0", 16, "&replaces=P-2&delivery=D1")
+    _ = new_id(send_sheet(office, "P-2A/0", jan(16), replaces: ["P-2"], delivery: "D1"))
     expect office.put("/deliveries/D1", `{"sketches":[]}`).status() == 200
 
     // A null isn't taken for an empty list, or for one that's left out.
@@ -864,16 +897,16 @@ test "a released delivery can't be changed, but its issues can be voided" with s
   with_server(() => {
     office = open_job()
     expect put_delivery(office, "D1", ["E-1"]).status() == 201
-    id = upload(office, "{first_revision}&delivery=D1").text_at("id")
+    id = send_sheet(office, "E-1/A", jan(2), delivery: "D1").text_at("id")
     expect release(office, "D1").status() == 200
-    expect is_refusal(upload(office, "{first_revision}&delivery=D1"), 409, "released")
+    expect is_refusal(send_sheet(office, "E-1/A", jan(2), delivery: "D1"), 409, "released")
     expect office.delete("/issues/{id}").status() == 204
 
     for reply in [
       release(office, "D1"),
       put_delivery(office, "D1", []),
       office.delete("/deliveries/D1"),
-      upload(office, "{first_revision}&delivery=D1"),
+      send_sheet(office, "E-1/A", jan(2), delivery: "D1"),
       withdraw_in(office, "D1", "/sheets/E-1", "2027-01-05"),
     ] {
       expect is_refusal(reply, 409, "released")
@@ -887,10 +920,9 @@ test "cancelling a delivery voids only what waits for it alone, and frees its na
   with_server(() => {
     office = open_job()
     for name in ["D1", "D10", "D2"] { expect put_delivery(office, name, []).status() == 201 }
-    query = "issued=2027-01-02&area=L1&approved=true"
-    for at, other in ["&delivery=D1", "&delivery=D10", "&delivery=D2", ""] {
-      expect upload(office, "/sheets/E-{at}?{query}&delivery=D1").status() == 201
-      expect upload(office, "/sheets/E-{at}?{query}{other}").status() == 200
+    for at, other in [some("D1"), some("D10"), some("D2"), none] {
+      expect send_sheet(office, "E-{at}", delivery: "D1").status() == 201
+      expect send_sheet(office, "E-{at}", delivery: other).status() == 200
     }
 
     expect release(office, "D2").status() == 200
@@ -915,13 +947,12 @@ fn changes_of(delivery: Reply) -> List<Text> {
 test "a delivery shows what it alone would change, in every area" with scenarios {
   with_server(() => {
     office = open_job()
-    for number in ["E-1", "E-2", "E-3"] { _ = add_sheet(office, number, "A", 2) }
+    for number in ["E-1", "E-2", "E-3"] { _ = new_id(send_sheet(office, "{number}/A", jan(2))) }
     for name in ["D1", "D2"] { expect put_delivery(office, name, []).status() == 201 }
-    moved = "/sheets/E-2?revision=B&issued=2027-01-05&area=L2&approved=true&delivery=D1"
-    expect upload(office, moved).status() == 201
-    _ = add_sheet(office, "E-10", "A", 5, "&delivery=D1")
+    expect send_sheet(office, "E-2/B", jan(5), area: "L2", delivery: "D1").status() == 201
+    _ = new_id(send_sheet(office, "E-10/A", jan(5), delivery: "D1"))
     _ = add_sketch(office, "SK-1", 5, "E-1&delivery=D1")
-    _ = add_sheet(office, "E-3", "B", 5, "&delivery=D2")
+    _ = new_id(send_sheet(office, "E-3/B", jan(5), delivery: "D2"))
 
     checked = office.get("/deliveries/D1")
     expect changes_of(checked)
@@ -942,18 +973,19 @@ test "a delivery names a crew that's already outdated only if it would gain some
       expect put_crew(office, crew, "L1", "fay").status() == 200
     }
 
-    (first, second) = (add_sheet(office, "E-1", "A", 2), add_sheet(office, "E-2", "A", 2))
+    (first, second) =
+      (new_id(send_sheet(office, "E-1/A", jan(2))), new_id(send_sheet(office, "E-2/A", jan(2))))
     for crew in ["RED", "BLUE", "GREEN"] { expect download(fay, crew, first).status() == 200 }
     expect download(fay, "RED", second).status() == 200
-    expect download(fay, "BLUE", add_sheet(office, "E-3", "A", 2)).status() == 200
-    _ = add_sheet(office, "E-1", "B", 3)
+    expect download(fay, "BLUE", new_id(send_sheet(office, "E-3/A", jan(2)))).status() == 200
+    _ = new_id(send_sheet(office, "E-1/B", jan(3)))
 
     expect put_delivery(office, "D1", []).status() == 201
-    _ = add_sheet(office, "E-1", "C", 5, "&delivery=D1")
+    _ = new_id(send_sheet(office, "E-1/C", jan(5), delivery: "D1"))
     expect office.get("/deliveries/D1").json_at("crews") == "[]"
     _ = add_sketch(office, "SK-1", 5, "E-2&delivery=D1")
     expect office.get("/deliveries/D1").json_at("crews") == `["RED"]`
-    _ = add_sheet(office, "E-3", "B", 5, "&delivery=D1")
+    _ = new_id(send_sheet(office, "E-3/B", jan(5), delivery: "D1"))
     expect office.get("/deliveries/D1").json_at("crews") == `["BLUE","RED"]`
   })
 }
@@ -961,10 +993,10 @@ test "a delivery names a crew that's already outdated only if it would gain some
 test "a check warns of an old revision that's sent again under a new date" with scenarios {
   with_server(() => {
     office = open_job()
-    _ = add_sheet(office, "E-1", "A", 2)
-    _ = add_sheet(office, "E-1", "B", 16)
+    _ = new_id(send_sheet(office, "E-1/A", jan(2)))
+    _ = new_id(send_sheet(office, "E-1/B", jan(16)))
     expect put_delivery(office, "D1", ["E-1"]).status() == 201
-    repeat = add_sheet(office, "E-1", "A", 23, "&delivery=D1")
+    repeat = new_id(send_sheet(office, "E-1/A", jan(23), delivery: "D1"))
     expect warnings_of(office.get("/deliveries/D1")) == ["redated {repeat} E-1"]
 
     // It may be a real return to A, so the dates still decide.
@@ -975,17 +1007,6 @@ test "a check warns of an old revision that's sent again under a new date" with 
 
 // ## A month of deliveries
 // These are the owner's cases. Each starts from what the one before it left.
-
-fn send_sheet(office: TestClient, name: Str, issued: Str, more: Str = "") -> Reply {
-  (number, revision) = name.cut('/')
-  query = "revision={revision else ""}&issued={issued}&area=L1&approved=true{more}"
-  upload(office, "/sheets/{number}?{query}", name)
-}
-
-fn new_id(reply: Reply) -> Text {
-  expect reply.status() == 201
-  reply.text_at("id")
-}
 
 fn id_of(office: TestClient, number: Str) -> Text {
   office.get("/sheets/{number}").text_at("issues.0.id")
@@ -1001,8 +1022,9 @@ const nothing_missing = `{"sheets":[],"sketches":[]}`
 
 fn load_half_a_split(office: TestClient, fay: TestClient) {
   expect put_delivery(office, "D1", ["E-1A", "E-1B"]).status() == 201
-  part =
-    new_id(send_sheet(office, "E-1A/0", "2026-11-16", "&replaces=E-1&absorbs=SK-1&delivery=D1"))
+  part = new_id(
+    send_sheet(office, "E-1A/0", nov(16), replaces: ["E-1"], absorbs: ["SK-1"], delivery: "D1")
+  )
   expect statuses_at(office, "/sheets/E-1A") == ["waiting"]
   expect describe_set(fay.get("/crews/RED/set")) == "E-1/A + SK-1/0"
   expect statuses_at(office, "/sheets/E-1") == ["current"] and outdated_crews(office).is_empty()
@@ -1012,7 +1034,7 @@ fn load_half_a_split(office: TestClient, fay: TestClient) {
 }
 
 fn release_the_split(office: TestClient, fay: TestClient) {
-  _ = new_id(send_sheet(office, "E-1B/0", "2026-11-16", "&replaces=E-1&delivery=D1"))
+  _ = new_id(send_sheet(office, "E-1B/0", nov(16), replaces: ["E-1"], delivery: "D1"))
   kill()
   start([])
   checked = office.get("/deliveries/D1")
@@ -1027,7 +1049,7 @@ fn release_the_split(office: TestClient, fay: TestClient) {
     release(office, "D1"),
     put_delivery(office, "D1", ["E-1A"]),
     office.delete("/deliveries/D1"),
-    send_sheet(office, "E-1C/0", "2026-11-16", "&delivery=D1"),
+    send_sheet(office, "E-1C/0", nov(16), delivery: "D1"),
   ] {
     expect is_refusal(reply, 409, "released")
   }
@@ -1040,7 +1062,7 @@ fn catch_two_mistakes(office: TestClient, fay: TestClient) {
   }
 
   expect put_delivery(office, "D2", ["E-1A"], ["SK-2"]).status() == 201
-  misdated = new_id(send_sheet(office, "E-1A/1", "2025-11-23", "&delivery=D2"))
+  misdated = new_id(send_sheet(office, "E-1A/1", "2025-11-23", delivery: "D2"))
   query = "revision=0&issued=2026-11-23&approved=true&amends=E-1B&amends=E1A&delivery=D2"
   note = new_id(upload(office, "/sketches/SK-2?{query}"))
   checked = office.get("/deliveries/D2")
@@ -1059,7 +1081,7 @@ fn cancel_the_mistakes(office: TestClient) {
   expect statuses_at(office, "/sketches/SK-2") == ["void"] and outdated_crews(office).is_empty()
   expect describe_set(office.get("/areas/L1/set")) == "E-1A/0, E-1B/0 + SK-1/0"
   expect office.get("/deliveries/D2").status() == 404
-  refused = send_sheet(office, "E-1A/1", "2026-11-23", "&delivery=D2")
+  refused = send_sheet(office, "E-1A/1", nov(23), delivery: "D2")
   expect is_refusal(refused, 400, "unknown_delivery")
   expect put_delivery(office, "d2", []).status() == 201
   expect statuses_at(office, "/deliveries/d2").is_empty()
@@ -1067,10 +1089,10 @@ fn cancel_the_mistakes(office: TestClient) {
 
 fn overlap_two_deliveries(office: TestClient) {
   for name in ["D3", "D4"] { expect put_delivery(office, name, ["E-2"]).status() == 201 }
-  id = new_id(send_sheet(office, "E-2/A", "2026-11-23", "&delivery=D3"))
-  again = send_sheet(office, "E-2/A", "2026-11-23", "&delivery=D4")
+  id = new_id(send_sheet(office, "E-2/A", nov(23), delivery: "D3"))
+  again = send_sheet(office, "E-2/A", nov(23), delivery: "D4")
   expect again.status() == 200 and again.text_at("id") == id
-  differing = upload(office, "/sheets/E-2?revision=A&issued=2026-11-23&area=L1&approved=true")
+  differing = send_sheet(office, "E-2/A", nov(23), file: pdf("other lines"))
   expect is_refusal(differing, 409, "revision_taken")
 
   expect office.delete("/deliveries/D3").status() == 204
@@ -1081,8 +1103,8 @@ fn overlap_two_deliveries(office: TestClient) {
 
 fn send_one_ahead(office: TestClient) {
   expect put_delivery(office, "D5", ["E-3"]).status() == 201
-  _ = new_id(send_sheet(office, "E-3/A", "2026-11-23", "&delivery=D5"))
-  expect send_sheet(office, "E-3/A", "2026-11-23").status() == 200
+  _ = new_id(send_sheet(office, "E-3/A", nov(23), delivery: "D5"))
+  expect send_sheet(office, "E-3/A", nov(23)).status() == 200
   expect describe_set(office.get("/areas/L1/set")) == "E-1A/0, E-1B/0 + SK-1/0, E-2/A, E-3/A"
   checked = office.get("/deliveries/D5")
   expect changes_of(checked).is_empty() and checked.json_at("missing") == nothing_missing
@@ -1092,9 +1114,7 @@ fn send_one_ahead(office: TestClient) {
 
 fn price_and_withdraw(office: TestClient) {
   expect put_delivery(office, "D6", ["E-1B"]).status() == 201
-  _ = new_id(
-    upload(office, "/sheets/E-1B?revision=1&issued=2026-11-30&area=L1&approved=false&delivery=D6")
-  )
+  _ = new_id(send_sheet(office, "E-1B/1", nov(30), approved: false, delivery: "D6"))
   notice = new_id(withdraw_in(office, "D6", "/sheets/E-2", "2026-11-30"))
   checked = office.get("/deliveries/D6")
   expect checked.json_at("missing") == nothing_missing and checked.json_at("crews") == "[]"
@@ -1120,7 +1140,7 @@ test "the office loads, checks, releases and cancels a month of deliveries" with
     office = open_job()
     fay = add_crew(office, "RED", "L1", "fay")
     for reply in [
-      send_sheet(office, "E-1/A", "2026-11-02"),
+      send_sheet(office, "E-1/A", nov(2)),
       upload(office, "/sketches/SK-1?revision=0&issued=2026-11-09&approved=true&amends=E-1"),
     ] {
       expect download(fay, "RED", new_id(reply)).status() == 200
@@ -1140,17 +1160,10 @@ test "the office loads, checks, releases and cancels a month of deliveries" with
 // ## Slips in the office
 // These are the owner's cases. Each starts from what the one before it left.
 
-// In these two, `name` is a number, or a number and a revision. They return the upload's id.
 fn file_sketch(office: TestClient, name: Str, issued: Str, amends: Str) -> Text {
   (number, revision) = name.cut('/')
   query = "revision={revision else ""}&issued={issued}&approved=true&amends={amends}"
   new_id(upload(office, "/sketches/{number}?{query}", "{name} of {issued}"))
-}
-
-fn file_sheet(office: TestClient, name: Str, issued: Str, file: Str, more: Str = "") -> Text {
-  (number, revision) = name.cut('/')
-  query = "revision={revision else ""}&issued={issued}&area=L1&approved=true{more}"
-  new_id(upload(office, "/sheets/{number}?{query}", file))
 }
 
 // The ids of a sheet and its sketches in L1's set, or an empty list if it isn't there.
@@ -1167,32 +1180,32 @@ fn stack_of(office: TestClient, number: Str) -> List<Text> {
 
 // Returns the ids of the first two uploads.
 fn repeat_an_old_revision(office: TestClient, fay: TestClient) -> List<Text> {
-  first = new_id(send_sheet(office, "E-1/A", "2026-11-02"))
+  first = new_id(send_sheet(office, "E-1/A", nov(2)))
   note = file_sketch(office, "SK-1", "2026-11-09", "E-1")
-  revised = new_id(send_sheet(office, "E-1/B", "2026-11-16", "&absorbs=SK-1"))
+  revised = new_id(send_sheet(office, "E-1/B", nov(16), absorbs: ["SK-1"]))
   expect download(fay, "RED", revised).status() == 200
 
   expect put_delivery(office, "D1", ["E-1"]).status() == 201
-  slip = file_sheet(office, "E-1/A", "2026-11-23", "scanned again", "&delivery=D1")
+  slip = new_id(send_sheet(office, "E-1/A", nov(23), delivery: "D1", file: pdf("scanned again")))
   checked = office.get("/deliveries/D1")
   expect checked.json_at("crews") == `["RED"]` and warnings_of(checked) == ["redated {slip} E-1"]
 
   expect office.delete("/issues/{slip}").status() == 204
-  expect send_sheet(office, "E-1/A", "2026-11-02", "&delivery=D1").status() == 200
+  expect send_sheet(office, "E-1/A", nov(2), delivery: "D1").status() == 200
   expect warnings_of(office.get("/deliveries/D1")) == ["not_current {first} E-1"]
   [first, note]
 }
 
 fn repeat_a_sheet_with_no_label(office: TestClient) {
-  _ = file_sheet(office, "E-2", "2026-11-02", "the first E-2")
+  _ = new_id(send_sheet(office, "E-2", nov(2), file: pdf("the first E-2")))
   note = file_sketch(office, "SK-2/A", "2026-11-09", "E-2")
   expect put_delivery(office, "D2", ["E-2"]).status() == 201
-  second = file_sheet(office, "E-2", "2026-11-16", "the second E-2", "&delivery=D2")
+  second = new_id(send_sheet(office, "E-2", nov(16), delivery: "D2", file: pdf("the second E-2")))
   early = file_sketch(office, "SK-2/A", "2026-11-05", "E-2&delivery=D2")
   of_sketch = ["not_listed", "not_current", "redated"].map(code => "{code} {early} SK-2")
   expect warnings_of(office.get("/deliveries/D2")) == of_sketch
 
-  third = file_sheet(office, "E-2", "2026-11-23", "the first E-2", "&delivery=D2")
+  third = new_id(send_sheet(office, "E-2", nov(23), delivery: "D2", file: pdf("the first E-2")))
   expect warnings_of(office.get("/deliveries/D2"))
     == ["not_current {second} E-2"] + of_sketch + ["redated {third} E-2"]
   expect release(office, "D2").status() == 200
@@ -1200,10 +1213,9 @@ fn repeat_a_sheet_with_no_label(office: TestClient) {
 }
 
 fn approve_a_priced_sheet(office: TestClient) {
-  pricing = "/sheets/E-3?revision=A&issued=2026-11-02&area=L1&approved=false"
-  _ = new_id(upload(office, pricing, "E-3"))
+  _ = new_id(send_sheet(office, "E-3/A", nov(2), approved: false, file: pdf("E-3")))
   expect put_delivery(office, "D3", ["E-3"]).status() == 201
-  _ = file_sheet(office, "E-3/A", "2026-11-16", "E-3", "&delivery=D3")
+  _ = new_id(send_sheet(office, "E-3/A", nov(16), delivery: "D3", file: pdf("E-3")))
   expect warnings_of(office.get("/deliveries/D3")).is_empty()
 }
 
@@ -1227,9 +1239,9 @@ fn has_lists(reply: Reply, status: Int, sheets: Str, sketches: Str) -> Bool {
 }
 
 fn correct_one_list(office: TestClient) {
-  whole = file_sheet(office, "P-2", "2026-11-02", "P-2")
+  whole = new_id(send_sheet(office, "P-2", nov(2)))
   expect put_delivery(office, "D4", ["P-2A", "P-2B"], ["SK-9"]).status() == 201
-  _ = file_sheet(office, "P-2A", "2026-11-16", "P-2A", "&replaces=P-2&delivery=D4")
+  _ = new_id(send_sheet(office, "P-2A", nov(16), replaces: ["P-2"], delivery: "D4"))
   for body in [`{"sketches":[]}`, `{}`] {
     expect has_lists(office.put("/deliveries/D4", body), 200, `["P-2A","P-2B"]`, "[]")
   }
@@ -1256,7 +1268,7 @@ fn withdraw_with_a_blank_delivery(office: TestClient) {
 
 fn order_a_days_labels(office: TestClient, fay: TestClient) {
   ids = ["B", "A10", "AA", "A", "Z9", "A2", "A1"].map(label => {
-    new_id(send_sheet(office, "E-4/{label}", "2026-11-02"))
+    new_id(send_sheet(office, "E-4/{label}", nov(2)))
   })
 
   expect names_at(office.get("/sheets/E-4"), "issues")
@@ -1312,8 +1324,8 @@ test "a handover lists paper as a report does, and a crew keeps its own time for
     expect put_crew(office, "BLUE", "L1", "fay").status() == 200
     ids = [
       add_sketch(office, "SK-1", 3, "E-1"),
-      add_sheet(office, "E-2", "A", 2),
-      add_sheet(office, "E-1", "A", 2),
+      new_id(send_sheet(office, "E-2/A", jan(2))),
+      new_id(send_sheet(office, "E-1/A", jan(2))),
     ]
     expect download(fay, "BLUE", ids[0]).status() == 200
     wait(1h)
@@ -1342,15 +1354,17 @@ test "obsolete paper stays with the first crew, unless the second holds it too" 
     office = open_job()
     fay = add_crew(office, "RED", "L1", "fay")
     expect put_crew(office, "BLUE", "L1", "fay").status() == 200
-    ids = ["E-1", "E-2", "E-3", "E-4"].map(number => add_sheet(office, number, "A", 2))
+    ids = ["E-1", "E-2", "E-3", "E-4"].map(
+      number => new_id(send_sheet(office, "{number}/A", jan(2)))
+    )
     for id in ids { expect download(fay, "RED", id).status() == 200 }
     expect download(fay, "BLUE", ids[1]).status() == 200
-    for number in ["E-1", "E-2"] { _ = add_sheet(office, number, "B", 5) }
+    for number in ["E-1", "E-2"] { _ = new_id(send_sheet(office, "{number}/B", jan(5))) }
     expect office.delete("/issues/{ids[2]}").status() == 204
 
     // A revision that's waiting makes nothing obsolete.
     expect put_delivery(office, "D1", []).status() == 201
-    _ = add_sheet(office, "E-4", "B", 5, "&delivery=D1")
+    _ = new_id(send_sheet(office, "E-4/B", jan(5), delivery: "D1"))
 
     reply = hand_over(office, "RED", "BLUE")
     expect names_at(reply, "handed_over") == ["E-2/A", "E-4/A"]
@@ -1367,13 +1381,13 @@ test "a crew is handed another area's paper only for a sheet that it holds, or o
   with_server(() => {
     office = open_job()
     fay = add_crew(office, "RED", "L1", "fay")
-    kept = add_sheet(office, "E-1", "A", 2)
+    kept = new_id(send_sheet(office, "E-1/A", jan(2)))
     expect put_crew(office, "BLUE", "L1", "fay").status() == 200
     expect download(fay, "BLUE", kept).status() == 200
     expect put_crew(office, "BLUE", "L2", "fay").status() == 200
     for id in [
       add_sketch(office, "SK-1", 3, "E-1"),
-      add_sheet(office, "E-2", "A", 2),
+      new_id(send_sheet(office, "E-2/A", jan(2))),
       add_sketch(office, "SK-2", 3, "E-2"),
     ] {
       expect download(fay, "RED", id).status() == 200
@@ -1393,7 +1407,7 @@ test "a handover that's refused changes nothing" with scenarios {
     office = open_job()
     fay = add_crew(office, "RED", "L1", "fay")
     expect put_crew(office, "BLUE", "L1", "fay").status() == 200
-    expect download(fay, "RED", add_sheet(office, "E-1", "A", 2)).status() == 200
+    expect download(fay, "RED", new_id(send_sheet(office, "E-1/A"))).status() == 200
 
     for giver in ["RED", "GOLD"] { expect hand_over(fay, giver, "BLUE").status() == 403 }
     for taker in ["BLUE", "GOLD", "PINK"] {
@@ -1453,7 +1467,7 @@ fn pass_from_green_and_back(sam: TestClient) {
 }
 
 fn revise_greens_sheet(office: TestClient, sam: TestClient, fay: TestClient) {
-  revised = new_id(send_sheet(office, "E-1/B", "2026-11-16", "&absorbs=SK-1"))
+  revised = new_id(send_sheet(office, "E-1/B", nov(16), absorbs: ["SK-1"]))
   expect outdated_crews(sam) == ["GREEN"]
   report = fay.get("/crews/GREEN/paper")
   expect reasons_at(report, "obsolete") == ["E-1/A superseded", "SK-1/0 absorbed"]
@@ -1468,7 +1482,7 @@ fn revise_greens_sheet(office: TestClient, sam: TestClient, fay: TestClient) {
 }
 
 fn pass_to_gold_without_a_sketch(office: TestClient, sam: TestClient, fay: TestClient) {
-  note = new_id(send_sketch(office, "SK-2", "2026-11-23", "E-2"))
+  note = new_id(send_sketch(office, "SK-2", nov(23), "E-2"))
   expect put_crew(sam, "GOLD", "L1", "fay").status() == 200
   expect handed_over(sam, "GREEN", "GOLD") == ["E-2/A", "E-1/B"]
   expect outdated_crews(sam) == ["GOLD"]
@@ -1493,9 +1507,9 @@ test "a supervisor passes one gang box from crew to crew" with scenarios {
     (fay, _) = (add_crew(office, "GREEN", "L1", "fay"), add_crew(office, "BLUE", "L1", "gus"))
     expect put_crew(office, "RED", "L1", "fay").status() == 200
     ids = [
-      new_id(send_sheet(office, "E-1/A", "2026-11-02")),
-      new_id(send_sheet(office, "E-2/A", "2026-11-02")),
-      new_id(send_sketch(office, "SK-1", "2026-11-09", "E-1")),
+      new_id(send_sheet(office, "E-1/A", nov(2))),
+      new_id(send_sheet(office, "E-2/A", nov(2))),
+      new_id(send_sketch(office, "SK-1", nov(9), "E-1")),
     ]
 
     wait(1h)
@@ -1514,13 +1528,11 @@ test "a supervisor passes one gang box from crew to crew" with scenarios {
 
 // ## Races, failures and generated requests
 
-const first_revision = "/sheets/E-1?revision=A&issued=2027-01-02&area=L1&approved=true"
-
 test "when clerks upload one revision at once, it's recorded once" with scenarios {
   with_server(() => {
     office = open_job()
     statuses = simulate(only: [], () => {
-      tasks.map_index(3, _ => upload(office, first_revision).status())
+      tasks.map_index(3, _ => send_sheet(office, "E-1/A").status())
     })
 
     expect statuses.sorted() == [200, 200, 201]
@@ -1548,7 +1560,7 @@ test "a download that races with a withdrawal is refused or reported" with scena
   with_server(() => {
     office = open_job()
     (fay, gus) = (add_crew(office, "RED", "L1", "fay"), add_crew(office, "BLUE", "L1", "gus"))
-    first = add_sheet(office, "E-1", "A", 2)
+    first = new_id(send_sheet(office, "E-1/A", jan(2)))
     replies = simulate(only: [], () => tasks.map_index(3, i => match i {
       0 => download(gus, "BLUE", first)
       1 => download(fay, "RED", first)
@@ -1567,11 +1579,11 @@ test "whatever fails, an acknowledged upload is kept whole, and a retry doesn't 
   set_time_limit(5m)
   with_server(() => {
     office = open_job()
-    reply = simulate(() => upload(office, first_revision))
-    retry = upload(office, first_revision)
+    reply = simulate(() => send_sheet(office, "E-1/A"))
+    retry = send_sheet(office, "E-1/A")
     if reply.end is :status(201) { expect retry.text_at("id") == reply.text_at("id") }
     expect office.get("/issues").int_at("issues.size") == 1
-    expect office.get("/issues/{retry.text_at("id")}/file").body == pdf("a drawing")
+    expect office.get("/issues/{retry.text_at("id")}/file").body == pdf("E-1/A")
   })
 }
 
@@ -1580,7 +1592,7 @@ test "whatever fails, a file that reached a crew is on its record" with scenario
   with_server(() => {
     office = open_job()
     fay = add_crew(office, "RED", "L1", "fay")
-    first = add_sheet(office, "E-1", "A", 2)
+    first = new_id(send_sheet(office, "E-1/A"))
     reply = simulate(() => download(fay, "RED", first))
     if reply.body.starts_with("%") {
       expect names_at(fay.get("/crews/RED/paper"), "holds") == ["E-1/A"]
@@ -1590,10 +1602,10 @@ test "whatever fails, a file that reached a crew is on its record" with scenario
 
 // Loads D1, which splits E-1 in two.
 fn load_split(office: TestClient) {
-  _ = add_sheet(office, "E-1", "A", 2)
+  _ = new_id(send_sheet(office, "E-1/A", jan(2)))
   expect put_delivery(office, "D1", ["E-1A", "E-1B"]).status() == 201
   for number in ["E-1A", "E-1B"] {
-    _ = add_sheet(office, number, "0", 5, "&replaces=E-1&delivery=D1")
+    _ = new_id(send_sheet(office, "{number}/0", jan(5), replaces: ["E-1"], delivery: "D1"))
   }
 }
 
@@ -1602,9 +1614,8 @@ test "a release is whole to a reader, and an upload that races with it is in it 
   with_server(() => {
     office = open_job()
     load_split(office)
-    late = "/sheets/E-2?revision=0&issued=2027-01-05&area=L2&approved=true&delivery=D1"
     replies = simulate(only: [], () => tasks.map_index(4, i => match i {
-      0 => upload(office, late)
+      0 => send_sheet(office, "E-2/0", jan(5), area: "L2", delivery: "D1")
       1 => office.get("/areas/L1/set")
       else => release(office, "D1")
     }))
@@ -1666,7 +1677,7 @@ fn fill_gang_box(office: TestClient) -> List<Text> {
     expect put_crew(office, crew, "L1", "olga").status() == 200
   }
 
-  ids: List<Text> = [add_sheet(office, "E-1", "A", 2), add_sheet(office, "E-2", "A", 2)]
+  ids: List<Text> = [new_id(send_sheet(office, "E-1/A")), new_id(send_sheet(office, "E-2/A"))]
   for id in ids { expect download(office, "RED", id).status() == 200 }
   ids
 }
@@ -1731,7 +1742,7 @@ test "a foreman can't tell that another's crew exists, or what it holds" with sc
   two_worlds.run(with_server, worlds => {
     office = open_job()
     (fay, gus) = (hire("fay", "foreman"), add_crew(office, "BLUE", "L1", "gus"))
-    (first, second) = (add_sheet(office, "E-1", "A", 2), add_sheet(office, "E-2", "A", 2))
+    (first, second) = (new_id(send_sheet(office, "E-1/A")), new_id(send_sheet(office, "E-2/A")))
     expect download(gus, "BLUE", second).status() == 200
     fay_id = office.get("/people").text_at("people.2.id")
     _ = worlds.secretly(owner: fay, outsiders: [gus, anonymous()], () => {
@@ -1757,16 +1768,16 @@ fn set_up_people(name: Str) -> Customer {
   expect office.put("/areas/L1", `{"name":"Level 1"}`).status() == 200
   (foreman, spare) = (add_crew(office, name, "L1", name), hire("{name}-spare", "foreman"))
   expect put_crew(office, "{name}-idle", "L1", name).status() == 200
-  first = add_sheet(office, "E-{name}", "A", 2)
+  first = new_id(send_sheet(office, "E-{name}/A", jan(2)))
   note = add_sketch(office, "SK-{name}", 3, "E-{name}")
   for id in [first, note] { expect download(foreman, name, id).status() == 200 }
   expect hand_over(supervisor, name, "{name}-idle").status() == 200
   expect hand_over(supervisor, "{name}-idle", name).status() == 200
-  _ = add_sheet(office, "E-{name}", "B", 4)
+  _ = new_id(send_sheet(office, "E-{name}/B", jan(4)))
   expect foreman.delete("/crews/{name}/paper/{note}").status() == 204
 
   expect put_delivery(office, name, ["E-{name}"], ["SK-{name}"]).status() == 201
-  _ = add_sheet(office, "E-{name}", "C", 5, "&delivery={name}")
+  _ = new_id(send_sheet(office, "E-{name}/C", jan(5), delivery: name))
   _ = add_sketch(office, "SK-{name}", 6, "E-{name}&delivery={name}")
 
   gone_id = add_person(log_in("admin"), "{name}-gone", "office").text_at("id")
