@@ -145,11 +145,6 @@ fn open_job() -> TestClient {
 
 fn pdf(contents: Str) -> Text { "%PDF-1.7 {contents}" }
 
-// For a query that's written by hand, because the test is about its form.
-fn upload(by: TestClient, target: Str, contents: Str = "a drawing") -> Reply {
-  by.call_with_bytes("POST", target, pdf(contents))
-}
-
 // The owner's cases are dated in November, and the other tests in January.
 fn nov(day: Int) -> Text { "2026-11-{day.zero_pad(2)}" }
 fn jan(day: Int) -> Text { "2027-01-{day.zero_pad(2)}" }
@@ -173,13 +168,34 @@ fn send_sheet(
   delivery: Str? = none,
   file: [u8]? = none,
 ) -> Reply {
+  target = drawing_target("sheets", name, issued, approved, delivery)
+  lists = query_pairs("replaces", replaces) + query_pairs("absorbs", absorbs)
+  by.call_with_bytes("POST", "{target}&area={area}{lists}", file else pdf(name).bytes)
+}
+
+// `name` and `file` are as for a sheet.
+fn send_sketch(
+  by: TestClient,
+  name: Str,
+  issued: Str,
+  amends: [Str] = [],
+  approved: Bool = true,
+  delivery: Str? = none,
+  file: [u8]? = none,
+) -> Reply {
+  target = drawing_target("sketches", name, issued, approved, delivery)
+  by.call_with_bytes("POST", target + query_pairs("amends", amends), file else pdf(name).bytes)
+}
+
+fn drawing_target(kind: Str, name: Str, issued: Str, approved: Bool, delivery: Str?) -> Text {
   (number, revision) = name.cut('/')
-  query = "issued={issued}&approved={approved}&area={area}"
-    + query_pair("revision", revision)
-    + query_pairs("replaces", replaces)
-    + query_pairs("absorbs", absorbs)
-    + query_pair("delivery", delivery)
-  by.call_with_bytes("POST", "/sheets/{number}?{query}", file else pdf(name).bytes)
+  optional = query_pair("revision", revision) + query_pair("delivery", delivery)
+  "/{kind}/{number}?issued={issued}&approved={approved}{optional}"
+}
+
+// Uploads a drawing with a query that's written by hand, for a test that's about the query's form.
+fn send_query(by: TestClient, target: Str) -> Reply {
+  by.call_with_bytes("POST", target, pdf("a drawing"))
 }
 
 fn new_id(reply: Reply) -> Text {
@@ -257,7 +273,7 @@ test "an upload that looks mistyped is refused" with scenarios {
       "issued=2027-01-02&area=L1&approved=true&replaces=E-2,E-3",
       "issued=2027-01-02&area=L1&approved=true&replaces=E-1",
     ] {
-      expect upload(office, "/sheets/E-1?{query}").status() == 400
+      expect send_query(office, "/sheets/E-1?{query}").status() == 400
     }
 
     tomorrow = "2027-03-02"
@@ -302,8 +318,8 @@ test "a route that records an issue shows each name in its query, or else record
       body = `{"issued":"2027-01-02","approved":true}`
       earlier = office.get("/issues").int_at("issues.size")
       replies = [
-        upload(office, "/sheets/N{at}?{dated}&area=L1&{asked}"),
-        upload(office, "/sketches/N{at}?{dated}&amends=E-1&{asked}"),
+        send_query(office, "/sheets/N{at}?{dated}&area=L1&{asked}"),
+        send_query(office, "/sketches/N{at}?{dated}&amends=E-1&{asked}"),
         office.post("/sheets/N{at}/withdrawals?{asked}", body),
         office.post("/sketches/N{at}/withdrawals?{asked}", body),
       ]
@@ -314,18 +330,11 @@ test "a route that records an issue shows each name in its query, or else record
   })
 }
 
-fn add_sketch(office: TestClient, number: Str, day: Int, amends: Str) -> Text {
-  query = "revision=0&issued=2027-01-{day.zero_pad(2)}&approved=true&amends={amends}"
-  reply = upload(office, "/sketches/{number}?{query}", number)
-  expect reply.status() == 201
-  reply.text_at("id")
-}
-
 test "a sheet is listed with the sketches that it hasn't absorbed" with scenarios {
   with_server(() => {
     office = open_job()
-    _ = add_sketch(office, "SK-1", 3, "E-1&amends=E-2")
-    _ = add_sketch(office, "SK-2", 4, "E-1")
+    _ = new_id(send_sketch(office, "SK-1/0", jan(3), amends: ["E-1", "E-2"]))
+    _ = new_id(send_sketch(office, "SK-2/0", jan(4), amends: ["E-1"]))
     for number in ["E-1", "E-2"] { _ = new_id(send_sheet(office, "{number}/A", jan(2))) }
     expect describe_set(office.get("/areas/L1/set")) == "E-1/A + SK-1/0 + SK-2/0, E-2/A + SK-1/0"
 
@@ -336,7 +345,7 @@ test "a sheet is listed with the sketches that it hasn't absorbed" with scenario
         .status()
       == 201
     expect describe_set(office.get("/areas/L1/set")) == "E-1/B, E-2/A + SK-1/0"
-    expect upload(office, "/sketches/SK-3?issued=2027-01-02&approved=true").status() == 400
+    expect send_sketch(office, "SK-3", jan(2), amends: []).status() == 400
   })
 }
 
@@ -537,9 +546,9 @@ test "a crew is outdated while it lacks a sketch, and again once that's absorbed
     office = open_job()
     fay = add_crew(office, "RED", "L1", "fay")
     expect download(fay, "RED", new_id(send_sheet(office, "E-1/A", jan(2)))).status() == 200
-    note = add_sketch(office, "SK-1", 3, "E-1")
+    note = new_id(send_sketch(office, "SK-1/0", jan(3), amends: ["E-1"]))
     expect names_at(office.get("/outdated"), "crews.0.missing_sketches.0.sketches") == ["SK-1/0"]
-    expect download(fay, "RED", note).body == pdf("SK-1")
+    expect download(fay, "RED", note).body == pdf("SK-1/0")
     expect outdated_crews(office).is_empty()
 
     _ = new_id(send_sheet(office, "E-1/B", jan(5), absorbs: ["SK-1"]))
@@ -603,10 +612,10 @@ test "a report says why each drawing is obsolete" with scenarios {
       new_id(send_sheet(office, "E-2/A", jan(2))),
       new_id(send_sheet(office, "E-3/A", jan(2))),
       new_id(send_sheet(office, "E-4/A", jan(2))),
-      add_sketch(office, "SK-1", 3, "E-2"),
-      add_sketch(office, "SK-2", 3, "E-3&amends=E-9"),
-      add_sketch(office, "SK-3", 3, "E-4"),
-      add_sketch(office, "SK-4", 3, "E-1"),
+      new_id(send_sketch(office, "SK-1/0", jan(3), amends: ["E-2"])),
+      new_id(send_sketch(office, "SK-2/0", jan(3), amends: ["E-3", "E-9"])),
+      new_id(send_sketch(office, "SK-3/0", jan(3), amends: ["E-4"])),
+      new_id(send_sketch(office, "SK-4/0", jan(3), amends: ["E-1"])),
     ] {
       expect download(fay, "RED", id).status() == 200
     }
@@ -636,17 +645,17 @@ test "a sketch that came down through splits can be downloaded, until a void bre
     office = open_job()
     (fay, gus) = (add_crew(office, "RED", "L1", "fay"), add_crew(office, "BLUE", "L2", "gus"))
     _ = new_id(send_sheet(office, "E-1/A", jan(2)))
-    note = add_sketch(office, "SK-1", 3, "E-1")
+    note = new_id(send_sketch(office, "SK-1/0", jan(3), amends: ["E-1"]))
     link = new_id(send_sheet(office, "E-2/A", jan(4), replaces: ["E-1"]))
     expect send_sheet(office, "E-3/A", jan(5), area: "L2", replaces: ["E-2"]).status() == 201
     expect describe_set(gus.get("/crews/BLUE/set")) == "E-3/A + SK-1/0"
-    expect download(gus, "BLUE", note).body == pdf("SK-1")
+    expect download(gus, "BLUE", note).body == pdf("SK-1/0")
     expect download(fay, "RED", note).status() == 409
 
     expect office.delete("/issues/{link}").status() == 204
     expect describe_set(gus.get("/crews/BLUE/set")) == "E-3/A"
     expect download(gus, "BLUE", note).status() == 409
-    expect download(fay, "RED", note).body == pdf("SK-1")
+    expect download(fay, "RED", note).body == pdf("SK-1/0")
   })
 }
 
@@ -656,7 +665,7 @@ test "a crew keeps a sketch when its sheet is renumbered to one that had absorbe
     office = open_job()
     fay = add_crew(office, "RED", "L1", "fay")
     _ = new_id(send_sheet(office, "E-1/A", jan(2)))
-    note = add_sketch(office, "SK-1", 3, "E-1&amends=E-2")
+    note = new_id(send_sketch(office, "SK-1/0", jan(3), amends: ["E-1", "E-2"]))
     _ = new_id(send_sheet(office, "E-2/B", jan(4), absorbs: ["SK-1"]))
     expect download(fay, "RED", note).status() == 200
 
@@ -753,7 +762,7 @@ test "an issue that's waiting reaches no crew, and changes no other issue's stat
     expect put_delivery(office, "D1", []).status() == 201
     waiting = [
       new_id(send_sheet(office, "E-1/B", jan(5), delivery: "d1")),
-      add_sketch(office, "SK-1", 5, "E-2&delivery=D1"),
+      new_id(send_sketch(office, "SK-1/0", jan(5), amends: ["E-2"], delivery: "D1")),
       withdraw_in(office, "D1", "/sheets/E-2", "2027-01-06").text_at("id"),
     ]
 
@@ -778,7 +787,7 @@ test "an issue that names an unknown or a blank delivery isn't recorded" with sc
     sketch = "/sketches/SK-1?issued=2027-01-02&approved=true&amends=E-1"
     for target in [sheet, sketch] {
       for named in ["delivery=D1", "delivery=", "delivery"] {
-        expect is_refusal(upload(office, "{target}&{named}"), 400, "unknown_delivery")
+        expect is_refusal(send_query(office, "{target}&{named}"), 400, "unknown_delivery")
       }
     }
 
@@ -803,10 +812,9 @@ test "whatever is in an issue's `delivery`, every route has it wait or refuses i
     likely: List<Text?> = [none, "", " ", "null", "d1", "D1 "]
     for at, named in likely + drawn {
       name = named else ""
-      query = "issued=2027-01-02&approved=true&delivery={name.percent_encode()}"
       for reply in [
         send_sheet(office, "N{at}", delivery: name),
-        upload(office, "/sketches/N{at}?{query}&amends=E-1"),
+        send_sketch(office, "N{at}", jan(2), amends: ["E-1"], delivery: name),
         withdraw_with(office, json.encode(named), "/sheets/N{at}", "2027-01-02"),
         withdraw_with(office, json.encode(named), "/sketches/N{at}", "2027-01-02"),
       ] {
@@ -866,8 +874,8 @@ test "a delivery is released only once each listed number has an issue of its ki
     expect is_refusal(release(office, "D1"), 409, "incomplete")
     expect describe_set(office.get("/areas/L1/set")) == "E-2/A"
 
-    pricing = "/sketches/E-1?issued=2027-01-05&approved=false&amends=E-1&delivery=D1"
-    expect upload(office, pricing).status() == 201
+    pricing = send_sketch(office, "E-1", jan(5), amends: ["E-1"], approved: false, delivery: "D1")
+    expect pricing.status() == 201
     released = release(office, "D1")
     expect released.status() == 200 and released.body == office.get("/deliveries/D1").body
     expect not released.contains("missing")
@@ -951,7 +959,7 @@ test "a delivery shows what it alone would change, in every area" with scenarios
     for name in ["D1", "D2"] { expect put_delivery(office, name, []).status() == 201 }
     expect send_sheet(office, "E-2/B", jan(5), area: "L2", delivery: "D1").status() == 201
     _ = new_id(send_sheet(office, "E-10/A", jan(5), delivery: "D1"))
-    _ = add_sketch(office, "SK-1", 5, "E-1&delivery=D1")
+    _ = new_id(send_sketch(office, "SK-1/0", jan(5), amends: ["E-1"], delivery: "D1"))
     _ = new_id(send_sheet(office, "E-3/B", jan(5), delivery: "D2"))
 
     checked = office.get("/deliveries/D1")
@@ -983,7 +991,7 @@ test "a delivery names a crew that's already outdated only if it would gain some
     expect put_delivery(office, "D1", []).status() == 201
     _ = new_id(send_sheet(office, "E-1/C", jan(5), delivery: "D1"))
     expect office.get("/deliveries/D1").json_at("crews") == "[]"
-    _ = add_sketch(office, "SK-1", 5, "E-2&delivery=D1")
+    _ = new_id(send_sketch(office, "SK-1/0", jan(5), amends: ["E-2"], delivery: "D1"))
     expect office.get("/deliveries/D1").json_at("crews") == `["RED"]`
     _ = new_id(send_sheet(office, "E-3/B", jan(5), delivery: "D1"))
     expect office.get("/deliveries/D1").json_at("crews") == `["BLUE","RED"]`
@@ -1063,8 +1071,7 @@ fn catch_two_mistakes(office: TestClient, fay: TestClient) {
 
   expect put_delivery(office, "D2", ["E-1A"], ["SK-2"]).status() == 201
   misdated = new_id(send_sheet(office, "E-1A/1", "2025-11-23", delivery: "D2"))
-  query = "revision=0&issued=2026-11-23&approved=true&amends=E-1B&amends=E1A&delivery=D2"
-  note = new_id(upload(office, "/sketches/SK-2?{query}"))
+  note = new_id(send_sketch(office, "SK-2/0", nov(23), amends: ["E-1B", "E1A"], delivery: "D2"))
   checked = office.get("/deliveries/D2")
   expect warnings_of(checked) == ["not_current {misdated} E-1A", "unknown_number {note} E1A"]
   expect changes_of(checked) == ["E-1B: E-1B/0 + SK-1/0 to E-1B/0 + SK-1/0 + SK-2/0"]
@@ -1141,7 +1148,7 @@ test "the office loads, checks, releases and cancels a month of deliveries" with
     fay = add_crew(office, "RED", "L1", "fay")
     for reply in [
       send_sheet(office, "E-1/A", nov(2)),
-      upload(office, "/sketches/SK-1?revision=0&issued=2026-11-09&approved=true&amends=E-1"),
+      send_sketch(office, "SK-1/0", nov(9), amends: ["E-1"]),
     ] {
       expect download(fay, "RED", new_id(reply)).status() == 200
     }
@@ -1160,12 +1167,6 @@ test "the office loads, checks, releases and cancels a month of deliveries" with
 // ## Slips in the office
 // These are the owner's cases. Each starts from what the one before it left.
 
-fn file_sketch(office: TestClient, name: Str, issued: Str, amends: Str) -> Text {
-  (number, revision) = name.cut('/')
-  query = "revision={revision else ""}&issued={issued}&approved=true&amends={amends}"
-  new_id(upload(office, "/sketches/{number}?{query}", "{name} of {issued}"))
-}
-
 // The ids of a sheet and its sketches in L1's set, or an empty list if it isn't there.
 fn stack_of(office: TestClient, number: Str) -> List<Text> {
   set = office.get("/areas/L1/set")
@@ -1181,7 +1182,7 @@ fn stack_of(office: TestClient, number: Str) -> List<Text> {
 // Returns the ids of the first two uploads.
 fn repeat_an_old_revision(office: TestClient, fay: TestClient) -> List<Text> {
   first = new_id(send_sheet(office, "E-1/A", nov(2)))
-  note = file_sketch(office, "SK-1", "2026-11-09", "E-1")
+  note = new_id(send_sketch(office, "SK-1", nov(9), amends: ["E-1"]))
   revised = new_id(send_sheet(office, "E-1/B", nov(16), absorbs: ["SK-1"]))
   expect download(fay, "RED", revised).status() == 200
 
@@ -1198,10 +1199,12 @@ fn repeat_an_old_revision(office: TestClient, fay: TestClient) -> List<Text> {
 
 fn repeat_a_sheet_with_no_label(office: TestClient) {
   _ = new_id(send_sheet(office, "E-2", nov(2), file: pdf("the first E-2")))
-  note = file_sketch(office, "SK-2/A", "2026-11-09", "E-2")
+  note = new_id(send_sketch(office, "SK-2/A", nov(9), amends: ["E-2"]))
   expect put_delivery(office, "D2", ["E-2"]).status() == 201
   second = new_id(send_sheet(office, "E-2", nov(16), delivery: "D2", file: pdf("the second E-2")))
-  early = file_sketch(office, "SK-2/A", "2026-11-05", "E-2&delivery=D2")
+  early = new_id(
+    send_sketch(office, "SK-2/A", nov(5), amends: ["E-2"], delivery: "D2", file: pdf("another"))
+  )
   of_sketch = ["not_listed", "not_current", "redated"].map(code => "{code} {early} SK-2")
   expect warnings_of(office.get("/deliveries/D2")) == of_sketch
 
@@ -1273,7 +1276,8 @@ fn order_a_days_labels(office: TestClient, fay: TestClient) {
 
   expect names_at(office.get("/sheets/E-4"), "issues")
     == ["A", "A1", "A2", "A10", "B", "Z9", "AA"].map(label => "E-4/{label}")
-  notes = ["SK-4/B", "SK-4/A1"].map(name => file_sketch(office, name, "2026-11-09", "E-4"))
+  notes =
+    ["SK-4/B", "SK-4/A1"].map(name => new_id(send_sketch(office, name, nov(9), amends: ["E-4"])))
   expect stack_of(office, "E-4") == [ids[2], notes[0]]
   expect is_refusal(download(fay, "RED", notes[1]), 409, "not_current")
 }
@@ -1323,7 +1327,7 @@ test "a handover lists paper as a report does, and a crew keeps its own time for
     fay = add_crew(office, "RED", "L1", "fay")
     expect put_crew(office, "BLUE", "L1", "fay").status() == 200
     ids = [
-      add_sketch(office, "SK-1", 3, "E-1"),
+      new_id(send_sketch(office, "SK-1/0", jan(3), amends: ["E-1"])),
       new_id(send_sheet(office, "E-2/A", jan(2))),
       new_id(send_sheet(office, "E-1/A", jan(2))),
     ]
@@ -1386,9 +1390,9 @@ test "a crew is handed another area's paper only for a sheet that it holds, or o
     expect download(fay, "BLUE", kept).status() == 200
     expect put_crew(office, "BLUE", "L2", "fay").status() == 200
     for id in [
-      add_sketch(office, "SK-1", 3, "E-1"),
+      new_id(send_sketch(office, "SK-1/0", jan(3), amends: ["E-1"])),
       new_id(send_sheet(office, "E-2/A", jan(2))),
-      add_sketch(office, "SK-2", 3, "E-2"),
+      new_id(send_sketch(office, "SK-2/0", jan(3), amends: ["E-2"])),
     ] {
       expect download(fay, "RED", id).status() == 200
     }
@@ -1436,10 +1440,6 @@ fn handed_over(by: TestClient, giver: Str, taker: Str) -> List<Text> {
   names_at(reply, "handed_over")
 }
 
-fn send_sketch(office: TestClient, number: Str, issued: Str, amends: Str) -> Reply {
-  upload(office, "/sketches/{number}?revision=0&issued={issued}&approved=true&amends={amends}")
-}
-
 const first_box: List<Text> = ["E-1/A", "E-2/A", "SK-1/0"]
 
 fn pass_from_red_to_blue(sam: TestClient) {
@@ -1482,7 +1482,7 @@ fn revise_greens_sheet(office: TestClient, sam: TestClient, fay: TestClient) {
 }
 
 fn pass_to_gold_without_a_sketch(office: TestClient, sam: TestClient, fay: TestClient) {
-  note = new_id(send_sketch(office, "SK-2", nov(23), "E-2"))
+  note = new_id(send_sketch(office, "SK-2/0", nov(23), amends: ["E-2"]))
   expect put_crew(sam, "GOLD", "L1", "fay").status() == 200
   expect handed_over(sam, "GREEN", "GOLD") == ["E-2/A", "E-1/B"]
   expect outdated_crews(sam) == ["GOLD"]
@@ -1509,7 +1509,7 @@ test "a supervisor passes one gang box from crew to crew" with scenarios {
     ids = [
       new_id(send_sheet(office, "E-1/A", nov(2))),
       new_id(send_sheet(office, "E-2/A", nov(2))),
-      new_id(send_sketch(office, "SK-1", nov(9), "E-1")),
+      new_id(send_sketch(office, "SK-1/0", nov(9), amends: ["E-1"])),
     ]
 
     wait(1h)
@@ -1769,7 +1769,7 @@ fn set_up_people(name: Str) -> Customer {
   (foreman, spare) = (add_crew(office, name, "L1", name), hire("{name}-spare", "foreman"))
   expect put_crew(office, "{name}-idle", "L1", name).status() == 200
   first = new_id(send_sheet(office, "E-{name}/A", jan(2)))
-  note = add_sketch(office, "SK-{name}", 3, "E-{name}")
+  note = new_id(send_sketch(office, "SK-{name}/0", jan(3), amends: ["E-{name}"]))
   for id in [first, note] { expect download(foreman, name, id).status() == 200 }
   expect hand_over(supervisor, name, "{name}-idle").status() == 200
   expect hand_over(supervisor, "{name}-idle", name).status() == 200
@@ -1778,7 +1778,7 @@ fn set_up_people(name: Str) -> Customer {
 
   expect put_delivery(office, name, ["E-{name}"], ["SK-{name}"]).status() == 201
   _ = new_id(send_sheet(office, "E-{name}/C", jan(5), delivery: name))
-  _ = add_sketch(office, "SK-{name}", 6, "E-{name}&delivery={name}")
+  _ = new_id(send_sketch(office, "SK-{name}/0", jan(6), amends: ["E-{name}"], delivery: name))
 
   gone_id = add_person(log_in("admin"), "{name}-gone", "office").text_at("id")
   gone = log_in("{name}-gone")
