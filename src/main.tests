@@ -1,5 +1,5 @@
 // These tests run the real server on a simulated network, disk and clock. The date is 2027-03-01.
-import json
+import json { Json }
 import tasks
 import server/access_test { Customer }
 import server/request_search
@@ -198,6 +198,20 @@ fn send_query(by: TestClient, target: Str) -> Reply {
   by.call_with_bytes("POST", target, pdf("a drawing"))
 }
 
+data Withdrawal is Json { issued: Text, approved: Bool, delivery: Text?? }
+
+// `path` is a sheet's or a sketch's, as in "/sheets/E-1". A `delivery` of `some(none)` is sent as
+// null.
+fn withdraw(
+  by: TestClient,
+  path: Str,
+  issued: Str,
+  delivery: Str?? = none,
+  query: Str = "",
+) -> Reply {
+  by.post("{path}/withdrawals{query}", json.encode(Withdrawal { issued, approved: true, delivery }))
+}
+
 fn new_id(reply: Reply) -> Text {
   expect reply.status() == 201
   reply.text_at("id")
@@ -227,9 +241,7 @@ fn describe_set(set: Reply) -> Text {
 test "an area's set follows issue order, and not upload order" with scenarios {
   with_server(() => {
     office = open_job()
-    expect office.post("/sheets/E-3/withdrawals", `{"issued":"2027-01-09","approved":true}`)
-        .status()
-      == 201
+    expect withdraw(office, "/sheets/E-3", jan(9)).status() == 201
     _ = new_id(send_sheet(office, "e-1/B", jan(9)))
     _ = new_id(send_sheet(office, "E-2A/A", jan(9), replaces: ["e-2"]))
     for number in ["E-1", "E-2", "E-3", "E-4"] {
@@ -291,8 +303,7 @@ test "asking to withdraw one old revision doesn't withdraw the whole sheet" with
     office = open_job()
     _ = new_id(send_sheet(office, "E-1/A", jan(2)))
     _ = new_id(send_sheet(office, "E-1/B", jan(5)))
-    body = `{"issued":"2027-01-09","approved":true}`
-    reply = office.post("/sheets/E-1/withdrawals?revision=A", body)
+    reply = withdraw(office, "/sheets/E-1", jan(9), query: "?revision=A")
     expect describe_set(office.get("/areas/L1/set")) == "E-1/B"
     expect reply.status() == 400
   })
@@ -315,13 +326,12 @@ test "a route that records an issue shows each name in its query, or else record
       ("delivery", "X-5"),
     ] {
       (asked, dated) = ("{name}={value}", "issued=2027-01-02&approved=true")
-      body = `{"issued":"2027-01-02","approved":true}`
       earlier = office.get("/issues").int_at("issues.size")
       replies = [
         send_query(office, "/sheets/N{at}?{dated}&area=L1&{asked}"),
         send_query(office, "/sketches/N{at}?{dated}&amends=E-1&{asked}"),
-        office.post("/sheets/N{at}/withdrawals?{asked}", body),
-        office.post("/sketches/N{at}/withdrawals?{asked}", body),
+        withdraw(office, "/sheets/N{at}", jan(2), query: "?{asked}"),
+        withdraw(office, "/sketches/N{at}", jan(2), query: "?{asked}"),
       ]
       recorded = replies.filter(reply => reply.status() != 400)
       for reply in recorded { expect reply.status() == 201 and reply.body.contains(value) }
@@ -341,9 +351,7 @@ test "a sheet is listed with the sketches that it hasn't absorbed" with scenario
     _ = new_id(send_sheet(office, "E-1/B", jan(5), absorbs: ["sk-1"]))
     expect describe_set(office.get("/areas/L1/set")) == "E-1/B + SK-2/0, E-2/A + SK-1/0"
 
-    expect office.post("/sketches/SK-2/withdrawals", `{"issued":"2027-01-09","approved":true}`)
-        .status()
-      == 201
+    expect withdraw(office, "/sketches/SK-2", jan(9)).status() == 201
     expect describe_set(office.get("/areas/L1/set")) == "E-1/B, E-2/A + SK-1/0"
     expect send_sketch(office, "SK-3", jan(2), amends: []).status() == 400
   })
@@ -455,7 +463,7 @@ test "a file outlasts its void, its repeat, its uploader and the store's upkeep"
 test "a day's history goes by label, and ends with its withdrawal" with scenarios {
   with_server(() => {
     office = open_job()
-    withdraw(office, "/sheets/E-1", 2)
+    _ = new_id(withdraw(office, "/sheets/E-1", jan(2)))
     for label in ["10", "AA", "9", "B"] { _ = new_id(send_sheet(office, "E-1/{label}", jan(2))) }
     history = office.get("/sheets/E-1")
     for at, label in ["B", "AA", "9", "10"] {
@@ -590,11 +598,6 @@ test "a foreman gets only current drawings, and only for their own crew" with sc
   })
 }
 
-fn withdraw(office: TestClient, target: Str, day: Int) {
-  body = json.object().put("issued", "2027-01-{day.zero_pad(2)}").put("approved", true)
-  expect office.post("{target}/withdrawals", body.finish()).status() == 201
-}
-
 // The obsolete drawings in the report at `path`, each with its reason.
 fn reasons_at(reply: Reply, path: Str) -> List<Text> {
   List.filled_by(reply.int_at("{path}.size"), at => {
@@ -622,8 +625,8 @@ test "a report says why each drawing is obsolete" with scenarios {
 
     _ = new_id(send_sheet(office, "E-1A/A", jan(5), replaces: ["E-1"]))
     _ = new_id(send_sheet(office, "E-3/B", jan(5), absorbs: ["SK-2"]))
-    withdraw(office, "/sheets/E-2", 5)
-    withdraw(office, "/sketches/SK-3", 5)
+    _ = new_id(withdraw(office, "/sheets/E-2", jan(5)))
+    _ = new_id(withdraw(office, "/sketches/SK-3", jan(5)))
 
     // E-4 stands, and SK-4 has passed to E-1A.
     expected: List<Text> = [
@@ -742,15 +745,6 @@ fn is_refusal(reply: Reply, status: Int, code: Str) -> Bool {
   reply.status() == status and reply.text_at("error") == code
 }
 
-fn withdraw_with(office: TestClient, delivery_json: Str, target: Str, issued: Str) -> Reply {
-  body = "\{\"issued\":\"{issued}\",\"approved\":true,\"delivery\":{delivery_json}}"
-  office.post("{target}/withdrawals", body)
-}
-
-fn withdraw_in(office: TestClient, delivery: Str, target: Str, issued: Str) -> Reply {
-  withdraw_with(office, json.quote(delivery), target, issued)
-}
-
 test "an issue that's waiting reaches no crew, and changes no other issue's status" with scenarios {
   with_server(() => {
     office = open_job()
@@ -763,7 +757,7 @@ test "an issue that's waiting reaches no crew, and changes no other issue's stat
     waiting = [
       new_id(send_sheet(office, "E-1/B", jan(5), delivery: "d1")),
       new_id(send_sketch(office, "SK-1/0", jan(5), amends: ["E-2"], delivery: "D1")),
-      withdraw_in(office, "D1", "/sheets/E-2", "2027-01-06").text_at("id"),
+      withdraw(office, "/sheets/E-2", jan(6), delivery: "D1").text_at("id"),
     ]
 
     for id in held { expect download(fay, "RED", id).status() == 200 }
@@ -791,9 +785,9 @@ test "an issue that names an unknown or a blank delivery isn't recorded" with sc
       }
     }
 
-    for named in [`"D1"`, "null", `""`] {
+    for named in [some("D1"), none, some("")] {
       expect is_refusal(
-        withdraw_with(office, named, "/sheets/E-1", "2027-01-02"),
+        withdraw(office, "/sheets/E-1", jan(2), delivery: some(named)),
         400,
         "unknown_delivery",
       )
@@ -815,8 +809,8 @@ test "whatever is in an issue's `delivery`, every route has it wait or refuses i
       for reply in [
         send_sheet(office, "N{at}", delivery: name),
         send_sketch(office, "N{at}", jan(2), amends: ["E-1"], delivery: name),
-        withdraw_with(office, json.encode(named), "/sheets/N{at}", "2027-01-02"),
-        withdraw_with(office, json.encode(named), "/sketches/N{at}", "2027-01-02"),
+        withdraw(office, "/sheets/N{at}", jan(2), delivery: some(named)),
+        withdraw(office, "/sketches/N{at}", jan(2), delivery: some(named)),
       ] {
         if name is "D1" | "d1" {
           expect reply.status() == 201
@@ -870,7 +864,7 @@ test "a delivery is released only once each listed number has an issue of its ki
       == `{"sheets":["E-2"],"sketches":["E-1"]}`
     expect is_refusal(release(office, "D1"), 409, "incomplete")
 
-    expect withdraw_in(office, "D1", "/sheets/E-2", "2027-01-05").status() == 201
+    expect withdraw(office, "/sheets/E-2", jan(5), delivery: "D1").status() == 201
     expect is_refusal(release(office, "D1"), 409, "incomplete")
     expect describe_set(office.get("/areas/L1/set")) == "E-2/A"
 
@@ -915,7 +909,7 @@ test "a released delivery can't be changed, but its issues can be voided" with s
       put_delivery(office, "D1", []),
       office.delete("/deliveries/D1"),
       send_sheet(office, "E-1/A", jan(2), delivery: "D1"),
-      withdraw_in(office, "D1", "/sheets/E-1", "2027-01-05"),
+      withdraw(office, "/sheets/E-1", jan(5), delivery: "D1"),
     ] {
       expect is_refusal(reply, 409, "released")
     }
@@ -1122,7 +1116,7 @@ fn send_one_ahead(office: TestClient) {
 fn price_and_withdraw(office: TestClient) {
   expect put_delivery(office, "D6", ["E-1B"]).status() == 201
   _ = new_id(send_sheet(office, "E-1B/1", nov(30), approved: false, delivery: "D6"))
-  notice = new_id(withdraw_in(office, "D6", "/sheets/E-2", "2026-11-30"))
+  notice = new_id(withdraw(office, "/sheets/E-2", nov(30), delivery: "D6"))
   checked = office.get("/deliveries/D6")
   expect checked.json_at("missing") == nothing_missing and checked.json_at("crews") == "[]"
   expect changes_of(checked) == ["E-2: E-2/A to null"]
@@ -1257,15 +1251,19 @@ fn correct_one_list(office: TestClient) {
 fn withdraw_with_a_blank_delivery(office: TestClient) {
   earlier = office.get("/issues").body
   for (named, target) in [
-    ("null", "/sheets/P-2"),
-    (`""`, "/sheets/P-2"),
-    ("null", "/sketches/SK-2"),
+    (none, "/sheets/P-2"),
+    (some(""), "/sheets/P-2"),
+    (none, "/sketches/SK-2"),
   ] {
-    expect is_refusal(withdraw_with(office, named, target, "2026-11-23"), 400, "unknown_delivery")
+    expect is_refusal(
+      withdraw(office, target, nov(23), delivery: some(named)),
+      400,
+      "unknown_delivery",
+    )
   }
 
   expect office.get("/issues").body == earlier
-  _ = new_id(office.post("/sheets/P-2/withdrawals", `{"issued":"2026-11-23","approved":true}`))
+  _ = new_id(withdraw(office, "/sheets/P-2", nov(23)))
   expect stack_of(office, "P-2").is_empty()
 }
 
@@ -1564,7 +1562,7 @@ test "a download that races with a withdrawal is refused or reported" with scena
     replies = simulate(only: [], () => tasks.map_index(3, i => match i {
       0 => download(gus, "BLUE", first)
       1 => download(fay, "RED", first)
-      else => office.post("/sheets/E-1/withdrawals", `{"issued":"2027-01-09","approved":true}`)
+      else => withdraw(office, "/sheets/E-1", jan(9))
     }))
 
     expect replies[2].status() == 201
