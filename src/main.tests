@@ -1,5 +1,4 @@
 // These tests run the real server on a simulated network, disk and clock. The date is 2027-03-01.
-import json { Json }
 import tasks
 import server/access_test { Customer }
 import server/request_search
@@ -7,16 +6,18 @@ import server/scenarios { Reply, TestClient, anonymous, as_user, kill, power_los
 import server/two_worlds
 import ./code { Code }
 import ./job
+import ./scenes/replies {
+  changes_of, describe_set, describe_sheet, held_by, ids_at, is_refusal, name_at, names_at, new_id,
+  outdated_crews, path_of, people_of, reasons_at, stack_of, statuses_at, warnings_of,
+}
+import ./scenes/steps {
+  add_crew, add_person, download, hand_over, handed_over, hire, jan, log_in, nov, open_job, pdf,
+  put_crew, put_delivery, release, send_query, send_sheet, send_sketch, try_log_in, withdraw,
+}
 
-fn with_server(scene: fn()) {
+pub fn with_server(scene: fn()) {
   scenarios.run(main, settings: ["ADMIN_NAME=admin", "ADMIN_PASSWORD=admin password"], scene)
 }
-
-fn try_log_in(name: Str) -> Reply {
-  anonymous().post("/login", "name={name}&password={name}+password", :form)
-}
-
-fn log_in(name: Str) -> TestClient { as_user(name).with_login(try_log_in(name)) }
 
 test "an area has one spelling, and outlasts a crash" with scenarios {
   with_server(() => {
@@ -31,22 +32,12 @@ test "an area has one spelling, and outlasts a crash" with scenarios {
   })
 }
 
-fn add_person(by: TestClient, name: Str, role: Str) -> Reply {
-  body = json.object().put("name", name).put("password", "{name} password").put("role", role)
-  by.post("/people", body.finish())
-}
-
-fn hire(name: Str, role: Str) -> TestClient {
-  expect add_person(log_in("admin"), name, role).status() == 201
-  log_in(name)
-}
-
 test "the office adds and removes people, but can't reach above itself" with scenarios {
   with_server(() => {
     (office, supervisor) = (hire("olga", "office"), hire("sam", "supervisor"))
     expect add_person(supervisor, "fay", "foreman").status() == 403
     expect add_person(office, "boss", "admin").status() == 403
-    expect office.delete("/people/{office.get("/people").text_at("people.0.id")}").status() == 403
+    expect office.delete(path_of(office, "admin")).status() == 403
 
     id = add_person(office, "fay", "foreman").text_at("id")
     fay = log_in("fay")
@@ -57,18 +48,6 @@ test "the office adds and removes people, but can't reach above itself" with sce
     expect office.delete("/people/{id}").status() == 204
     expect fay.get("/areas").status() == 401
   })
-}
-
-// Each person's name and id, in the order that they joined.
-fn people_of(by: TestClient) -> Map<Text, Text> {
-  reply = by.get("/people")
-  Map.of_pairs(List.filled_by(reply.int_at("people.size"), at => {
-    (reply.text_at("people.{at}.name"), reply.text_at("people.{at}.id"))
-  }))
-}
-
-fn path_of(by: TestClient, name: Str) -> Text {
-  "/people/{people_of(by).get(name) else panic("nobody has that name")}"
 }
 
 test "the admin in the server's settings can be removed, and a restart doesn't bring them back"
@@ -131,111 +110,6 @@ test "changing a password ends the old session" with scenarios {
     expect as_user("fay").with_login(changed).get("/areas").status() == 200
     expect fay.get("/areas").status() == 401
   })
-}
-
-// Returns the office, once it has declared the areas L1 and L2.
-fn open_job() -> TestClient {
-  office = hire("olga", "office")
-  for area in ["L1", "L2"] {
-    expect office.put("/areas/{area}", `{"name":"A level"}`).status() == 200
-  }
-
-  office
-}
-
-fn pdf(contents: Str) -> Text { "%PDF-1.7 {contents}" }
-
-// The owner's cases are dated in November, and the other tests in January.
-fn nov(day: Int) -> Text { "2026-11-{day.zero_pad(2)}" }
-fn jan(day: Int) -> Text { "2027-01-{day.zero_pad(2)}" }
-
-fn query_pairs(name: Str, values: [Str]) -> Text {
-  values.map(value => "&{name}={value.percent_encode()}").join("")
-}
-
-fn query_pair(name: Str, value: Str?) -> Text { query_pairs(name, [value else return ""]) }
-
-// `name` is a number, or a number and a revision, as in "E-1/B". Its file is `pdf(name)` unless
-// another is given.
-fn send_sheet(
-  by: TestClient,
-  name: Str,
-  issued: Str = "2027-01-02",
-  area: Str = "L1",
-  replaces: [Str] = [],
-  absorbs: [Str] = [],
-  approved: Bool = true,
-  delivery: Str? = none,
-  file: [u8]? = none,
-) -> Reply {
-  target = drawing_target("sheets", name, issued, approved, delivery)
-  lists = query_pairs("replaces", replaces) + query_pairs("absorbs", absorbs)
-  by.call_with_bytes("POST", "{target}&area={area}{lists}", file else pdf(name).bytes)
-}
-
-// `name` and `file` are as for a sheet.
-fn send_sketch(
-  by: TestClient,
-  name: Str,
-  issued: Str,
-  amends: [Str] = [],
-  approved: Bool = true,
-  delivery: Str? = none,
-  file: [u8]? = none,
-) -> Reply {
-  target = drawing_target("sketches", name, issued, approved, delivery)
-  by.call_with_bytes("POST", target + query_pairs("amends", amends), file else pdf(name).bytes)
-}
-
-fn drawing_target(kind: Str, name: Str, issued: Str, approved: Bool, delivery: Str?) -> Text {
-  (number, revision) = name.cut('/')
-  optional = query_pair("revision", revision) + query_pair("delivery", delivery)
-  "/{kind}/{number}?issued={issued}&approved={approved}{optional}"
-}
-
-// Uploads a drawing with a query that's written by hand, for a test that's about the query's form.
-fn send_query(by: TestClient, target: Str) -> Reply {
-  by.call_with_bytes("POST", target, pdf("a drawing"))
-}
-
-data Withdrawal is Json { issued: Text, approved: Bool, delivery: Text?? }
-
-// `path` is a sheet's or a sketch's, as in "/sheets/E-1". A `delivery` of `some(none)` is sent as
-// null.
-fn withdraw(
-  by: TestClient,
-  path: Str,
-  issued: Str,
-  delivery: Str?? = none,
-  query: Str = "",
-) -> Reply {
-  by.post("{path}/withdrawals{query}", json.encode(Withdrawal { issued, approved: true, delivery }))
-}
-
-fn new_id(reply: Reply) -> Text {
-  expect reply.status() == 201
-  reply.text_at("id")
-}
-
-fn name_at(reply: Reply, path: Str) -> Text {
-  "{reply.text_at("{path}.number")}/{reply.text_at("{path}.revision")}"
-}
-
-fn names_at(reply: Reply, path: Str) -> List<Text> {
-  List.filled_by(reply.int_at("{path}.size"), at => name_at(reply, "{path}.{at}"))
-}
-
-fn ids_at(reply: Reply, path: Str) -> List<Text> {
-  List.filled_by(reply.int_at("{path}.size"), at => reply.text_at("{path}.{at}.id"))
-}
-
-fn describe_sheet(reply: Reply, path: Str) -> Text {
-  if reply.json_at(path) == "null" { return "null" }
-  ([name_at(reply, "{path}.sheet")] + names_at(reply, "{path}.sketches")).join(" + ")
-}
-
-fn describe_set(set: Reply) -> Text {
-  List.filled_by(set.int_at("sheets.size"), at => describe_sheet(set, "sheets.{at}")).join(", ")
 }
 
 test "an area's set follows issue order, and not upload order" with scenarios {
@@ -447,8 +321,7 @@ test "a file outlasts its void, its repeat, its uploader and the store's upkeep"
     expect send_sheet(office, "E-1/A").status() == 200
     expect send_sheet(office, "E-1/A", file: pdf("other lines")).status() == 409
     for _ in 0..2 { expect office.delete("/issues/{mistake}").status() == 204 }
-    olga = office.get("/people").text_at("people.1.id")
-    expect log_in("admin").delete("/people/{olga}").status() == 204
+    expect log_in("admin").delete(path_of(office, "olga")).status() == 204
 
     wait(24h * 60)
     power_loss()
@@ -483,17 +356,6 @@ test "of revisions A, A1 and B with one date, B is current" with scenarios {
   })
 }
 
-fn put_crew(by: TestClient, crew: Str, area: Str, foreman: Str) -> Reply {
-  by.put("/crews/{crew}", json.object().put("area", area).put("foreman", foreman).finish())
-}
-
-// Returns the foreman of a new crew.
-fn add_crew(office: TestClient, crew: Str, area: Str, foreman: Str) -> TestClient {
-  client = hire(foreman, "foreman")
-  expect put_crew(office, crew, area, foreman).status() == 200
-  client
-}
-
 test "a foreman sees their own crew and its area's set" with scenarios {
   with_server(() => {
     office = open_job()
@@ -512,13 +374,6 @@ test "a foreman sees their own crew and its area's set" with scenarios {
     expect put_crew(office, "RED", "L1", "gus@example.com").status() == 200
     expect fay.get("/crews/RED/set").status() == 404
   })
-}
-
-fn download(by: TestClient, crew: Str, id: Str) -> Reply { by.post("/crews/{crew}/paper/{id}", "") }
-
-fn outdated_crews(supervisor: TestClient) -> List<Text> {
-  reply = supervisor.get("/outdated")
-  List.filled_by(reply.int_at("crews.size"), at => reply.text_at("crews.{at}.crew"))
 }
 
 test "a crew is outdated from a new revision until it discards the old one" with scenarios {
@@ -595,13 +450,6 @@ test "a foreman gets only current drawings, and only for their own crew" with sc
     expect download(fay, "RED", second).status() == 200
     expect gus.delete("/crews/RED/paper/{second}").status() == 404
     expect gus.get("/crews/RED/paper").status() == 404 and gus.get("/outdated").status() == 403
-  })
-}
-
-// The obsolete drawings in the report at `path`, each with its reason.
-fn reasons_at(reply: Reply, path: Str) -> List<Text> {
-  List.filled_by(reply.int_at("{path}.size"), at => {
-    "{name_at(reply, "{path}.{at}.drawing")} {reply.text_at("{path}.{at}.reason")}"
   })
 }
 
@@ -689,7 +537,7 @@ test "paper stays with a crew that moves or loses its foreman" with scenarios {
     first = new_id(send_sheet(office, "E-1/A", jan(2)))
     expect download(fay, "RED", first).status() == 200
     expect put_crew(office, "RED", "L2", "fay").status() == 200
-    expect office.delete("/people/{office.get("/people").text_at("people.2.id")}").status() == 204
+    expect office.delete(path_of(office, "fay")).status() == 204
     expect office.get("/crews").json_at("crews.0.foreman") == "null"
     expect outdated_crews(office).is_empty()
 
@@ -702,11 +550,6 @@ test "paper stays with a crew that moves or loses its foreman" with scenarios {
 }
 
 // ## Deliveries
-
-fn put_delivery(by: TestClient, name: Str, sheets: [Text], sketches: [Text] = []) -> Reply {
-  body = json.object().put("sheets", sheets).put("sketches", sketches)
-  by.put("/deliveries/{name}", body.finish())
-}
 
 test "the office opens a delivery and corrects its lists" with scenarios {
   with_server(() => {
@@ -734,15 +577,6 @@ test "a transmittal lists up to 2,000 numbers of each kind" with scenarios {
     expect office.put("/deliveries/D1", `{"sheet":["E-1"]}`).status() == 400
     expect put_delivery(office, "D1", numbers[1..], numbers[1..]).status() == 201
   })
-}
-
-fn statuses_at(by: TestClient, path: Str) -> List<Text> {
-  reply = by.get(path)
-  List.filled_by(reply.int_at("issues.size"), at => reply.text_at("issues.{at}.status"))
-}
-
-fn is_refusal(reply: Reply, status: Int, code: Str) -> Bool {
-  reply.status() == status and reply.text_at("error") == code
 }
 
 test "an issue that's waiting reaches no crew, and changes no other issue's status" with scenarios {
@@ -850,8 +684,6 @@ test "a repeat joins its delivery, or counts at once if it names none" with scen
   })
 }
 
-fn release(by: TestClient, name: Str) -> Reply { by.post("/deliveries/{name}/release", "") }
-
 test "a delivery is released only once each listed number has an issue of its kind" with scenarios {
   with_server(() => {
     office = open_job()
@@ -939,13 +771,6 @@ test "cancelling a delivery voids only what waits for it alone, and frees its na
   })
 }
 
-fn changes_of(delivery: Reply) -> List<Text> {
-  List.filled_by(delivery.int_at("changes.size"), at => {
-    sides = ["before", "after"].map(side => describe_sheet(delivery, "changes.{at}.{side}"))
-    "{delivery.text_at("changes.{at}.number")}: {sides.join(" to ")}"
-  })
-}
-
 test "a delivery shows what it alone would change, in every area" with scenarios {
   with_server(() => {
     office = open_job()
@@ -1012,12 +837,6 @@ test "a check warns of an old revision that's sent again under a new date" with 
 
 fn id_of(office: TestClient, number: Str) -> Text {
   office.get("/sheets/{number}").text_at("issues.0.id")
-}
-
-fn warnings_of(delivery: Reply) -> List<Text> {
-  List.filled_by(delivery.int_at("warnings.size"), at => {
-    ["code", "id", "number"].map(field => delivery.text_at("warnings.{at}.{field}")).join(" ")
-  })
 }
 
 const nothing_missing = `{"sheets":[],"sketches":[]}`
@@ -1161,18 +980,6 @@ test "the office loads, checks, releases and cancels a month of deliveries" with
 // ## Slips in the office
 // These are the owner's cases. Each starts from what the one before it left.
 
-// The ids of a sheet and its sketches in L1's set, or an empty list if it isn't there.
-fn stack_of(office: TestClient, number: Str) -> List<Text> {
-  set = office.get("/areas/L1/set")
-  for at in 0..set.int_at("sheets.size") {
-    if set.text_at("sheets.{at}.sheet.number") == number {
-      return [set.text_at("sheets.{at}.sheet.id")] + ids_at(set, "sheets.{at}.sketches")
-    }
-  }
-
-  []
-}
-
 // Returns the ids of the first two uploads.
 fn repeat_an_old_revision(office: TestClient, fay: TestClient) -> List<Text> {
   first = new_id(send_sheet(office, "E-1/A", nov(2)))
@@ -1310,14 +1117,6 @@ test "the office makes a month of slips, and each is caught" with scenarios {
 
 // ## Handovers
 
-fn hand_over(by: TestClient, giver: Str, taker: Str) -> Reply {
-  by.post("/crews/{giver}/handover", json.object().put("to", taker).finish())
-}
-
-fn held_by(by: TestClient, crew: Str) -> List<Text> {
-  names_at(by.get("/crews/{crew}/paper"), "holds")
-}
-
 test "a handover lists paper as a report does, and a crew keeps its own time for what it held"
     with scenarios {
   with_server(() => {
@@ -1431,12 +1230,6 @@ test "a handover that's refused changes nothing" with scenarios {
 
 // ## One gang box, from crew to crew
 // These are the owner's cases. Each starts from what the one before it left.
-
-fn handed_over(by: TestClient, giver: Str, taker: Str) -> List<Text> {
-  reply = hand_over(by, giver, taker)
-  expect reply.status() == 200 and not reply.contains("left_behind")
-  names_at(reply, "handed_over")
-}
 
 const first_box: List<Text> = ["E-1/A", "E-2/A", "SK-1/0"]
 
@@ -1742,7 +1535,7 @@ test "a foreman can't tell that another's crew exists, or what it holds" with sc
     (fay, gus) = (hire("fay", "foreman"), add_crew(office, "BLUE", "L1", "gus"))
     (first, second) = (new_id(send_sheet(office, "E-1/A")), new_id(send_sheet(office, "E-2/A")))
     expect download(gus, "BLUE", second).status() == 200
-    fay_id = office.get("/people").text_at("people.2.id")
+    fays_path = path_of(office, "fay")
     _ = worlds.secretly(owner: fay, outsiders: [gus, anonymous()], () => {
       expect put_crew(office, "RED", "L1", "fay").status() == 200
       download(fay, "RED", first)
@@ -1750,7 +1543,7 @@ test "a foreman can't tell that another's crew exists, or what it holds" with sc
 
     _ = download(gus, "RED", first)
     _ = (hand_over(gus, "RED", "BLUE"), hand_over(gus, "BLUE", "RED"))
-    for path in ["/crews/RED/paper/{first}", "/crews/RED", "/issues/{first}", "/people/{fay_id}"] {
+    for path in ["/crews/RED/paper/{first}", "/crews/RED", "/issues/{first}", fays_path] {
       _ = gus.delete(path)
     }
 
