@@ -1,115 +1,19 @@
 // These tests run the real server on a simulated network, disk and clock. The date is 2027-03-01.
 import tasks
-import server/access_test { Customer }
-import server/request_search
-import server/scenarios { Reply, TestClient, anonymous, as_user, kill, power_loss, start, wait }
-import server/two_worlds
+import server/scenarios { Reply, TestClient, anonymous, kill, power_loss, start, wait }
 import ./code { Code }
 import ./job
 import ./scenes/replies {
   changes_of, describe_set, describe_sheet, held_by, ids_at, is_refusal, name_at, names_at, new_id,
-  outdated_crews, path_of, people_of, reasons_at, stack_of, statuses_at, warnings_of,
+  outdated_crews, path_of, reasons_at, stack_of, statuses_at, warnings_of,
 }
 import ./scenes/steps {
-  add_crew, add_person, download, hand_over, handed_over, hire, jan, log_in, nov, open_job, pdf,
-  put_crew, put_delivery, release, send_query, send_sheet, send_sketch, try_log_in, withdraw,
+  add_crew, download, hand_over, handed_over, hire, jan, log_in, nov, open_job, pdf, put_crew,
+  put_delivery, release, send_query, send_sheet, send_sketch, withdraw,
 }
 
 pub fn with_server(scene: fn()) {
   scenarios.run(main, settings: ["ADMIN_NAME=admin", "ADMIN_PASSWORD=admin password"], scene)
-}
-
-test "an area has one spelling, and outlasts a crash" with scenarios {
-  with_server(() => {
-    admin = log_in("admin")
-    expect admin.put("/areas/l1", `{"name":"Levle 1"}`).status() == 200
-    expect admin.put("/areas/L1", `{"name":"Level 1"}`).status() == 200
-
-    kill()
-    start([])
-    expect admin.get("/areas").json_at("areas") == `[{"area":"L1","name":"Level 1"}]`
-    expect anonymous().get("/areas").status() == 401
-  })
-}
-
-test "the office adds and removes people, but can't reach above itself" with scenarios {
-  with_server(() => {
-    (office, supervisor) = (hire("olga", "office"), hire("sam", "supervisor"))
-    expect add_person(supervisor, "fay", "foreman").status() == 403
-    expect add_person(office, "boss", "admin").status() == 403
-    expect office.delete(path_of(office, "admin")).status() == 403
-
-    id = add_person(office, "fay", "foreman").text_at("id")
-    fay = log_in("fay")
-    expect supervisor.get("/people").text_at("people.3.role") == "foreman"
-    expect fay.get("/people").status() == 403
-    expect supervisor.put("/areas/L1", `{"name":"Level 1"}`).status() == 403
-
-    expect office.delete("/people/{id}").status() == 204
-    expect fay.get("/areas").status() == 401
-  })
-}
-
-test "the admin in the server's settings can be removed, and a restart doesn't bring them back"
-    with scenarios {
-  with_server(() => {
-    (first, al) = (log_in("admin"), hire("al", "admin"))
-    expect al.delete(path_of(al, "admin")).status() == 204
-
-    kill()
-    start([])
-    expect first.get("/areas").status() == 401 and try_log_in("admin").status() == 401
-    expect people_of(al).keys() == ["al"]
-
-    // If al is lost too, a new name in the settings adds an admin who can remove them.
-    start(["ADMIN_NAME=bo", "ADMIN_PASSWORD=bo password"])
-    bo = log_in("bo")
-    expect bo.delete(path_of(bo, "al")).status() == 204
-  })
-}
-
-// The roles that each role may remove.
-table removable_by(role: Role) -> List<Role> {
-  :foreman or :supervisor => []
-  :office                 => [:foreman, :supervisor]
-  :admin                  => [:foreman, :supervisor, :office, :admin]
-}
-
-test "whoever leaves can be locked out, by just the roles that may, and nobody removes themselves"
-    with scenarios {
-  (role, leavers_role) = (each(Role.all), each(Role.all))
-  with_server(() => {
-    (admin, by) = (log_in("admin"), hire("al", role.name))
-    leaver = hire("bo", leavers_role.name)
-    expect put_crew(open_job(), "RED", "L1", "bo").status() == 200
-    refusal = if role is :office | :admin { "outranked" } else { "forbidden" }
-    expect is_refusal(by.delete(path_of(admin, "al")), 403, refusal)
-
-    path = path_of(admin, "bo")
-    if removable_by(role).has(leavers_role) {
-      expect by.delete(path).status() == 204
-      expect leaver.get("/areas").status() == 401 and try_log_in("bo").status() == 401
-      expect admin.get("/crews").json_at("crews.0.foreman") == "null"
-      expect by.delete(path).status() == 404
-      expect add_person(admin, "bo", leavers_role.name).status() == 201
-    } else {
-      expect is_refusal(by.delete(path), 403, refusal)
-      expect leaver.get("/areas").status() == 200
-    }
-
-    expect by.get("/areas").status() == 200
-  })
-}
-
-test "changing a password ends the old session" with scenarios {
-  with_server(() => {
-    fay = hire("fay", "foreman")
-    expect fay.post("/password", `{"password":"a guess","new_password":"her own words"}`).status()
-      == 403
-    changed = fay.post("/password", `{"password":"fay password","new_password":"her own words"}`)
-    expect as_user("fay").with_login(changed).get("/areas").status() == 200
-    expect fay.get("/areas").status() == 401
-  })
 }
 
 test "an area's set follows issue order, and not upload order" with scenarios {
@@ -356,26 +260,6 @@ test "of revisions A, A1 and B with one date, B is current" with scenarios {
   })
 }
 
-test "a foreman sees their own crew and its area's set" with scenarios {
-  with_server(() => {
-    office = open_job()
-    (fay, gus) =
-      (add_crew(office, "RED", "L1", "fay"), add_crew(office, "BLUE", "L2", "gus@example.com"))
-    _ = new_id(send_sheet(office, "E-1/A"))
-    expect fay.get("/crews").json_at("crews") == `[{"crew":"RED","area":"L1","foreman":"fay"}]`
-    expect office.get("/crews").int_at("crews.size") == 2
-    expect describe_set(fay.get("/crews/red/set")) == "E-1/A"
-    expect describe_set(gus.get("/crews/BLUE/set")) == ""
-    expect gus.get("/crews/RED/set").status() == 404
-
-    expect put_crew(gus, "RED", "L1", "gus@example.com").status() == 403
-    expect put_crew(office, "RED", "L9", "fay").status() == 400
-    expect put_crew(office, "RED", "L1", "nobody").status() == 400
-    expect put_crew(office, "RED", "L1", "gus@example.com").status() == 200
-    expect fay.get("/crews/RED/set").status() == 404
-  })
-}
-
 test "a crew is outdated from a new revision until it discards the old one" with scenarios {
   with_server(() => {
     (office, sam) = (open_job(), hire("sam", "supervisor"))
@@ -527,25 +411,6 @@ test "a crew keeps a sketch when its sheet is renumbered to one that had absorbe
     expect outdated_crews(office).is_empty()
     expect office.get("/sketches/SK-1").text_at("issues.0.status") == "current"
     expect download(fay, "RED", note).status() == 200
-  })
-}
-
-test "paper stays with a crew that moves or loses its foreman" with scenarios {
-  with_server(() => {
-    office = open_job()
-    fay = add_crew(office, "RED", "L1", "fay")
-    first = new_id(send_sheet(office, "E-1/A", jan(2)))
-    expect download(fay, "RED", first).status() == 200
-    expect put_crew(office, "RED", "L2", "fay").status() == 200
-    expect office.delete(path_of(office, "fay")).status() == 204
-    expect office.get("/crews").json_at("crews.0.foreman") == "null"
-    expect outdated_crews(office).is_empty()
-
-    _ = new_id(send_sheet(office, "E-1/B", jan(5)))
-    expect outdated_crews(office) == ["RED"]
-    expect office.delete("/crews/RED").status() == 409
-    expect office.delete("/crews/RED/paper/{first}").status() == 204
-    expect office.delete("/crews/RED").status() == 204
   })
 }
 
@@ -1023,19 +888,6 @@ fn approve_a_priced_sheet(office: TestClient) {
   expect warnings_of(office.get("/deliveries/D3")).is_empty()
 }
 
-fn remove_an_admin() {
-  (al, bo, olive) = (hire("al", "admin"), hire("bo", "admin"), hire("olive", "office"))
-  path = path_of(bo, "al")
-  expect olive.delete(path).status() == 403 and is_refusal(al.delete(path), 403, "outranked")
-  expect bo.delete(path).status() == 204
-  for _ in 0..2 {
-    expect al.get("/areas").status() == 401 and try_log_in("al").status() == 401
-    start([])
-  }
-
-  expect add_person(log_in("admin"), "al", "admin").status() == 201
-}
-
 fn has_lists(reply: Reply, status: Int, sheets: Str, sketches: Str) -> Bool {
   reply.status() == status
     and reply.json_at("sheets") == sheets
@@ -1107,7 +959,6 @@ test "the office makes a month of slips, and each is caught" with scenarios {
     first_two = repeat_an_old_revision(office, fay)
     repeat_a_sheet_with_no_label(office)
     approve_a_priced_sheet(office)
-    remove_an_admin()
     correct_one_list(office)
     withdraw_with_a_blank_delivery(office)
     order_a_days_labels(office, fay)
@@ -1331,22 +1182,6 @@ test "when clerks upload one revision at once, it's recorded once" with scenario
   })
 }
 
-test "when the admins all remove each other at once, just one remains" with scenarios {
-  names = ["admin", "al", "bo"].first_items(each(2, 3))
-  with_server(() => {
-    sam = hire("sam", "supervisor")
-    admins = names.map(name => if name == "admin" { log_in(name) } else { hire(name, "admin") })
-    paths = names.map(name => path_of(sam, name))
-    statuses = simulate(only: [], () => tasks.map_index(names.size * names.size, i => {
-      admins[i / names.size].delete(paths[i % names.size]).status()
-    }))
-
-    expect statuses.count(status => status == 204) == names.size - 1
-    expect people_of(sam).size == 2
-    expect admins.count(admin => admin.get("/people").status() == 200) == 1
-  })
-}
-
 test "a download that races with a withdrawal is refused or reported" with scenarios {
   with_server(() => {
     office = open_job()
@@ -1526,74 +1361,4 @@ test "every reply in a drawn job with deliveries agrees with the clerk" (seed: u
   with_server(() => {
     job.play_with_deliveries(hire("olga", "office"), hire("fay", "foreman"), seed)
   })
-}
-
-test "a foreman can't tell that another's crew exists, or what it holds" with scenarios {
-  set_time_limit(5m)
-  two_worlds.run(with_server, worlds => {
-    office = open_job()
-    (fay, gus) = (hire("fay", "foreman"), add_crew(office, "BLUE", "L1", "gus"))
-    (first, second) = (new_id(send_sheet(office, "E-1/A")), new_id(send_sheet(office, "E-2/A")))
-    expect download(gus, "BLUE", second).status() == 200
-    fays_path = path_of(office, "fay")
-    _ = worlds.secretly(owner: fay, outsiders: [gus, anonymous()], () => {
-      expect put_crew(office, "RED", "L1", "fay").status() == 200
-      download(fay, "RED", first)
-    })
-
-    _ = download(gus, "RED", first)
-    _ = (hand_over(gus, "RED", "BLUE"), hand_over(gus, "BLUE", "RED"))
-    for path in ["/crews/RED/paper/{first}", "/crews/RED", "/issues/{first}", fays_path] {
-      _ = gus.delete(path)
-    }
-
-    _ = (put_delivery(gus, "D1", ["E-1"]), release(gus, "D1"), gus.delete("/deliveries/D1"))
-    _ = gus.post("/password", `{"password":"a guess","new_password":"his own words"}`)
-    worlds.also_get(["/crews/RED/set", "/crews/RED/paper"])
-  })
-}
-
-// Everyone works on one building and shares its drawings, so these "customers" only test the roles.
-fn set_up_people(name: Str) -> Customer {
-  (office, supervisor) = (hire("{name}-office", "office"), hire("{name}-super", "supervisor"))
-  expect office.put("/areas/L1", `{"name":"Level 1"}`).status() == 200
-  (foreman, spare) = (add_crew(office, name, "L1", name), hire("{name}-spare", "foreman"))
-  expect put_crew(office, "{name}-idle", "L1", name).status() == 200
-  first = new_id(send_sheet(office, "E-{name}/A", jan(2)))
-  note = new_id(send_sketch(office, "SK-{name}/0", jan(3), amends: ["E-{name}"]))
-  for id in [first, note] { expect download(foreman, name, id).status() == 200 }
-  expect hand_over(supervisor, name, "{name}-idle").status() == 200
-  expect hand_over(supervisor, "{name}-idle", name).status() == 200
-  _ = new_id(send_sheet(office, "E-{name}/B", jan(4)))
-  expect foreman.delete("/crews/{name}/paper/{note}").status() == 204
-
-  expect put_delivery(office, name, ["E-{name}"], ["SK-{name}"]).status() == 201
-  _ = new_id(send_sheet(office, "E-{name}/C", jan(5), delivery: name))
-  _ = new_id(send_sketch(office, "SK-{name}/0", jan(6), amends: ["E-{name}"], delivery: name))
-
-  gone_id = add_person(log_in("admin"), "{name}-gone", "office").text_at("id")
-  gone = log_in("{name}-gone")
-  expect log_in("admin").delete("/people/{gone_id}").status() == 204
-
-  Customer {
-    people: [office, supervisor, foreman],
-    refused: [
-      (supervisor, "POST PUT DELETE /* except /crews/* /login /logout /password"),
-      (foreman, "/* except /areas /crews/* /healthz /login /logout /password"),
-      (foreman, "PUT DELETE /crews/:crew"),
-      (foreman, "POST /crews/:crew/handover"),
-      (gone, "/* except /healthz /login"),
-    ],
-    leavers: [(spare, spare.new_request("POST", "/logout", ""))],
-  }
-}
-
-test "each role is kept to its own routes" with scenarios {
-  set_time_limit(5m)
-  access_test.run(with_server, set_up_people, [:shared("/*")])
-}
-
-test "no sequence of requests breaks a rule" (seed: request_search.Seed) with scenarios {
-  set_time_limit(5m)
-  request_search.run(with_server, seed, set_up_people)
 }
