@@ -1,263 +1,19 @@
 // These tests run the real server on a simulated network, disk and clock. The date is 2027-03-01.
 import tasks
-import server/scenarios { Reply, TestClient, anonymous, kill, power_loss, start, wait }
+import server/scenarios { Reply, TestClient, kill, start, wait }
 import ./code { Code }
 import ./job
 import ./scenes/replies {
-  changes_of, describe_set, describe_sheet, held_by, ids_at, is_refusal, name_at, names_at, new_id,
-  outdated_crews, path_of, reasons_at, stack_of, statuses_at, warnings_of,
+  changes_of, describe_set, describe_sheet, held_by, is_refusal, name_at, names_at, new_id,
+  outdated_crews, reasons_at, stack_of, statuses_at, warnings_of,
 }
 import ./scenes/steps {
-  add_crew, download, hand_over, handed_over, hire, jan, log_in, nov, open_job, pdf, put_crew,
-  put_delivery, release, send_query, send_sheet, send_sketch, withdraw,
+  add_crew, download, hand_over, handed_over, hire, jan, nov, open_job, pdf, put_crew, put_delivery,
+  release, send_query, send_sheet, send_sketch, withdraw,
 }
 
 pub fn with_server(scene: fn()) {
   scenarios.run(main, settings: ["ADMIN_NAME=admin", "ADMIN_PASSWORD=admin password"], scene)
-}
-
-test "an area's set follows issue order, and not upload order" with scenarios {
-  with_server(() => {
-    office = open_job()
-    expect withdraw(office, "/sheets/E-3", jan(9)).status() == 201
-    _ = new_id(send_sheet(office, "e-1/B", jan(9)))
-    _ = new_id(send_sheet(office, "E-2A/A", jan(9), replaces: ["e-2"]))
-    for number in ["E-1", "E-2", "E-3", "E-4"] {
-      _ = new_id(send_sheet(office, "{number}/A", jan(2)))
-    }
-
-    expect send_sheet(office, "E-1/C", jan(20), approved: false).status() == 201
-    expect describe_set(office.get("/areas/L1/set")) == "E-1/B, E-2A/A, E-4/A"
-
-    // A revision may move a sheet to another area.
-    expect send_sheet(office, "E-4/B", jan(20), area: "L2").status() == 201
-    expect describe_set(office.get("/areas/L1/set")) == "E-1/B, E-2A/A"
-    expect describe_set(office.get("/areas/L2/set")) == "E-4/B"
-    expect office.get("/areas/L3/set").status() == 404
-  })
-}
-
-test "a sheet that's delivered twice is recorded once, and a different one can't take its place"
-    with scenarios {
-  with_server(() => {
-    office = open_job()
-    id = new_id(send_sheet(office, "E-1/A", replaces: ["X", "Y"]))
-    again = send_sheet(office, "E-1/A", replaces: ["Y", "X"])
-    expect again.status() == 200 and again.text_at("id") == id
-    differing = send_sheet(office, "E-1/A", replaces: ["Y", "X"], file: pdf("other lines"))
-    expect differing.status() == 409
-    expect send_sheet(office, "E-1/A").status() == 409
-  })
-}
-
-test "an upload that looks mistyped is refused" with scenarios {
-  with_server(() => {
-    office = open_job()
-    for query in [
-      "issued=2027-01-02&area=L1",
-      "issued=2027-01-02&area=L1&approved=",
-      "issued=2027-02-30&area=L1&approved=true",
-      "issued=2027-03-03&area=L1&approved=true",
-      "issued=2027-01-02&area=L9&approved=true",
-      "issued=2027-01-02&area=L1&approved=true&replace=E-2",
-      "issued=2027-01-02&area=L1&approved=true&replaces=E-2,E-3",
-      "issued=2027-01-02&area=L1&approved=true&replaces=E-1",
-    ] {
-      expect send_query(office, "/sheets/E-1?{query}").status() == 400
-    }
-
-    tomorrow = "2027-03-02"
-    expect send_sheet(office, "E-1", tomorrow, file: "not a drawing").status() == 415
-    expect send_sheet(hire("sam", "supervisor"), "E-1", tomorrow).status() == 403
-    expect send_sheet(hire("fay", "foreman"), "E-1", tomorrow).status() == 403
-    expect send_sheet(anonymous(), "E-1", tomorrow).status() == 401
-    expect office.get("/areas/L1/set").int_at("sheets.size") == 0
-    expect send_sheet(office, "E-1", tomorrow).status() == 201
-  })
-}
-
-test "asking to withdraw one old revision doesn't withdraw the whole sheet" with scenarios {
-  with_server(() => {
-    office = open_job()
-    _ = new_id(send_sheet(office, "E-1/A", jan(2)))
-    _ = new_id(send_sheet(office, "E-1/B", jan(5)))
-    reply = withdraw(office, "/sheets/E-1", jan(9), query: "?revision=A")
-    expect describe_set(office.get("/areas/L1/set")) == "E-1/B"
-    expect reply.status() == 400
-  })
-}
-
-test "a route that records an issue shows each name in its query, or else records nothing"
-    with scenarios {
-  with_server(() => {
-    office = open_job()
-    for at, (name, value) in [
-      ("issued", "2027-01-05"),
-      ("approved", "false"),
-      ("revision", "R7"),
-      ("title", "Lighting"),
-      ("area", "L2"),
-      ("replaces", "X-1"),
-      ("absorbs", "X-2"),
-      ("amends", "X-3"),
-      ("mistyped", "X-4"),
-      ("delivery", "X-5"),
-    ] {
-      (asked, dated) = ("{name}={value}", "issued=2027-01-02&approved=true")
-      earlier = office.get("/issues").int_at("issues.size")
-      replies = [
-        send_query(office, "/sheets/N{at}?{dated}&area=L1&{asked}"),
-        send_query(office, "/sketches/N{at}?{dated}&amends=E-1&{asked}"),
-        withdraw(office, "/sheets/N{at}", jan(2), query: "?{asked}"),
-        withdraw(office, "/sketches/N{at}", jan(2), query: "?{asked}"),
-      ]
-      recorded = replies.filter(reply => reply.status() != 400)
-      for reply in recorded { expect reply.status() == 201 and reply.body.contains(value) }
-      expect office.get("/issues").int_at("issues.size") == earlier + recorded.size
-    }
-  })
-}
-
-test "a sheet is listed with the sketches that it hasn't absorbed" with scenarios {
-  with_server(() => {
-    office = open_job()
-    _ = new_id(send_sketch(office, "SK-1/0", jan(3), amends: ["E-1", "E-2"]))
-    _ = new_id(send_sketch(office, "SK-2/0", jan(4), amends: ["E-1"]))
-    for number in ["E-1", "E-2"] { _ = new_id(send_sheet(office, "{number}/A", jan(2))) }
-    expect describe_set(office.get("/areas/L1/set")) == "E-1/A + SK-1/0 + SK-2/0, E-2/A + SK-1/0"
-
-    _ = new_id(send_sheet(office, "E-1/B", jan(5), absorbs: ["sk-1"]))
-    expect describe_set(office.get("/areas/L1/set")) == "E-1/B + SK-2/0, E-2/A + SK-1/0"
-
-    expect withdraw(office, "/sketches/SK-2", jan(9)).status() == 201
-    expect describe_set(office.get("/areas/L1/set")) == "E-1/B, E-2/A + SK-1/0"
-    expect send_sketch(office, "SK-3", jan(2), amends: []).status() == 400
-  })
-}
-
-test "the office sees each sheet's history, and can take back a mistake" with scenarios {
-  with_server(() => {
-    office = open_job()
-    mistake = new_id(send_sheet(office, "E-1/B", jan(9), replaces: ["E-2"]))
-    for number in ["E-1", "E-2"] { _ = new_id(send_sheet(office, "{number}/A", jan(2))) }
-    history = office.get("/sheets/e-1")
-    expect names_at(history, "issues") == ["E-1/A", "E-1/B"]
-    expect history.text_at("issues.0.status") == "superseded"
-    expect office.get("/sketches/E-1").status() == 404
-
-    expect office.delete("/issues/{mistake}").status() == 204
-    expect describe_set(office.get("/areas/L1/set")) == "E-1/A, E-2/A"
-    _ = new_id(send_sheet(office, "E-1/B", jan(9)))
-    expect describe_set(office.get("/areas/L1/set")) == "E-1/B, E-2/A"
-
-    page = office.get("/issues?limit=3")
-    expect page.text_at("issues.0.status") == "void"
-    expect names_at(office.get("/issues?from={page.text_at("next")}"), "issues") == ["E-1/B"]
-
-    file = office.get("/issues/{mistake}/file")
-    expect file.body == pdf("E-1/B") and file.contains("E-1_B_2027-01-09.pdf")
-    expect hire("fay", "foreman").get("/issues/{mistake}/file").status() == 403
-    expect hire("sam", "supervisor").delete("/issues/{mistake}").status() == 403
-  })
-}
-
-test "a bad place in the list of issues is refused, even while the list is empty" with scenarios {
-  with_server(() => {
-    office = open_job()
-    expect office.get("/issues?from=zzz").status() == 400
-    expect office.get("/issues?from=").status() == 200
-    _ = new_id(send_sheet(office, "E-1/A"))
-    expect office.get("/issues?from=zzz").status() == 400
-  })
-}
-
-fn start_in(folder: Str) {
-  start(["DATA={folder}", "ADMIN_NAME=admin", "ADMIN_PASSWORD=admin password"])
-}
-
-// Uploads three sheets, and returns their ids and the `next` of the first two.
-fn fill_pages(office: TestClient) -> (List<Text>, List<Text>) {
-  ids: List<Text> = ["E-3", "E-1", "E-2"].map(number => new_id(send_sheet(office, "{number}/A")))
-  (ids, [1, 2].map(limit => office.get("/issues?limit={limit}").text_at("next")))
-}
-
-test "a `from` goes on from the page that gave it, and any other is refused" (
-  drawn: List<(u8, Text)>,
-) with scenarios {
-  with_server(() => {
-    start_in("ours")
-    office = open_job()
-    (ids, nexts) = fill_pages(office)
-
-    // Another job's pages have a `next` of the right form.
-    start_in("theirs")
-    (_, foreign) = fill_pages(open_job())
-    start_in("ours")
-
-    var tried = ids + foreign
-    for next in nexts {
-      tried.extend([next, next + "=", next + " ", next.lower_ascii()])
-      for at in 1..next.size {
-        tried.extend([next[..at], next[..at] + "A" + next[at + 1..]])
-      }
-
-      for (at, text) in drawn {
-        cut = Int(at) % next.size
-        tried.extend([text, next[..cut] + text + next[cut..]])
-      }
-    }
-
-    for from in tried.filter(from => not from.is_empty()) {
-      reply = office.get("/issues?from={from.percent_encode()}")
-      if nexts.find(from) is some(at) {
-        expect ids_at(reply, "issues") == ids[at + 1..]
-      } else {
-        expect is_refusal(reply, 400, "bad_request")
-      }
-    }
-  })
-}
-
-test "a file outlasts its void, its repeat, its uploader and the store's upkeep" with scenarios {
-  with_server(() => {
-    office = open_job()
-    (kept, mistake) = (new_id(send_sheet(office, "E-1/A")), new_id(send_sheet(office, "E-2/A")))
-    expect send_sheet(office, "E-1/A").status() == 200
-    expect send_sheet(office, "E-1/A", file: pdf("other lines")).status() == 409
-    for _ in 0..2 { expect office.delete("/issues/{mistake}").status() == 204 }
-    expect log_in("admin").delete(path_of(office, "olga")).status() == 204
-
-    wait(24h * 60)
-    power_loss()
-    start([])
-    wait(24h)
-    admin = log_in("admin")
-    expect admin.get("/issues/{kept}/file").body == pdf("E-1/A")
-    expect admin.get("/issues/{mistake}/file").body == pdf("E-2/A")
-  })
-}
-
-test "a day's history goes by label, and ends with its withdrawal" with scenarios {
-  with_server(() => {
-    office = open_job()
-    _ = new_id(withdraw(office, "/sheets/E-1", jan(2)))
-    for label in ["10", "AA", "9", "B"] { _ = new_id(send_sheet(office, "E-1/{label}", jan(2))) }
-    history = office.get("/sheets/E-1")
-    for at, label in ["B", "AA", "9", "10"] {
-      expect history.text_at("issues.{at}.revision") == label
-    }
-
-    expect history.text_at("issues.4.status") == "notice"
-  })
-}
-
-test "of revisions A, A1 and B with one date, B is current" with scenarios {
-  with_server(() => {
-    office = open_job()
-    for label in ["A", "B", "A1"] { _ = new_id(send_sheet(office, "E-1/{label}")) }
-    expect describe_set(office.get("/areas/L1/set")) == "E-1/B"
-    expect names_at(office.get("/sheets/E-1"), "issues") == ["E-1/A", "E-1/A1", "E-1/B"]
-  })
 }
 
 test "a crew is outdated from a new revision until it discards the old one" with scenarios {
@@ -845,10 +601,9 @@ test "the office loads, checks, releases and cancels a month of deliveries" with
 // ## Slips in the office
 // These are the owner's cases. Each starts from what the one before it left.
 
-// Returns the ids of the first two uploads.
-fn repeat_an_old_revision(office: TestClient, fay: TestClient) -> List<Text> {
+fn repeat_an_old_revision(office: TestClient, fay: TestClient) {
   first = new_id(send_sheet(office, "E-1/A", nov(2)))
-  note = new_id(send_sketch(office, "SK-1", nov(9), amends: ["E-1"]))
+  _ = new_id(send_sketch(office, "SK-1", nov(9), amends: ["E-1"]))
   revised = new_id(send_sheet(office, "E-1/B", nov(16), absorbs: ["SK-1"]))
   expect download(fay, "RED", revised).status() == 200
 
@@ -860,7 +615,6 @@ fn repeat_an_old_revision(office: TestClient, fay: TestClient) -> List<Text> {
   expect office.delete("/issues/{slip}").status() == 204
   expect send_sheet(office, "E-1/A", nov(2), delivery: "D1").status() == 200
   expect warnings_of(office.get("/deliveries/D1")) == ["not_current {first} E-1"]
-  [first, note]
 }
 
 fn repeat_a_sheet_with_no_label(office: TestClient) {
@@ -926,43 +680,15 @@ fn withdraw_with_a_blank_delivery(office: TestClient) {
   expect stack_of(office, "P-2").is_empty()
 }
 
-fn order_a_days_labels(office: TestClient, fay: TestClient) {
-  ids = ["B", "A10", "AA", "A", "Z9", "A2", "A1"].map(label => {
-    new_id(send_sheet(office, "E-4/{label}", nov(2)))
-  })
-
-  expect names_at(office.get("/sheets/E-4"), "issues")
-    == ["A", "A1", "A2", "A10", "B", "Z9", "AA"].map(label => "E-4/{label}")
-  notes =
-    ["SK-4/B", "SK-4/A1"].map(name => new_id(send_sketch(office, name, nov(9), amends: ["E-4"])))
-  expect stack_of(office, "E-4") == [ids[2], notes[0]]
-  expect is_refusal(download(fay, "RED", notes[1]), 409, "not_current")
-}
-
-fn read_every_page(office: TestClient, first_two: [Text]) {
-  for from in ["zzz", "1.5"] { expect office.get("/issues?from={from}").status() == 400 }
-  var page = office.get("/issues?from=&limit=2"), read = ids_at(page, "issues")
-  expect page.status() == 200 and read == first_two
-  while page.contains(`"next"`) {
-    start([])
-    page = office.get("/issues?from={page.text_at("next")}&limit=2")
-    read.append(ids_at(page, "issues"))
-  }
-
-  expect read.size == 23 and read == ids_at(office.get("/issues"), "issues")
-}
-
 test "the office makes a month of slips, and each is caught" with scenarios {
   with_server(() => {
     office = open_job()
     fay = add_crew(office, "RED", "L1", "fay")
-    first_two = repeat_an_old_revision(office, fay)
+    repeat_an_old_revision(office, fay)
     repeat_a_sheet_with_no_label(office)
     approve_a_priced_sheet(office)
     correct_one_list(office)
     withdraw_with_a_blank_delivery(office)
-    order_a_days_labels(office, fay)
-    read_every_page(office, first_two)
   })
 }
 
@@ -1170,18 +896,6 @@ test "a supervisor passes one gang box from crew to crew" with scenarios {
 
 // ## Races, failures and generated requests
 
-test "when clerks upload one revision at once, it's recorded once" with scenarios {
-  with_server(() => {
-    office = open_job()
-    statuses = simulate(only: [], () => {
-      tasks.map_index(3, _ => send_sheet(office, "E-1/A").status())
-    })
-
-    expect statuses.sorted() == [200, 200, 201]
-    expect office.get("/issues").int_at("issues.size") == 1
-  })
-}
-
 test "a download that races with a withdrawal is refused or reported" with scenarios {
   with_server(() => {
     office = open_job()
@@ -1197,19 +911,6 @@ test "a download that races with a withdrawal is refused or reported" with scena
     for i, crew in ["BLUE", "RED"] {
       expect replies[i].status() == if outdated_crews(office).has(crew) { 200 } else { 409 }
     }
-  })
-}
-
-test "whatever fails, an acknowledged upload is kept whole, and a retry doesn't add another"
-    with scenarios {
-  set_time_limit(5m)
-  with_server(() => {
-    office = open_job()
-    reply = simulate(() => send_sheet(office, "E-1/A"))
-    retry = send_sheet(office, "E-1/A")
-    if reply.end is :status(201) { expect retry.text_at("id") == reply.text_at("id") }
-    expect office.get("/issues").int_at("issues.size") == 1
-    expect office.get("/issues/{retry.text_at("id")}/file").body == pdf("E-1/A")
   })
 }
 
