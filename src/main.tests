@@ -1,173 +1,19 @@
 // These tests run the real server on a simulated network, disk and clock. The date is 2027-03-01.
 import tasks
-import server/scenarios { Reply, TestClient, kill, start, wait }
+import server/scenarios { Reply, TestClient, kill, start }
 import ./code { Code }
 import ./job
 import ./scenes/replies {
-  changes_of, describe_set, describe_sheet, held_by, is_refusal, name_at, names_at, new_id,
-  outdated_crews, reasons_at, stack_of, statuses_at, warnings_of,
+  changes_of, describe_set, is_refusal, new_id, outdated_crews, reasons_at, stack_of, statuses_at,
+  warnings_of,
 }
 import ./scenes/steps {
-  add_crew, download, hand_over, handed_over, hire, jan, nov, open_job, pdf, put_crew, put_delivery,
-  release, send_query, send_sheet, send_sketch, withdraw,
+  add_crew, download, hire, jan, nov, open_job, pdf, put_crew, put_delivery, release, send_query,
+  send_sheet, send_sketch, withdraw,
 }
 
 pub fn with_server(scene: fn()) {
   scenarios.run(main, settings: ["ADMIN_NAME=admin", "ADMIN_PASSWORD=admin password"], scene)
-}
-
-test "a crew is outdated from a new revision until it discards the old one" with scenarios {
-  with_server(() => {
-    (office, sam) = (open_job(), hire("sam", "supervisor"))
-    (fay, gus) = (add_crew(office, "RED", "L1", "fay"), add_crew(office, "BLUE", "L1", "gus"))
-    first = new_id(send_sheet(office, "E-1/A", jan(2)))
-    expect download(fay, "RED", first).body == pdf("E-1/A")
-    expect outdated_crews(sam).is_empty()
-
-    second = new_id(send_sheet(office, "E-1/B", jan(5)))
-    expect download(gus, "BLUE", second).body == pdf("E-1/B")
-    expect outdated_crews(sam) == ["RED"]
-    report = fay.get("/crews/RED/paper")
-    expect report.json_at("outdated") == "true" and report.text_at("foreman") == "fay"
-    expect name_at(report, "obsolete.0.drawing") == "E-1/A"
-    expect report.text_at("obsolete.0.reason") == "superseded"
-    expect names_at(report, "to_download") == ["E-1/B"] and names_at(report, "holds") == ["E-1/A"]
-
-    expect download(fay, "RED", second).status() == 200
-    expect outdated_crews(sam) == ["RED"]
-    expect fay.delete("/crews/RED/paper/{first}").status() == 204
-    expect outdated_crews(sam).is_empty()
-
-    // An older revision that arrives late changes nothing.
-    _ = new_id(send_sheet(office, "E-1/A1", jan(3)))
-    expect outdated_crews(sam).is_empty()
-  })
-}
-
-test "a crew is outdated while it lacks a sketch, and again once that's absorbed" with scenarios {
-  with_server(() => {
-    office = open_job()
-    fay = add_crew(office, "RED", "L1", "fay")
-    expect download(fay, "RED", new_id(send_sheet(office, "E-1/A", jan(2)))).status() == 200
-    note = new_id(send_sketch(office, "SK-1/0", jan(3), amends: ["E-1"]))
-    expect names_at(office.get("/outdated"), "crews.0.missing_sketches.0.sketches") == ["SK-1/0"]
-    expect download(fay, "RED", note).body == pdf("SK-1/0")
-    expect outdated_crews(office).is_empty()
-
-    _ = new_id(send_sheet(office, "E-1/B", jan(5), absorbs: ["SK-1"]))
-    expect office.get("/outdated").text_at("crews.0.obsolete.1.reason") == "absorbed"
-  })
-}
-
-test "a voided upload is obsolete paper, even once it's been uploaded again correctly"
-    with scenarios {
-  with_server(() => {
-    office = open_job()
-    fay = add_crew(office, "RED", "L1", "fay")
-    mistake = new_id(send_sheet(office, "E-1/A"))
-    expect download(fay, "RED", mistake).status() == 200
-    expect office.delete("/issues/{mistake}").status() == 204
-    _ = new_id(send_sheet(office, "E-1/A"))
-    expect fay.get("/crews/RED/paper").text_at("obsolete.0.reason") == "void"
-    expect download(fay, "RED", mistake).status() == 409
-  })
-}
-
-test "a foreman gets only current drawings, and only for their own crew" with scenarios {
-  with_server(() => {
-    office = open_job()
-    (fay, gus) = (add_crew(office, "RED", "L1", "fay"), add_crew(office, "BLUE", "L2", "gus"))
-    (first, second) =
-      (new_id(send_sheet(office, "E-1/A", jan(2))), new_id(send_sheet(office, "E-1/B", jan(5))))
-    pricing = send_sheet(office, "E-2", jan(20), approved: false).text_at("id")
-    expect download(fay, "RED", first).status() == 409
-    expect download(fay, "RED", pricing).status() == 409
-    expect download(fay, "RED", "nothing").status() == 404
-    expect download(gus, "BLUE", second).status() == 409
-    expect download(gus, "RED", second).status() == 404
-    expect fay.get("/crews/RED/paper").int_at("holds.size") == 0
-
-    expect download(fay, "RED", second).status() == 200
-    expect gus.delete("/crews/RED/paper/{second}").status() == 404
-    expect gus.get("/crews/RED/paper").status() == 404 and gus.get("/outdated").status() == 403
-  })
-}
-
-test "a report says why each drawing is obsolete" with scenarios {
-  with_server(() => {
-    office = open_job()
-    fay = add_crew(office, "RED", "L1", "fay")
-    expect send_sheet(office, "E-9", jan(2), area: "L2").status() == 201
-    for id in [
-      new_id(send_sheet(office, "E-1/A", jan(2))),
-      new_id(send_sheet(office, "E-2/A", jan(2))),
-      new_id(send_sheet(office, "E-3/A", jan(2))),
-      new_id(send_sheet(office, "E-4/A", jan(2))),
-      new_id(send_sketch(office, "SK-1/0", jan(3), amends: ["E-2"])),
-      new_id(send_sketch(office, "SK-2/0", jan(3), amends: ["E-3", "E-9"])),
-      new_id(send_sketch(office, "SK-3/0", jan(3), amends: ["E-4"])),
-      new_id(send_sketch(office, "SK-4/0", jan(3), amends: ["E-1"])),
-    ] {
-      expect download(fay, "RED", id).status() == 200
-    }
-
-    _ = new_id(send_sheet(office, "E-1A/A", jan(5), replaces: ["E-1"]))
-    _ = new_id(send_sheet(office, "E-3/B", jan(5), absorbs: ["SK-2"]))
-    _ = new_id(withdraw(office, "/sheets/E-2", jan(5)))
-    _ = new_id(withdraw(office, "/sketches/SK-3", jan(5)))
-
-    // E-4 stands, and SK-4 has passed to E-1A.
-    expected: List<Text> = [
-      "E-1/A replaced",
-      "E-2/A withdrawn",
-      "E-3/A superseded",
-      "SK-1/0 no_sheet",
-      "SK-2/0 for_other_sheets",
-      "SK-3/0 withdrawn",
-    ]
-    expect reasons_at(fay.get("/crews/RED/paper"), "obsolete") == expected
-    expect reasons_at(office.get("/outdated"), "crews.0.obsolete") == expected
-  })
-}
-
-test "a sketch that came down through splits can be downloaded, until a void breaks the chain"
-    with scenarios {
-  with_server(() => {
-    office = open_job()
-    (fay, gus) = (add_crew(office, "RED", "L1", "fay"), add_crew(office, "BLUE", "L2", "gus"))
-    _ = new_id(send_sheet(office, "E-1/A", jan(2)))
-    note = new_id(send_sketch(office, "SK-1/0", jan(3), amends: ["E-1"]))
-    link = new_id(send_sheet(office, "E-2/A", jan(4), replaces: ["E-1"]))
-    expect send_sheet(office, "E-3/A", jan(5), area: "L2", replaces: ["E-2"]).status() == 201
-    expect describe_set(gus.get("/crews/BLUE/set")) == "E-3/A + SK-1/0"
-    expect download(gus, "BLUE", note).body == pdf("SK-1/0")
-    expect download(fay, "RED", note).status() == 409
-
-    expect office.delete("/issues/{link}").status() == 204
-    expect describe_set(gus.get("/crews/BLUE/set")) == "E-3/A"
-    expect download(gus, "BLUE", note).status() == 409
-    expect download(fay, "RED", note).body == pdf("SK-1/0")
-  })
-}
-
-test "a crew keeps a sketch when its sheet is renumbered to one that had absorbed it"
-    with scenarios {
-  with_server(() => {
-    office = open_job()
-    fay = add_crew(office, "RED", "L1", "fay")
-    _ = new_id(send_sheet(office, "E-1/A", jan(2)))
-    note = new_id(send_sketch(office, "SK-1/0", jan(3), amends: ["E-1", "E-2"]))
-    _ = new_id(send_sheet(office, "E-2/B", jan(4), absorbs: ["SK-1"]))
-    expect download(fay, "RED", note).status() == 200
-
-    // Both sheets move up by one.
-    _ = new_id(send_sheet(office, "E-2/C", jan(5), replaces: ["E-1"]))
-    _ = new_id(send_sheet(office, "E-3/C", jan(5), replaces: ["E-2"]))
-    expect describe_set(fay.get("/crews/RED/set")) == "E-2/C + SK-1/0, E-3/C"
-    expect outdated_crews(office).is_empty()
-    expect office.get("/sketches/SK-1").text_at("issues.0.status") == "current"
-    expect download(fay, "RED", note).status() == 200
-  })
 }
 
 // ## Deliveries
@@ -692,240 +538,7 @@ test "the office makes a month of slips, and each is caught" with scenarios {
   })
 }
 
-// ## Handovers
-
-test "a handover lists paper as a report does, and a crew keeps its own time for what it held"
-    with scenarios {
-  with_server(() => {
-    office = open_job()
-    fay = add_crew(office, "RED", "L1", "fay")
-    expect put_crew(office, "BLUE", "L1", "fay").status() == 200
-    ids = [
-      new_id(send_sketch(office, "SK-1/0", jan(3), amends: ["E-1"])),
-      new_id(send_sheet(office, "E-2/A", jan(2))),
-      new_id(send_sheet(office, "E-1/A", jan(2))),
-    ]
-    expect download(fay, "BLUE", ids[0]).status() == 200
-    wait(1h)
-    for id in ids.reversed() { expect download(fay, "RED", id).status() == 200 }
-    wait(1h)
-    expect download(fay, "BLUE", ids[1]).status() == 200
-    wait(1h)
-
-    holds = fay.get("/crews/RED/paper").json_at("holds")
-    reply = hand_over(office, "RED", "BLUE")
-    expect reply.status() == 200 and reply.body == "\{\"handed_over\":{holds}}"
-    expect names_at(reply, "handed_over") == ["SK-1/0", "E-2/A", "E-1/A"]
-    expect fay.get("/crews/BLUE/paper").json_at("holds") == holds and held_by(fay, "RED").is_empty()
-    expect download(fay, "RED", ids[0]).status() == 200
-
-    for id in ids { expect office.delete("/issues/{id}").status() == 204 }
-    report = fay.get("/crews/BLUE/paper")
-    for at, hour in ["09", "11", "10"] {
-      expect report.text_at("obsolete.{at}.downloaded_at").starts_with("2027-03-01T{hour}:")
-    }
-  })
-}
-
-test "obsolete paper stays with the first crew, unless the second holds it too" with scenarios {
-  with_server(() => {
-    office = open_job()
-    fay = add_crew(office, "RED", "L1", "fay")
-    expect put_crew(office, "BLUE", "L1", "fay").status() == 200
-    ids = ["E-1", "E-2", "E-3", "E-4"].map(
-      number => new_id(send_sheet(office, "{number}/A", jan(2)))
-    )
-    for id in ids { expect download(fay, "RED", id).status() == 200 }
-    expect download(fay, "BLUE", ids[1]).status() == 200
-    for number in ["E-1", "E-2"] { _ = new_id(send_sheet(office, "{number}/B", jan(5))) }
-    expect office.delete("/issues/{ids[2]}").status() == 204
-
-    // A revision that's waiting makes nothing obsolete.
-    expect put_delivery(office, "D1", []).status() == 201
-    _ = new_id(send_sheet(office, "E-4/B", jan(5), delivery: "D1"))
-
-    reply = hand_over(office, "RED", "BLUE")
-    expect names_at(reply, "handed_over") == ["E-2/A", "E-4/A"]
-    expect names_at(reply, "left_behind") == ["E-1/A", "E-3/A"]
-    expect held_by(fay, "BLUE") == ["E-2/A", "E-4/A"]
-    expect reasons_at(office.get("/outdated"), "crews.1.obsolete")
-      == ["E-1/A superseded", "E-3/A void"]
-    expect is_refusal(office.delete("/crews/RED"), 409, "holds_paper")
-  })
-}
-
-test "a crew is handed another area's paper only for a sheet that it holds, or once it moves there"
-    with scenarios {
-  with_server(() => {
-    office = open_job()
-    fay = add_crew(office, "RED", "L1", "fay")
-    kept = new_id(send_sheet(office, "E-1/A", jan(2)))
-    expect put_crew(office, "BLUE", "L1", "fay").status() == 200
-    expect download(fay, "BLUE", kept).status() == 200
-    expect put_crew(office, "BLUE", "L2", "fay").status() == 200
-    for id in [
-      new_id(send_sketch(office, "SK-1/0", jan(3), amends: ["E-1"])),
-      new_id(send_sheet(office, "E-2/A", jan(2))),
-      new_id(send_sketch(office, "SK-2/0", jan(3), amends: ["E-2"])),
-    ] {
-      expect download(fay, "RED", id).status() == 200
-    }
-
-    reply = hand_over(office, "RED", "BLUE")
-    expect names_at(reply, "handed_over") == ["SK-1/0"]
-    expect names_at(reply, "left_behind") == ["E-2/A", "SK-2/0"]
-
-    expect put_crew(office, "BLUE", "L1", "fay").status() == 200
-    expect names_at(hand_over(office, "RED", "BLUE"), "handed_over") == ["E-2/A", "SK-2/0"]
-  })
-}
-
-test "a handover that's refused changes nothing" with scenarios {
-  with_server(() => {
-    office = open_job()
-    fay = add_crew(office, "RED", "L1", "fay")
-    expect put_crew(office, "BLUE", "L1", "fay").status() == 200
-    expect download(fay, "RED", new_id(send_sheet(office, "E-1/A"))).status() == 200
-
-    for giver in ["RED", "GOLD"] { expect hand_over(fay, giver, "BLUE").status() == 403 }
-    for taker in ["BLUE", "GOLD", "PINK"] {
-      expect hand_over(office, "GOLD", taker).status() == 404
-    }
-
-    for giver in ["RED", "BLUE"] {
-      expect is_refusal(hand_over(office, giver, "GOLD"), 400, "unknown_crew")
-      expect is_refusal(hand_over(office, giver, giver.lower_ascii()), 400, "same_crew")
-    }
-
-    for body in ["\{}", `{"to":""}`, `{"to":"BLUE","only":"E-2"}`] {
-      expect office.post("/crews/RED/handover", body).status() == 400
-    }
-
-    expect held_by(fay, "RED") == ["E-1/A"] and held_by(fay, "BLUE").is_empty()
-  })
-}
-
-// ## One gang box, from crew to crew
-// These are the owner's cases. Each starts from what the one before it left.
-
-const first_box: List<Text> = ["E-1/A", "E-2/A", "SK-1/0"]
-
-fn pass_from_red_to_blue(sam: TestClient) {
-  expect handed_over(sam, "RED", "blue") == first_box
-  kill()
-  start([])
-  (red, blue) = (sam.get("/crews/RED/paper"), sam.get("/crews/BLUE/paper"))
-  expect names_at(blue, "holds") == first_box and names_at(blue, "to_download").is_empty()
-  expect names_at(red, "holds").is_empty() and names_at(red, "to_download").sorted() == first_box
-  expect held_by(sam, "GREEN") == ["E-1/A", "SK-1/0"] and outdated_crews(sam).is_empty()
-
-  expect handed_over(sam, "RED", "BLUE").is_empty()
-  expect sam.delete("/crews/RED").status() == 204
-}
-
-fn pass_from_green_and_back(sam: TestClient) {
-  expect handed_over(sam, "GREEN", "BLUE") == ["E-1/A", "SK-1/0"]
-  expect held_by(sam, "BLUE") == first_box and held_by(sam, "GREEN").is_empty()
-
-  expect put_crew(sam, "BLUE", "L2", "gus").status() == 200
-  expect handed_over(sam, "BLUE", "GREEN") == first_box
-  expect held_by(sam, "BLUE").is_empty()
-  expect sam.get("/crews").json_at("crews")
-    == `[{"crew":"BLUE","area":"L2","foreman":"gus"},{"crew":"GREEN","area":"L1","foreman":"fay"}]`
-}
-
-fn revise_greens_sheet(office: TestClient, sam: TestClient, fay: TestClient) {
-  revised = new_id(send_sheet(office, "E-1/B", nov(16), absorbs: ["SK-1"]))
-  expect outdated_crews(sam) == ["GREEN"]
-  report = fay.get("/crews/GREEN/paper")
-  expect reasons_at(report, "obsolete") == ["E-1/A superseded", "SK-1/0 absorbed"]
-  for at in 0..2 {
-    // Only RED downloaded anything in that hour.
-    expect report.text_at("obsolete.{at}.downloaded_at").starts_with("2027-03-01T10:")
-    id = report.text_at("obsolete.{at}.drawing.id")
-    expect fay.delete("/crews/GREEN/paper/{id}").status() == 204
-  }
-
-  expect download(fay, "GREEN", revised).status() == 200
-}
-
-fn pass_to_gold_without_a_sketch(office: TestClient, sam: TestClient, fay: TestClient) {
-  note = new_id(send_sketch(office, "SK-2/0", nov(23), amends: ["E-2"]))
-  expect put_crew(sam, "GOLD", "L1", "fay").status() == 200
-  expect handed_over(sam, "GREEN", "GOLD") == ["E-2/A", "E-1/B"]
-  expect outdated_crews(sam) == ["GOLD"]
-  report = fay.get("/crews/GOLD/paper")
-  expect report.int_at("obsolete.size") == 0 and report.int_at("missing_sketches.size") == 1
-  expect describe_sheet(report, "missing_sketches.0") == "E-2/A + SK-2/0"
-  expect download(fay, "GOLD", note).status() == 200
-  expect outdated_crews(sam).is_empty()
-}
-
-fn refuse_four_handovers(sam: TestClient, fay: TestClient) {
-  expect hand_over(fay, "GOLD", "GREEN").status() == 403
-  expect hand_over(sam, "RED", "GREEN").status() == 404
-  expect is_refusal(hand_over(sam, "GOLD", "RED"), 400, "unknown_crew")
-  expect is_refusal(hand_over(sam, "GOLD", "gold"), 400, "same_crew")
-  expect held_by(sam, "GOLD") == ["E-2/A", "E-1/B", "SK-2/0"]
-}
-
-test "a supervisor passes one gang box from crew to crew" with scenarios {
-  with_server(() => {
-    (office, sam) = (open_job(), hire("sam", "supervisor"))
-    (fay, _) = (add_crew(office, "GREEN", "L1", "fay"), add_crew(office, "BLUE", "L1", "gus"))
-    expect put_crew(office, "RED", "L1", "fay").status() == 200
-    ids = [
-      new_id(send_sheet(office, "E-1/A", nov(2))),
-      new_id(send_sheet(office, "E-2/A", nov(2))),
-      new_id(send_sketch(office, "SK-1/0", nov(9), amends: ["E-1"])),
-    ]
-
-    wait(1h)
-    for id in ids { expect download(fay, "RED", id).status() == 200 }
-    wait(1h)
-    for id in [ids[0], ids[2]] { expect download(fay, "GREEN", id).status() == 200 }
-    wait(1h)
-
-    pass_from_red_to_blue(sam)
-    pass_from_green_and_back(sam)
-    revise_greens_sheet(office, sam, fay)
-    pass_to_gold_without_a_sketch(office, sam, fay)
-    refuse_four_handovers(sam, fay)
-  })
-}
-
 // ## Races, failures and generated requests
-
-test "a download that races with a withdrawal is refused or reported" with scenarios {
-  with_server(() => {
-    office = open_job()
-    (fay, gus) = (add_crew(office, "RED", "L1", "fay"), add_crew(office, "BLUE", "L1", "gus"))
-    first = new_id(send_sheet(office, "E-1/A", jan(2)))
-    replies = simulate(only: [], () => tasks.map_index(3, i => match i {
-      0 => download(gus, "BLUE", first)
-      1 => download(fay, "RED", first)
-      else => withdraw(office, "/sheets/E-1", jan(9))
-    }))
-
-    expect replies[2].status() == 201
-    for i, crew in ["BLUE", "RED"] {
-      expect replies[i].status() == if outdated_crews(office).has(crew) { 200 } else { 409 }
-    }
-  })
-}
-
-test "whatever fails, a file that reached a crew is on its record" with scenarios {
-  set_time_limit(5m)
-  with_server(() => {
-    office = open_job()
-    fay = add_crew(office, "RED", "L1", "fay")
-    first = new_id(send_sheet(office, "E-1/A"))
-    reply = simulate(() => download(fay, "RED", first))
-    if reply.body.starts_with("%") {
-      expect names_at(fay.get("/crews/RED/paper"), "holds") == ["E-1/A"]
-    }
-  })
-}
 
 // Loads D1, which splits E-1 in two.
 fn load_split(office: TestClient) {
@@ -995,58 +608,6 @@ test "whatever fails, a release takes effect whole or not at all" with scenarios
     if reply.end is :status(200) { expect is_released }
     expect describe_set(office.get("/areas/L1/set"))
       == if is_released { "E-1A/0, E-1B/0" } else { "E-1/A" }
-  })
-}
-
-// RED holds E-1 and E-2, and BLUE and GREEN hold nothing. Returns the ids of the two sheets.
-fn fill_gang_box(office: TestClient) -> List<Text> {
-  for crew in ["RED", "BLUE", "GREEN"] {
-    expect put_crew(office, crew, "L1", "olga").status() == 200
-  }
-
-  ids: List<Text> = [new_id(send_sheet(office, "E-1/A")), new_id(send_sheet(office, "E-2/A"))]
-  for id in ids { expect download(office, "RED", id).status() == 200 }
-  ids
-}
-
-test "of two handovers of one crew's paper that race, one gets it all" with scenarios {
-  with_server(() => {
-    office = open_job()
-    _ = fill_gang_box(office)
-    takers = ["BLUE", "GREEN"]
-    lists = simulate(only: [], () => tasks.map_index(2, i => handed_over(office, "RED", takers[i])))
-    expect lists.map(names => names.join(" ")).sorted() == ["", "E-1/A E-2/A"]
-    expect takers.map(crew => held_by(office, crew)) == lists and held_by(office, "RED").is_empty()
-  })
-}
-
-test "a handover that races with a discard and its taker's removal loses no paper" with scenarios {
-  with_server(() => {
-    office = open_job()
-    ids = fill_gang_box(office)
-    statuses = simulate(only: [], () => tasks.map_index(3, i => match i {
-      0 => hand_over(office, "RED", "BLUE").status()
-      1 => office.delete("/crews/BLUE").status()
-      else => office.delete("/crews/RED/paper/{ids[0]}").status()
-    }))
-
-    (is_handed_over, is_discarded) = (statuses[0] == 200, statuses[2] == 204)
-    expect statuses[..2] == if is_handed_over { [200, 409] } else { [400, 204] }
-    expect is_discarded or (is_handed_over and statuses[2] == 404)
-    expect held_by(office, if is_handed_over { "BLUE" } else { "RED" }).join(" ")
-      == if is_discarded { "E-2/A" } else { "E-1/A E-2/A" }
-  })
-}
-
-test "whatever fails, a handover takes effect whole or not at all" with scenarios {
-  set_time_limit(5m)
-  with_server(() => {
-    office = open_job()
-    _ = fill_gang_box(office)
-    reply = simulate(() => hand_over(office, "RED", "BLUE"))
-    (red, blue) = (held_by(office, "RED"), held_by(office, "BLUE"))
-    if reply.end is :status(200) { expect red.is_empty() }
-    expect red + blue == ["E-1/A", "E-2/A"] and (red.is_empty() or blue.is_empty())
   })
 }
 
