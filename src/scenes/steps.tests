@@ -61,13 +61,17 @@ pub fn send_sheet(
   area: Str = "L1",
   replaces: [Str] = [],
   absorbs: [Str] = [],
+  title: Str? = none,
   approved: Bool = true,
   delivery: Str? = none,
   file: [u8]? = none,
 ) -> Reply {
   target = drawing_target("sheets", name, issued, approved, delivery)
-  lists = query_pairs("replaces", replaces) + query_pairs("absorbs", absorbs)
-  by.call_with_bytes("POST", "{target}&area={area}{lists}", file else pdf(name).bytes)
+    + query_pair("area", area)
+    + query_pairs("replaces", replaces)
+    + query_pairs("absorbs", absorbs)
+    + query_pair("title", title)
+  by.call_with_bytes("POST", target, file else pdf(name).bytes)
 }
 
 // `name` and `file` are as for a sheet.
