@@ -30,17 +30,28 @@ pub fn add_routes(edit router: http.Router<Text>) {
 
 type Numbers = List<Code> where it.size <= 200
 
-// A code, or else empty. A query reads an empty value as a null, but JSON doesn't.
-data DeliveryName { code: Code? }
+// What a request has for `delivery`.
+type DeliveryField = missing | blank | named(Code)
 
-DeliveryName is Shown {
-  fn text(self) -> Text { Text(@code else return "") }
+DeliveryField is Shown {
+  fn text(self) -> Text {
+    if self is :named(name) { Text(name) } else { "" }
+  }
 }
 
-DeliveryName is FromText {
+DeliveryField is FromText {
   misfit = Code.misfit
-  fn read(text: Str) -> DeliveryName? {
-    DeliveryName { code: if text.is_empty() { none } else { try Code.read(text) } }
+  fn read(text: Str) -> DeliveryField? {
+    if text.is_empty() { :blank } else { :named(try Code.read(text)) }
+  }
+}
+
+// A blank is refused, since taking it for no delivery would send the issue to the crews.
+fn DeliveryField.checked_name(self) -> Code? {
+  match self {
+    :missing => none
+    :blank => fail loading.unknown_delivery()
+    :named(name) => name
   }
 }
 
@@ -52,7 +63,7 @@ data SheetQuery is http.Query {
   area: Code,
   replaces: Numbers = [],
   absorbs: Numbers = [],
-  delivery: DeliveryName??,
+  delivery: DeliveryField = :missing,
 }
 
 fn upload_sheet(
@@ -80,7 +91,7 @@ fn upload_sheet(
       replaces: as_set(query.replaces),
       absorbs: as_set(query.absorbs),
     })),
-    delivery: named_delivery(query.delivery),
+    delivery: query.delivery.checked_name(),
   }
 
   receive(office, request, details, edit out)
@@ -92,7 +103,7 @@ data SketchQuery is http.Query {
   revision: Code?,
   title: Title = "",
   amends: Numbers = [],
-  delivery: DeliveryName??,
+  delivery: DeliveryField = :missing,
 }
 
 fn upload_sketch(
@@ -111,20 +122,14 @@ fn upload_sketch(
     issued: query.issued,
     is_approved: query.approved,
     content: :sketch(Frozen.of(Sketch { amends: as_set(query.amends) })),
-    delivery: named_delivery(query.delivery),
+    delivery: query.delivery.checked_name(),
   }
 
   receive(office, request, details, edit out)
 }
 
-// A blank `delivery` is refused, since taking it for none would send the drawing to the crews.
-fn named_delivery(sent: DeliveryName??) -> Code? {
-  name = (try sent)?.code
-  if name is none { fail loading.unknown_delivery() }
-  name
-}
-
-data Withdrawal is Json { issued: Date, approved: Bool, delivery: DeliveryName?? }
+// `delivery` is none if it was sent as null, which counts as blank.
+data Withdrawal is Json { issued: Date, approved: Bool, delivery: DeliveryField? = :missing }
 
 fn withdraw_sheet(office: Office, request: Request, number: Code, form: Withdrawal) -> Response {
   withdraw(office, request, :sheet, number, form)
@@ -147,7 +152,7 @@ fn withdraw(
     issued: form.issued,
     is_approved: form.approved,
     content: :withdrawal(kind),
-    delivery: named_delivery(form.delivery),
+    delivery: (form.delivery else :blank).checked_name(),
   }
 
   database.write(request, office, (state, tx) => {
