@@ -1,5 +1,6 @@
 // The routes by which the office records what has been issued.
 import error
+import format
 import json { Json }
 import time { Date }
 import url
@@ -55,15 +56,47 @@ fn DeliveryField.checked_name(self) -> Code? {
   }
 }
 
+// What an upload's query says of any drawing. It's an input of its own and not a `format.Flat`
+// field, which would be read last, and so change which bad field a 400 names.
+data DrawingQuery is http.Query { issued: Date, approved: Bool, revision: Code?, title: Title = "" }
+
+fn DrawingQuery.details(
+  self,
+  number: Code,
+  take content: Content,
+  delivery: DeliveryField,
+) -> Details {
+  Details {
+    number,
+    revision: @revision,
+    title: @title,
+    issued: @issued,
+    is_approved: @approved,
+    content,
+    delivery: delivery.checked_name(),
+  }
+}
+
 data SheetQuery is http.Query {
-  issued: Date,
-  approved: Bool,
-  revision: Code?,
-  title: Title = "",
   area: Code,
   replaces: Numbers = [],
   absorbs: Numbers = [],
   delivery: DeliveryField = :missing,
+}
+
+fn SheetQuery.content(self, number: Code) -> Content {
+  error.check(
+    not @replaces.has(number),
+    "a sheet replaces its own earlier revisions without saying so",
+  )
+  :sheet(Frozen.of(Sheet { area: @area, replaces: as_set(@replaces), absorbs: as_set(@absorbs) }))
+}
+
+data SketchQuery is http.Query { amends: Numbers = [], delivery: DeliveryField = :missing }
+
+fn SketchQuery.content(self) -> Content {
+  error.check(not @amends.is_empty(), "`amends` has to name a sheet")
+  :sketch(Frozen.of(Sketch { amends: as_set(@amends) }))
 }
 
 fn upload_sheet(
@@ -71,39 +104,11 @@ fn upload_sheet(
   edit out: http.Stream,
   request: Request,
   number: Code,
-  query: SheetQuery,
+  drawing: DrawingQuery,
+  sheet: SheetQuery,
 ) {
-  check_query_names(request, [
-    "issued", "approved", "revision", "title", "area", "replaces", "absorbs", "delivery",
-  ])
-  error.check(
-    not query.replaces.has(number),
-    "a sheet replaces its own earlier revisions without saying so",
-  )
-  details = Details {
-    number,
-    revision: query.revision,
-    title: query.title,
-    issued: query.issued,
-    is_approved: query.approved,
-    content: :sheet(Frozen.of(Sheet {
-      area: query.area,
-      replaces: as_set(query.replaces),
-      absorbs: as_set(query.absorbs),
-    })),
-    delivery: query.delivery.checked_name(),
-  }
-
-  receive(office, request, details, edit out)
-}
-
-data SketchQuery is http.Query {
-  issued: Date,
-  approved: Bool,
-  revision: Code?,
-  title: Title = "",
-  amends: Numbers = [],
-  delivery: DeliveryField = :missing,
+  check_query_names(request, names_in<DrawingQuery> + names_in<SheetQuery>)
+  receive(office, request, drawing.details(number, sheet.content(number), sheet.delivery), edit out)
 }
 
 fn upload_sketch(
@@ -111,21 +116,11 @@ fn upload_sketch(
   edit out: http.Stream,
   request: Request,
   number: Code,
-  query: SketchQuery,
+  drawing: DrawingQuery,
+  sketch: SketchQuery,
 ) {
-  check_query_names(request, ["issued", "approved", "revision", "title", "amends", "delivery"])
-  error.check(not query.amends.is_empty(), "`amends` has to name a sheet")
-  details = Details {
-    number,
-    revision: query.revision,
-    title: query.title,
-    issued: query.issued,
-    is_approved: query.approved,
-    content: :sketch(Frozen.of(Sketch { amends: as_set(query.amends) })),
-    delivery: query.delivery.checked_name(),
-  }
-
-  receive(office, request, details, edit out)
+  check_query_names(request, names_in<DrawingQuery> + names_in<SketchQuery>)
+  receive(office, request, drawing.details(number, sketch.content(), sketch.delivery), edit out)
 }
 
 // `delivery` is none if it was sent as null, which counts as blank.
@@ -160,6 +155,9 @@ fn withdraw(
     record(edit state, edit tx, details, none)
   })
 }
+
+// The names of a query's fields.
+const names_in<Query: http.Query>: List<Str> = format.names_of<Query, http.InQuery>()
 
 // The library ignores a name that it doesn't know, but a mistyped `replaces` would then leave an
 // obsolete sheet in the set, and a withdrawal with a `revision` would end every revision.

@@ -2,7 +2,7 @@
 import tasks
 import server/scenarios { anonymous, power_loss, start, wait }
 import ../main { with_server }
-import ./replies { describe_set, new_id, path_of }
+import ./replies { is_refusal, describe_set, new_id, path_of }
 import ./steps { hire, jan, log_in, open_job, pdf, send_query, send_sheet, withdraw }
 
 test "a sheet that's delivered twice is recorded once, and a different one can't take its place"
@@ -41,6 +41,27 @@ test "an upload that looks mistyped is refused" with scenarios {
     expect send_sheet(anonymous(), "E-1", tomorrow).status() == 401
     expect office.get("/areas/L1/set").int_at("sheets.size") == 0
     expect send_sheet(office, "E-1", tomorrow).status() == 201
+  })
+}
+
+test "of several bad fields, a refusal names the first in a fixed order" with scenarios {
+  with_server(() => {
+    office = open_job()
+    fields = [
+      ("issued", "2027-01-02"),
+      ("approved", "true"),
+      ("revision", "A"),
+      ("area", "L1"),
+      ("replaces", "X-1"),
+      ("absorbs", "X-2"),
+      ("delivery", "D1"),
+    ]
+    for at, (first_bad, _) in fields {
+      good = fields[..at].map(((name, value)) => "{name}={value}")
+      bad = fields[at..].map(((name, _)) => "{name}=a,b")
+      reply = send_query(office, "/sheets/E-1?{(good + bad).reversed().join("&")}")
+      expect is_refusal(reply, 400, "bad_request") and reply.text_at("field") == first_bad
+    }
   })
 }
 
