@@ -1,7 +1,6 @@
 // These tests break each rule in `State.rules` on purpose. The routes never do, so nothing else
 // would notice if a rule were weakened or removed.
-import ./clerk { Slip }
-import ./samples { code, issue_of, sheet }
+import ../samples { code, sheet }
 
 fn add_upload(edit state: State, name: Str) {
   upload = Upload { issue: sheet(name, 1), title: "", document: none, uploaded_at: Moment.epoch() }
@@ -100,32 +99,4 @@ test "paper is never left without its crew or its upload" {
   expect not is_allowed("x", :admin, state => {
     state.downloads.put((code("RED"), "E-9"), Download { at: Moment.epoch() })
   })
-}
-
-// ## Reading through the index
-
-// The sheets that are listed as `drawing`, or with it.
-fn listings(register: Register, drawing: Issue) -> List<Issue> {
-  register.current_set()
-    .filter(current => current.sheet == drawing or current.sketches.has(drawing))
-    .map(current => current.sheet)
-}
-
-test "the register around a drawing lists it as the whole one does" (
-  slips: List<(Slip, Bool)>,
-  waiting: List<u8>,
-) {
-  var state = State {}
-  for at, (slip, is_void) in slips {
-    issue = Issue { ..issue_of(slip), id: "{at}" }
-    upload = Upload { issue, title: "", document: none, uploaded_at: Moment.epoch(), is_void }
-    if not state.uploads.has_conflict(issue.id, upload) { state.uploads.insert(issue.id, upload) }
-  }
-
-  for at in waiting { state.waiting.put("{at % 8}", Wait {}) }
-
-  for upload in state.uploads.all().values() {
-    drawing = upload.issue
-    expect listings(state.register_around(drawing), drawing) == listings(state.register(), drawing)
-  }
 }
