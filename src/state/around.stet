@@ -60,6 +60,6 @@ fn State.filed_under(self, number: Code) -> List<Issue> {
   @uploads
     .all_with_key(it => it.number, number)
     .to_list()
-    .filter(((id, upload)) => not upload.is_void and not @waiting.has(id))
+    .filter(((id, upload)) => @is_counted(id, upload))
     .map(((_, upload)) => upload.issue)
 }

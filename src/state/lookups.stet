@@ -1,6 +1,10 @@
 // Reads uploads, sets and paper from the tables.
 part of state
 
+fn State.is_counted(self, id: Str, upload: Upload) -> Bool {
+  not upload.is_void and not @waiting.has(id)
+}
+
 // The set is worked out from the uploads each time that it's wanted, so it can't be stale.
 pub fn State.register(self) -> Register {
   claim meaning.same_approved(result.approved, @issues())
@@ -15,7 +19,7 @@ pub fn State.register(self) -> Register {
     }
 
     upload = row.value()
-    if not upload.is_void and not @waiting.has(row.key()) { issues.push(upload.issue) }
+    if @is_counted(row.key(), upload) { issues.push(upload.issue) }
   }
 
   Register.new(issues)
