@@ -1,7 +1,9 @@
 // Reads uploads, sets and paper from the tables.
 part of state
 
-fn State.is_counted(self, id: Str, upload: Upload) -> Bool {
+fn State.is_counted(self, id: Text, upload: Upload) -> Bool {
+  claim result == (not upload.is_void and not @waits(id))
+
   not upload.is_void and not @waiting.has(id)
 }
 
