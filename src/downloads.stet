@@ -98,7 +98,7 @@ fn show_crew(caller: SignedIn<Text>, request: Request, crew: Code) -> Response {
   database.read(request, state => {
     found = access.crew(state, caller, crew)
     register = state.register()
-    review = holdings.review(state, register, crew, found.area)
+    review = holdings.review(state, state.current_set(register), crew, found.area)
     http.json_of(200, Report {
       ..report(state, register, people, crew, found, review),
       to_download: views.of_issues(state, review.to_download),
@@ -113,7 +113,7 @@ fn list_outdated(_: Supervisor, request: Request) -> Response {
   people = database.members()
   database.read(request, state => {
     register = state.register()
-    crews = holdings.outdated(state, register).map(found => {
+    crews = holdings.outdated(state, state.current_set(register)).map(found => {
       report(state, register, people, found.name, found.crew, found.review)
     })
 

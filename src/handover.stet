@@ -4,7 +4,6 @@ import ./code { Code }
 import ./holdings { may_have }
 import ./issue { Issue }
 import ./paper
-import ./register { same_set }
 import ./state { State }
 
 // Each list has the ids of uploads, in upload order.
@@ -113,13 +112,8 @@ fn plan(state: State, giver: Code, taker: Code, area: Code) -> Handover {
 fn usable_by(state: State, crew: Code, area: Code) -> Set<Issue> {
   claim every drawing: Issue { result.has(drawing) == may_have(state, crew, area, drawing) }
 
-  register = state.register()
-  (set, held) = (register.current_set(), state.held_by(crew))
-  proof same_set(register.approved, state.issues(), set)
-  prove every drawing: Issue {
-    paper.is_usable(set, area, held, drawing) == may_have(state, crew, area, drawing)
-  }
-
+  (set, held) = (state.current_set(state.register()), state.held_by(crew))
+  proof holdings.usable_is_may_have(state, set, crew, area, held)
   paper.usable(set, area, held)
 }
 

@@ -6,7 +6,7 @@ import ./code { Code }
 import ./issue { Issue }
 import ./meaning
 import ./paper { Review }
-import ./register { CurrentSheet, Register, is_set_of, same_set }
+import ./register { CurrentSheet, is_set_of }
 import ./state { Crew, Download, State, Upload }
 
 // The drawing is a current sheet that's in the crew's area or in its hands, or a sketch of one.
@@ -43,6 +43,20 @@ pub spec fn adds_only_current_paper(before: State, after: State) -> Bool {
   }
 }
 
+pub proof fn usable_is_may_have(
+  state: State,
+  set: [CurrentSheet],
+  crew: Code,
+  area: Code,
+  held: Set<Issue>,
+) {
+  require is_set_of(state.issues(), set)
+  require every drawing: Issue { held.has(drawing) == state.holds(crew, drawing) }
+  claim every drawing: Issue {
+    paper.is_usable(set, area, held, drawing) == may_have(state, crew, area, drawing)
+  }
+}
+
 pub spec fn is_exact(review: Review, state: State, crew: Code, area: Code) -> Bool {
   (every drawing: Issue {
     review.obsolete.has(drawing) == is_obsolete(state, crew, area, drawing)
@@ -57,24 +71,12 @@ pub spec fn is_exact(review: Review, state: State, crew: Code, area: Code) -> Bo
     and review.is_outdated() == is_outdated(state, crew, area)
 }
 
-pub fn review(state: State, register: Register, crew: Code, area: Code) -> Review {
-  proved require meaning.same_approved(register.approved, state.issues())
-  claim is_exact(result, state, crew, area)
-
-  set = register.current_set()
-  proof same_set(register.approved, state.issues(), set)
-  review_against(state, set, crew, area)
-}
-
-fn review_against(state: State, set: [CurrentSheet], crew: Code, area: Code) -> Review {
+pub fn review(state: State, set: [CurrentSheet], crew: Code, area: Code) -> Review {
   proved require is_set_of(state.issues(), set)
   claim is_exact(result, state, crew, area)
 
   held = state.held_by(crew)
-  prove every drawing: Issue {
-    paper.is_usable(set, area, held, drawing) == may_have(state, crew, area, drawing)
-  }
-
+  proof usable_is_may_have(state, set, crew, area, held)
   prove every sheet: Issue, sketch: Issue {
     paper.lacks(set, held, sheet, sketch) == lacks(state, crew, sheet, sketch)
   }
@@ -84,8 +86,8 @@ fn review_against(state: State, set: [CurrentSheet], crew: Code, area: Code) -> 
 
 pub data Outdated { name: Code, crew: Crew, review: Review }
 
-pub fn outdated(state: State, register: Register) -> List<Outdated> {
-  proved require meaning.same_approved(register.approved, state.issues())
+pub fn outdated(state: State, set: [CurrentSheet]) -> List<Outdated> {
+  proved require is_set_of(state.issues(), set)
   claim every name: Code {
     (any found in result { found.name == name })
       == (state.crews.row(name) is some(crew) and is_outdated(state, name, crew.area))
@@ -96,8 +98,6 @@ pub fn outdated(state: State, register: Register) -> List<Outdated> {
       and is_exact(found.review, state, found.name, found.crew.area)
   }
 
-  set = register.current_set()
-  proof same_set(register.approved, state.issues(), set)
   all_crews = state.crews.all().to_list()
   var crews = List<Outdated>()
   for at, (name, crew) in all_crews {
@@ -107,7 +107,7 @@ pub fn outdated(state: State, register: Register) -> List<Outdated> {
       }
     }
 
-    found = review_against(state, set, name, crew.area)
+    found = review(state, set, name, crew.area)
     if found.is_outdated() { crews.push(Outdated { name, crew, review: found }) }
   }
 

@@ -29,10 +29,8 @@ pub fn of_release(state: State, name: Code, listed: Transmittal) -> Preview {
 
   // allow(lost-edit): this is a dry run.
   loading.end_waits(edit released, name)
-  (earlier, later) = (state.register(), released.register())
-  (before, after) = (earlier.current_set(), later.current_set())
-  proof same_set(earlier.approved, state.issues(), before)
-  proof same_set(later.approved, released.issues(), after)
+  later = released.register()
+  (before, after) = (state.current_set(state.register()), released.current_set(later))
   shift = Shift.between(before, after)
   found = Preview {
     changes: shift.changes(before, after),

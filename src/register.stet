@@ -257,23 +257,26 @@ pub spec fn is_set_of(issues: [Issue], set: [CurrentSheet]) -> Bool {
 
 // The whole building's set, by sheet number.
 pub fn Register.current_set(self) -> List<CurrentSheet> {
-  claim every sheet: Issue {
-    (any current in result { current.sheet == sheet }) == meaning.stands(@approved, :sheet, sheet)
-  }
-
-  claim every current in result {
-    every sketch: Issue {
-      current.sketches.has(sketch) == meaning.still_amends(@approved, sketch, current.sheet.number)
-    }
-  }
+  claim is_set_of(@approved, result)
 
   sketches_by_sheet = @sketches_by_sheet()
   var sheets = @approved.filter(issue => issue.content is :sheet(_) and not @has_ended(issue))
   sheets.sort_by(sheet => sheet.number)
-  sheets.map(sheet => {
-    sketches = sketches_by_sheet.get(sheet.number) else []
-    CurrentSheet { sheet, sketches: sketches.sorted_by(sketch => (sketch.issued, sketch.number)) }
-  })
+  prove every sheet: Issue {
+    sheets.has(sheet) == meaning.stands(@approved, :sheet, sheet)
+  }
+
+  sheets.map(sheet => with_sketches(sheet, sketches_by_sheet))
+}
+
+fn with_sketches(sheet: Issue, sketches_by_sheet: Map<Code, List<Issue>>) -> CurrentSheet {
+  claim result.sheet == sheet
+  claim every sketch: Issue {
+    result.sketches.has(sketch) == filed(sketches_by_sheet, sheet.number, sketch)
+  }
+
+  sketches = sketches_by_sheet.get(sheet.number) else []
+  CurrentSheet { sheet, sketches: sketches.sorted_by(sketch => (sketch.issued, sketch.number)) }
 }
 
 // What has become of an issue. A sketch has `no_sheet` if a sheet that it names hasn't arrived, or

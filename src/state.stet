@@ -10,7 +10,7 @@ import ./code { Code }
 import ./holdings
 import ./issue { Issue, Kind }
 import ./meaning
-import ./register { CurrentSheet, Register, Status, mentions, numbers_of, same_set }
+import ./register { CurrentSheet, Register, Status, is_set_of, mentions, numbers_of, same_set }
 
 pub type AreaName = Text where 1 <= it.char_count() <= 200
 

@@ -32,6 +32,17 @@ pub fn State.status(self, register: Register, upload: Upload) -> Status {
   if @waiting.has(upload.issue.id) { :waiting } else { register.status(upload.issue) }
 }
 
+// The whole building's set. It takes this State's register, which most callers need for other
+// things too, and which takes a pass over every upload to make.
+pub fn State.current_set(self, register: Register) -> List<CurrentSheet> {
+  proved require meaning.same_approved(register.approved, @issues())
+  claim is_set_of(@issues(), result)
+
+  set = register.current_set()
+  proof same_set(register.approved, @issues(), set)
+  set
+}
+
 pub fn State.set_of(self, area: Code) -> List<CurrentSheet> {
   claim every sheet: Issue {
     (any current in result { current.sheet == sheet })
@@ -44,10 +55,7 @@ pub fn State.set_of(self, area: Code) -> List<CurrentSheet> {
     }
   }
 
-  register = @register()
-  set = register.current_set()
-  proof same_set(register.approved, @issues(), set)
-  set.filter(current => current.sheet.is_in(area))
+  @current_set(@register()).filter(current => current.sheet.is_in(area))
 }
 
 // For an id that came from this State. Uploads are never removed.
