@@ -78,8 +78,8 @@ fn trail_of(slips: [Slip], note: Slip) -> Trail {
 
 pub data Listing { sheet: Slip, sketches: List<Slip> }
 
-pub fn set_of(delivered: [Slip]) -> List<Listing> {
-  slips = delivered.filter(slip => slip.is_approved()).sorted_by(slip => slip.label)
+pub fn set_of(sent: [Slip]) -> List<Listing> {
+  slips = sent.filter(slip => slip.is_approved()).sorted_by(slip => slip.label)
   var sheets = Map<Number, Slip>(), sketches = Map<Number, Slip>()
   for day in 1..=5 {
     today = slips.filter(slip => slip.day == day)
@@ -123,14 +123,14 @@ fn fate_of(slips: [Slip], drawing: Slip) -> Text? {
   fate
 }
 
-pub fn status_of(delivered: [Slip], slip: Slip) -> Text {
+pub fn status_of(sent: [Slip], slip: Slip) -> Text {
   if not slip.is_approved() { return "pricing_only" }
   if slip.is_withdrawal() { return "notice" }
-  if set_of(delivered).any(listing => listing.sheet == slip or listing.sketches.has(slip)) {
+  if set_of(sent).any(listing => listing.sheet == slip or listing.sketches.has(slip)) {
     return "current"
   }
 
-  slips = delivered.filter(other => other.is_approved())
+  slips = sent.filter(other => other.is_approved())
   if fate_of(slips, slip) is some(fate) { return fate }
 
   trail = trail_of(slips, slip)

@@ -119,7 +119,7 @@ fn save(office: Office, request: Request, name: Code, form: TransmittalForm) -> 
   sketches = form.sketches.map(numbers => as_set(numbers))
   database.write(request, office, (state, _) => {
     status: u16 = if state.deliveries.has(name) { 200 } else { 201 }
-    http.json_of(status, view(name, loading.list(edit state, name, sheets, sketches)))
+    http.json_of(status, view(name, loading.open_or_correct(edit state, name, sheets, sketches)))
   })
 }
 

@@ -41,7 +41,7 @@ pub fn play(office: TestClient, fay: TestClient, seed: u64) {
   for _ in 0..36 {
     crew = rng.below(2)
     match rng.below(24) {
-      0..=10 => job.deliver(job.draw_slip(edit rng))
+      0..=10 => job.send(job.draw_slip(edit rng))
       11..=14 => job.try_every_download(crew, edit rng)
       15 | 16 => if not job.filed.is_empty() { job.void(rng.below(job.filed.size)) }
       17 => if rng.choice(job.filed) is some(filed) { job.discard(crew, filed.id) }
@@ -60,19 +60,22 @@ pub fn play(office: TestClient, fay: TestClient, seed: u64) {
 // Most issues come in overlapping deliveries, which are all released in the end.
 pub fn play_with_deliveries(office: TestClient, fay: TestClient, seed: u64) {
   var rng = random.new(seed), job = start_job(office, fay, edit rng)
-  for _ in 0..6 { job.deliver(job.draw_slip(edit rng)) }
+  for _ in 0..6 { job.send(job.draw_slip(edit rng)) }
   for crew in 0..2 { job.try_every_download(crew, edit rng) }
   for _ in 0..33 {
     name = job.draw_name(edit rng)
-    if not job.deliveries.has(name) and rng.below(5) > 0 { job.list(name, draw_lists(edit rng)) }
+    if not job.deliveries.has(name) and rng.below(5) > 0 {
+      job.open_or_correct(name, draw_lists(edit rng))
+    }
+
     repeat = job.filed[rng.below(job.filed.size)].slip
     match rng.below(22) {
-      0..=7 => job.deliver(job.draw_slip(edit rng), name)
-      8..=10 => job.deliver(repeat, name)
-      11 => job.deliver(repeat)
+      0..=7 => job.send(job.draw_slip(edit rng), name)
+      8..=10 => job.send(repeat, name)
+      11 => job.send(repeat)
       12 | 13 => job.try_every_download(rng.below(2), edit rng)
       14 => job.void(rng.below(job.filed.size))
-      15 => job.list(name, draw_lists(edit rng))
+      15 => job.open_or_correct(name, draw_lists(edit rng))
       16 => job.cancel(name)
       17 => job.hand_over(0, 1)
       18 => job.hand_over(1, 0)
@@ -83,7 +86,7 @@ pub fn play_with_deliveries(office: TestClient, fay: TestClient, seed: u64) {
   }
 
   for name in job.deliveries.keys() {
-    job.list(name, GivenLists { sheets: some([]), sketches: some([]) })
+    job.open_or_correct(name, GivenLists { sheets: some([]), sketches: some([]) })
     job.release(name)
   }
 
@@ -263,7 +266,7 @@ fn listed(name: Str, numbers: [Number]) -> Text { numbers.map(n => "&{name}={n}"
 
 data Withdrawal is Json { issued: Text, approved: Bool, delivery: Text? }
 
-fn Job.deliver(edit self, slip: Slip, delivery: Str? = none) {
+fn Job.send(edit self, slip: Slip, delivery: Str? = none) {
   kind = if slip.is_of_a_sheet() { "sheets" } else { "sketches" }
   (path, issued) = ("/{kind}/{slip.number}", "2027-01-0{slip.day}")
   named = delivery.map(name => "&delivery={name}") else ""
@@ -317,7 +320,7 @@ fn Job.refuses(self, reply: Reply, name: Str, if_unknown: Int = 404) -> Bool {
   delivery.is_released
 }
 
-fn Job.list(edit self, name: Str, given: GivenLists) {
+fn Job.open_or_correct(edit self, name: Str, given: GivenLists) {
   reply = @office.put("/deliveries/{name}", json.encode(given))
   if @deliveries.has(name) and @refuses(reply, name) { return }
   expect reply.status() == if @deliveries.has(name) { 200 } else { 201 }

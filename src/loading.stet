@@ -10,14 +10,19 @@ fn check_is_open(delivery: Delivery) {
   }
 }
 
-fn open_delivery(state: State, name: Code) -> Delivery {
+fn find_open(state: State, name: Code) -> Delivery {
   delivery = error.found(state.deliveries.get(name))
   check_is_open(delivery)
   delivery
 }
 
 // Opens a delivery, or corrects an open one's lists. A list that's none stays as it was.
-pub fn list(edit state: State, name: Code, sheets: List<Code>?, sketches: List<Code>?) -> Delivery {
+pub fn open_or_correct(
+  edit state: State,
+  name: Code,
+  sheets: List<Code>?,
+  sketches: List<Code>?,
+) -> Delivery {
   claim succeeds == ((old state).deliveries.row(name) is none or (old state).is_open(name))
   claim if succeeds { state.deliveries.row(name) == result } else { identical(state, old state) }
   claim if succeeds and (old state).deliveries.row(name) is some(earlier) {
@@ -99,7 +104,7 @@ pub spec fn is_release(before: State, after: State, name: Code) -> Bool {
 pub fn release(edit state: State, name: Code, now: Moment) -> Delivery {
   claim if succeeds { is_release(old state, state, name) } else { identical(state, old state) }
 
-  delivery = open_delivery(state, name)
+  delivery = find_open(state, name)
   absent = missing(state, name, delivery.listed)
   if not absent.sheets.is_empty() or not absent.sketches.is_empty() {
     fail error.conflict("some of the listed numbers haven't been uploaded", code: "incomplete")
@@ -132,7 +137,7 @@ pub fn cancel(edit state: State, name: Code) {
   claim succeeds == (old state).is_open(name)
   claim if (old state).waits_for_open_deliveries() { state.waits_for_open_deliveries() }
 
-  _ = open_delivery(state, name)
+  _ = find_open(state, name)
   keys = state.enclosures.all().under(name).keys()
   for at, (_, id) in keys {
     invariant if (old state).waits_for_open_deliveries() { state.waits_for_open_deliveries() }

@@ -317,10 +317,10 @@ fn Register.sketch_status(self, sketch: Issue) -> Status {
     return :current
   }
 
-  is_waiting = needing.any(number => @history(number).all(other => other.kind() is :sketch))
+  lacks_a_sheet = needing.any(number => @history(number).all(other => other.kind() is :sketch))
   reached = sketch.amends() + @heirs(sketch).map(heir => heir.number)
   is_absorbed = reached.any(number => @has_absorbed(number, sketch))
-  if is_absorbed and not is_waiting { :absorbed } else { :no_sheet }
+  if is_absorbed and not lacks_a_sheet { :absorbed } else { :no_sheet }
 }
 
 fn Register.revisions(self, number: Code) -> List<Issue> {

@@ -203,15 +203,15 @@ fn clerks_set(slips: [Slip]) -> Text {
   lines.join(", ")
 }
 
-test "the set agrees with the clerk's, in any order of upload" (delivered: List<Slip>, seed: u64) {
-  slips = accepted(delivered)
+test "the set agrees with the clerk's, in any order of upload" (sent: List<Slip>, seed: u64) {
+  slips = accepted(sent)
   var issues = slips.map(slip => issue_of(slip)), rng = random.new(seed)
   rng.shuffle(edit issues)
   expect set_of(issues) == clerks_set(slips)
 }
 
-test "an issue's status is current just when it's in the set" (delivered: List<Slip>) {
-  issues = accepted(delivered).map(slip => issue_of(slip))
+test "an issue's status is current just when it's in the set" (sent: List<Slip>) {
+  issues = accepted(sent).map(slip => issue_of(slip))
   register = Register.new(issues)
   listed = register.current_set().flat_map(current => [current.sheet] + current.sketches)
   for issue in issues {
@@ -231,8 +231,8 @@ fn sketches_once_revised(issues: [Issue], number: Code, replaces: [Code]) -> Set
   Set.of(listed.sketches)
 }
 
-test "merging or renumbering sheets neither loses a sketch nor adds one" (delivered: List<Slip>) {
-  issues = accepted(delivered).map(slip => issue_of(slip))
+test "merging or renumbering sheets neither loses a sketch nor adds one" (sent: List<Slip>) {
+  issues = accepted(sent).map(slip => issue_of(slip))
   set = Register.new(issues).current_set()
   for kept in set {
     number = kept.sheet.number
@@ -244,8 +244,8 @@ test "merging or renumbering sheets neither loses a sketch nor adds one" (delive
   }
 }
 
-test "saying again what a sheet replaced brings no sketch back" (delivered: List<Slip>) {
-  issues = accepted(delivered).map(slip => issue_of(slip))
+test "saying again what a sheet replaced brings no sketch back" (sent: List<Slip>) {
+  issues = accepted(sent).map(slip => issue_of(slip))
   for current in Register.new(issues).current_set() {
     part = current.sheet
     gone = numbers_of(part).filter(number => {

@@ -18,12 +18,12 @@ pub fn State.register_around(self, drawing: Issue) -> Register {
 fn State.issues_around(self, drawing: Issue) -> List<Issue> {
   claim surrounds(@issues(), result, drawing)
 
-  var waiting = [drawing.number] + drawing.amends(), seen = Set<Code>(), found = Set<Issue>()
-  while waiting.pop() is some(number) {
+  var to_visit = [drawing.number] + drawing.amends(), seen = Set<Code>(), found = Set<Issue>()
+  while to_visit.pop() is some(number) {
     invariant every issue in found { @issues().has(issue) }
-    invariant every issue in found { seen.has(issue.number) or waiting.has(issue.number) }
+    invariant every issue in found { seen.has(issue.number) or to_visit.has(issue.number) }
     invariant every first: Code {
-      if starts_at(drawing, first) { seen.has(first) or waiting.has(first) }
+      if starts_at(drawing, first) { seen.has(first) or to_visit.has(first) }
     }
 
     invariant every done in seen {
@@ -35,7 +35,7 @@ fn State.issues_around(self, drawing: Issue) -> List<Issue> {
     if seen.has(number) { continue }
     seen.add(number)
     filed = @filed_under(number)
-    waiting.append(filed.map(issue => issue.number))
+    to_visit.append(filed.map(issue => issue.number))
     found.extend(filed)
   }
 
