@@ -298,16 +298,23 @@ pub fn Register.status(self, issue: Issue) -> Status {
   if issue.content is :withdrawal(_) { return :notice }
 
   endings = @history(issue.number).filter(other => other.ends(issue))
-  if endings.max_by(other => (other.issued, Int(ending(other, issue)))) is some(last) {
-    return ending(last, issue)
+  if endings.max_by(other => (other.issued, ending(other, issue).precedence)) is some(last) {
+    return ending(last, issue).status
   }
 
   if issue.content is :sheet(_) { :current } else { @sketch_status(issue) }
 }
 
-fn ending(other: Issue, drawing: Issue) -> Status {
-  if other.content is :withdrawal(_) { return :withdrawn }
-  if other.number == drawing.number { :superseded } else { :replaced }
+// How one issue ends another. Of several on one day, the highest precedence gives the status.
+table Ending  | precedence: Int | status: Status {
+  revision    | 0               | :superseded
+  replacement | 1               | :replaced
+  withdrawal  | 2               | :withdrawn
+}
+
+fn ending(other: Issue, drawing: Issue) -> Ending {
+  if other.content is :withdrawal(_) { return :withdrawal }
+  if other.number == drawing.number { :revision } else { :replacement }
 }
 
 // For a sketch that's neither superseded nor withdrawn.

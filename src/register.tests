@@ -168,6 +168,15 @@ test "a sheet's status is the last thing that happened to it" {
   expect statuses(revised + [withdrawal("E-1", 2)]) == [:withdrawn, :withdrawn, :notice]
 }
 
+test "within one day, withdrawn wins over replaced, and that over superseded" {
+  (first, revision) = (sheet("E-1/A", 1), sheet("E-1/B", 2))
+  (part, notice) = (sheet("E-2", 2, replaces: ["E-1"]), withdrawal("E-1", 2))
+  expect statuses([first, revision, part])[0] == :replaced
+  expect statuses([first, part, revision])[0] == :replaced
+  expect statuses([first, part, notice])[0] == :withdrawn
+  expect statuses([first, notice, part])[0] == :withdrawn
+}
+
 test "a sketch that isn't listed says why" {
   note = sketch("SK-1", 1, ["E-1"])
   expect statuses([note]) == [:no_sheet]
