@@ -19,6 +19,9 @@ pub table Role | rank: Int {
 pub type Supervisor = verbs.HasRole<Text, 1>
 pub type Office = http.Staff<Text>
 
+// A type can't read a table, so `Supervisor` has to repeat its rank.
+expect Role.supervisor.rank == 1
+
 pub fn Role.of_rank(rank: Int) -> Role {
   Role.all.first_where(role => role.rank == rank) else panic("every account is given a Role's rank")
 }
@@ -35,11 +38,16 @@ pub fn may_act_for(person_id: Str, rank: Int, crew: Crew) -> Bool {
   rank >= Role.supervisor.rank or person_id == crew.foreman_id
 }
 
+// The same rule, for claims. The 1 is a supervisor's rank as it's saved. It's written out on
+// purpose, so that a slip in `Role` or in `may_act_for` fails a proof, and doesn't change the
+// claims too.
+pub spec fn is_allowed_for(caller: http.SignedIn<Text>, crew: Crew) -> Bool {
+  caller.role >= 1 or crew.foreman_id == caller.id
+}
+
 // Another foreman's crew gets 404, as if it didn't exist.
 pub fn crew(state: State, caller: http.SignedIn<Text>, name: Code) -> Crew {
-  claim succeeds
-    == (state.crews.row(name) is some(stored)
-      and (caller.role >= 1 or stored.foreman_id == caller.id))
+  claim succeeds == (state.crews.row(name) is some(stored) and is_allowed_for(caller, stored))
 
   found = error.found(state.crews.get(name))
   if not may_act_for(caller.id, caller.role, found) { fail error.not_found() }
@@ -56,6 +64,8 @@ pub fn hides_other_crews(
   claim result
 
   hidden = state.crews.get(name) else return proof_only(true)
+
+  // This is `is_allowed_for`, which only a claim can call.
   if caller.role >= 1 or hidden.foreman_id == caller.id { return proof_only(true) }
   before = answer(state, caller, asked)
   state.crews.remove(name)

@@ -137,7 +137,7 @@ pub fn record_download(
 ) -> Upload {
   claim succeeds
     == ((old state).crews.row(name) is some(crew)
-      and (caller.role >= 1 or crew.foreman_id == caller.id)
+      and access.is_allowed_for(caller, crew)
       and (old state).uploads.row(id) is some(upload)
       and may_have(old state, name, crew.area, upload.issue))
 
