@@ -1,13 +1,45 @@
-// How one crew's paper passes to another.
+// The route by which one crew's paper passes to another.
 import error
+import json { Json }
+import server/http { Request, Response }
+import server/verbs { Verbs }
+import ./access { Supervisor }
 import ./code { Code }
 import ./holdings { may_have }
 import ./issue { Issue }
 import ./paper
-import ./state { State }
+import ./state { State, database }
+import ./views { IssueView }
+
+// A handover works out the whole building's set, and may take more than the second that a change
+// usually gets.
+const whole_crew = http.Options { cpu: 10s }
+
+pub fn add_routes(edit router: http.Router<Text>) {
+  router.with(whole_crew, group => { group.write("POST /crews/:crew/handover", post_handover) })
+}
+
+data HandoverForm is Json { to: Code }
+data HandoverView is Json { handed_over: List<IssueView>, left_behind: List<IssueView>? }
+
+fn post_handover(
+  supervisor: Supervisor,
+  request: Request,
+  crew: Code,
+  form: HandoverForm,
+) -> Response {
+  database.write(request, supervisor.caller, (state, _) => {
+    done = hand_over(edit state, crew, form.to)
+    left_behind = done.left_behind.map(id => views.of_upload(state.upload(id)))
+    http.json_of(200, HandoverView {
+      handed_over: done.handed_over.map(id => views.of_upload(state.upload(id))),
+      left_behind: if left_behind.is_empty() { none } else { left_behind },
+    })
+  })
+}
 
 // Each list has the ids of uploads, in upload order.
-pub data Handover { handed_over: List<Text>, left_behind: List<Text> }
+data Handover { handed_over: List<Text>, left_behind: List<Text> }
 
 spec fn has(state: State, crew: Code, id: Text) -> Bool {
   state.downloads.row((crew, id)) is not none
@@ -38,7 +70,7 @@ spec fn is_move(before: State, after: State, giver: Code, taker: Code, ids: [Tex
 
 // A crew gets only drawings that are current for it, here as in a download. So any other stays with
 // the giver, unless the taker holds it already.
-pub fn hand_over(edit state: State, giver: Code, taker: Code) -> Handover {
+fn hand_over(edit state: State, giver: Code, taker: Code) -> Handover {
   claim succeeds
     == (giver != taker
       and (old state).crews.row(giver) is not none

@@ -16,7 +16,9 @@ import ./areas
 import ./crews
 import ./deliveries
 import ./downloads
+import ./handover
 import ./history
+import ./reports
 import ./state { database }
 import ./uploads
 
@@ -33,6 +35,8 @@ fn add_routes(edit router: http.Router<Text>) {
   history.add_routes(edit router)
   crews.add_routes(edit router)
   downloads.add_routes(edit router)
+  handover.add_routes(edit router)
+  reports.add_routes(edit router)
   router.health("/healthz", () => true)
 }
 
