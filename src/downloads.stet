@@ -6,10 +6,10 @@ import server/verbs { Verbs }
 import ./access
 import ./code { Code }
 import ./history
-import ./holdings { may_have }
 import ./issue { Issue }
 import ./meaning
-import ./paper
+import ./paper_meaning { may_have }
+import ./paper_review
 import ./state { Download, State, Upload, database }
 
 // The check on a sketch that amends 200 sheets can take more than the usual 250 ms.
@@ -88,10 +88,10 @@ fn is_current_for(state: State, crew: Code, area: Code, drawing: Issue) -> Bool 
 
   nearby = state.register_around(drawing)
   (set, held) = (nearby.current_set(), state.held_by(crew))
-  prove paper.is_usable(set, area, held, drawing) == any sheet: Issue {
+  prove paper_review.is_usable(set, area, held, drawing) == any sheet: Issue {
     meaning.goes_with(nearby.approved, sheet, drawing)
       and (meaning.is_in(sheet, area) or held.has(sheet))
   }
 
-  paper.usable(set, area, held).has(drawing)
+  paper_review.usable(set, area, held).has(drawing)
 }

@@ -5,9 +5,9 @@ import server/http { Request, Response }
 import server/verbs { Verbs }
 import ./access { Supervisor }
 import ./code { Code }
-import ./holdings { may_have }
 import ./issue { Issue }
-import ./paper
+import ./paper_meaning { may_have }
+import ./paper_review
 import ./state { State, database }
 import ./views { IssueView }
 
@@ -145,8 +145,8 @@ fn usable_by(state: State, crew: Code, area: Code) -> Set<Issue> {
   claim every drawing: Issue { result.has(drawing) == may_have(state, crew, area, drawing) }
 
   (set, held) = (state.current_set(state.register()), state.held_by(crew))
-  proof holdings.usable_is_may_have(state, set, crew, area, held)
-  paper.usable(set, area, held)
+  proof paper_meaning.usable_is_may_have(state, set, crew, area, held)
+  paper_review.usable(set, area, held)
 }
 
 fn move(edit state: State, giver: Code, taker: Code, ids: [Text]) {

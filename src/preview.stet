@@ -3,10 +3,10 @@
 part preview_proofs
 
 import ./code { Code, as_set }
-import ./holdings
 import ./issue { Issue }
 import ./loading
 import ./meaning
+import ./paper_meaning
 import ./register { CurrentSheet, is_set_of, same_set }
 import ./state { State, Transmittal }
 import ./warnings { Warning }

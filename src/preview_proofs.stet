@@ -36,14 +36,15 @@ spec fn are_crews(names: [Code], before: State, after: State) -> Bool {
 
 spec fn gains_obsolete(before: State, after: State, crew: Code, area: Code) -> Bool {
   any drawing: Issue {
-    holdings.is_obsolete(after, crew, area, drawing)
-      and not holdings.is_obsolete(before, crew, area, drawing)
+    paper_meaning.is_obsolete(after, crew, area, drawing)
+      and not paper_meaning.is_obsolete(before, crew, area, drawing)
   }
 }
 
 spec fn gains_gap(before: State, after: State, crew: Code) -> Bool {
   any sheet: Issue, sketch: Issue {
-    holdings.lacks(after, crew, sheet, sketch) and not holdings.lacks(before, crew, sheet, sketch)
+    paper_meaning.lacks(after, crew, sheet, sketch)
+      and not paper_meaning.lacks(before, crew, sheet, sketch)
   }
 }
 
@@ -167,8 +168,8 @@ proof fn crews_are_real(
   prove every crew: Code, area: Code, drawing: Issue {
     (serves(shift.lost, state, crew, area, drawing)
         and not serves(shift.remaining, state, crew, area, drawing))
-      == (holdings.may_have(state, crew, area, drawing)
-        and not holdings.may_have(real, crew, area, drawing))
+      == (paper_meaning.may_have(state, crew, area, drawing)
+        and not paper_meaning.may_have(real, crew, area, drawing))
   } by {
     use_ends(shift, before, after, state, real, crew, area, drawing)
   }
@@ -196,8 +197,8 @@ proof fn use_ends(
 
   spec was_lost = serves(shift.lost, state, crew, area, drawing)
   spec remains = serves(shift.remaining, state, crew, area, drawing)
-  spec had = holdings.may_have(state, crew, area, drawing)
-  spec has = holdings.may_have(real, crew, area, drawing)
+  spec had = paper_meaning.may_have(state, crew, area, drawing)
+  spec has = paper_meaning.may_have(real, crew, area, drawing)
   claim (was_lost and not remains) == (had and not has)
 
   entries_go_with(state.issues(), before)

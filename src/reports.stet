@@ -5,9 +5,9 @@ import server/members { Members }
 import server/verbs { Verbs }
 import ./access { Supervisor }
 import ./code { Code }
-import ./holdings { is_obsolete, is_outdated, lacks, may_have }
 import ./issue { Issue }
-import ./paper { Review }
+import ./paper_meaning { is_obsolete, is_outdated, lacks, may_have }
+import ./paper_review { Review }
 import ./register { CurrentSheet, Register, Status, is_set_of }
 import ./state { Crew, State, database }
 import ./views { IssueView }
@@ -111,7 +111,8 @@ spec fn is_exact(review: Review, state: State, crew: Code, area: Code) -> Bool {
         == (may_have(state, crew, area, drawing) and not state.holds(crew, drawing))
     })
     and (every sheet: Issue, sketch: Issue {
-      paper.names(review.missing_sketches, sheet, sketch) == lacks(state, crew, sheet, sketch)
+      paper_review.names(review.missing_sketches, sheet, sketch)
+        == lacks(state, crew, sheet, sketch)
     })
     and review.is_outdated() == is_outdated(state, crew, area)
 }
@@ -121,12 +122,12 @@ fn review_of(state: State, set: [CurrentSheet], crew: Code, area: Code) -> Revie
   claim is_exact(result, state, crew, area)
 
   held = state.held_by(crew)
-  proof holdings.usable_is_may_have(state, set, crew, area, held)
+  proof paper_meaning.usable_is_may_have(state, set, crew, area, held)
   prove every sheet: Issue, sketch: Issue {
-    paper.lacks(set, held, sheet, sketch) == lacks(state, crew, sheet, sketch)
+    paper_review.lacks(set, held, sheet, sketch) == lacks(state, crew, sheet, sketch)
   }
 
-  paper.review(set, area, held)
+  paper_review.review(set, area, held)
 }
 
 data Outdated { name: Code, crew: Crew, review: Review }

@@ -7,9 +7,9 @@ import server/saved_state { Tx }
 import server/store
 import ./access { Role }
 import ./code { Code }
-import ./holdings
 import ./issue { Issue, Kind }
 import ./meaning
+import ./paper_meaning
 import ./register { CurrentSheet, Register, Status, is_set_of, mentions, numbers_of, same_set }
 
 pub type AreaName = Text where 1 <= it.char_count() <= 200

@@ -39,7 +39,7 @@ pub State is saved_state.Stored {
         after.waits_for_open_deliveries()
       }
 
-      proved require holdings.adds_only_current_paper(before, after)
+      proved require paper_meaning.adds_only_current_paper(before, after)
     }
   }
 }

@@ -3,7 +3,7 @@
 import ./code { Code }
 import ./issue { Issue }
 import ./meaning
-import ./paper
+import ./paper_review
 import ./register { CurrentSheet, is_set_of }
 import ./state { State }
 
@@ -51,6 +51,6 @@ pub proof fn usable_is_may_have(
   require is_set_of(state.issues(), set)
   require every drawing: Issue { held.has(drawing) == state.holds(crew, drawing) }
   claim every drawing: Issue {
-    paper.is_usable(set, area, held, drawing) == may_have(state, crew, area, drawing)
+    paper_review.is_usable(set, area, held, drawing) == may_have(state, crew, area, drawing)
   }
 }

@@ -1,4 +1,4 @@
-// Compares the paper that a crew holds with the current set.
+// Compares the paper that a crew holds with the current set. It reads no tables.
 import ./code { Code }
 import ./issue { Issue }
 import ./register { CurrentSheet }
