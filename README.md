@@ -160,9 +160,9 @@ it there before the handover.
 
 ## Replacing an admin
 An admin may remove any other admin, and gets 403 `outranked` for removing themselves. So add the
-new one with `POST /people` and the role `admin`, and have them remove the old one with `DELETE
-/people/:id`. That ends the old one's sessions and frees their name. Their uploads stay, and any
-crew of theirs needs a new foreman.
+new one with `POST /people` and the role `admin`, and have them remove the old one with
+`DELETE /people/:id`. That ends the old one's sessions and frees their name. Their uploads stay, and
+any crew of theirs needs a new foreman.
 
 The same goes for the admin that `ADMIN_NAME` names. The server uses each such name only once, so a
 restart doesn't bring them back, and a new `ADMIN_PASSWORD` doesn't reset their password. Take both
